@@ -1,0 +1,75 @@
+// How far a layer is squeezed by the load on its grains, given all that they've borne before.
+import ./layer { Layer }
+
+// The faces of a layer drain before its middle, so each of these equal slices has its own load.
+pub const slice_count = 20
+
+// The weight that has passed from the water to the grains since the first year, in micrometers of
+// water. It's negative if the water has risen.
+pub type Load = Int where -2_000_000_000 <= it <= 2_000_000_000
+pub type SliceLoads = [Load; slice_count]
+
+pub const load_per_centimeter = 10_000
+
+// A layer that remembers its past.
+pub type Stratum {
+  pub readonly layer: Layer,
+  // The greatest load that each slice has ever borne.
+  pub readonly borne: SliceLoads,
+  // The loads that were new when they came, added up over the slices.
+  new_load: Size = 0,
+  // The present loads, added up over the slices.
+  load: Int = 0,
+}
+
+pub fn Stratum.new(take layer: Layer) -> Stratum {
+  claim result.permanent() == 0 and result.total() == 0
+
+  preload: Load = layer.preload.units * load_per_centimeter
+  Stratum { layer, borne: [preload; slice_count] }
+}
+
+// Replaces the load on each slice.
+pub fn Stratum.bear(edit self, loads: SliceLoads) {
+  // Permanent compaction is never recovered.
+  claim @permanent() >= (old self).permanent()
+
+  // It only grows under a load that the slice has never borne, and no load is forgotten.
+  claim if every at in 0..slice_count { loads[at] <= (old @borne)[at] } {
+    @permanent() == (old self).permanent()
+  }
+
+  claim every at in 0..slice_count { @borne[at] == max((old @borne)[at], loads[at]) }
+  claim @layer == old @layer
+
+  @load = 0
+  for at, load in loads {
+    @load += load
+    if load > @borne[at] {
+      @new_load += load - @borne[at]
+      @borne[at] = load
+    }
+  }
+}
+
+// Returns the compaction that will never be recovered, in micrometers.
+pub fn Stratum.permanent(self) -> Int {
+  claim result >= 0
+  claim if @layer.soil is :sand { result == 0 }
+
+  squeeze(@layer, @new_load, 100 - @layer.elastic_percent())
+}
+
+// Returns how much thinner the layer is than in the first year, in micrometers.
+pub fn Stratum.total(self) -> Int {
+  @permanent() + squeeze(@layer, @load, @layer.elastic_percent())
+}
+
+// Returns a percentage of load × slice thickness / stiffness, in micrometers.
+fn squeeze(layer: Layer, load: Int, percent: Int) -> Int {
+  // A meter of water presses with 9.81 kPa, so it squeezes a meter of soil that has a stiffness of
+  // 1 MPa by 0.00981 m.
+  numerator = i128(load) * percent * layer.thickness.units * 981
+  denominator = i128(layer.stiffness.units) * slice_count * 100 * 100_000
+  Int(numerator / denominator)
+}
