@@ -1,0 +1,113 @@
+// How quickly a change in the water level reaches the inside of each layer.
+//
+// This solves Terzaghi's one-dimensional consolidation equation by implicit steps, which are stable
+// at any length. A layer drains through its top and bottom into water at the scenario's level,
+// except where two clays touch: there the water of one has to pass through the other.
+import ./layer { Layer }
+import ./stratum { Load, SliceLoads, slice_count }
+
+// A lag this small rounds to nothing. Left to decay, it would become a subnormal float, which is
+// very slow to compute with.
+const negligible_lag = 1e-6
+
+data Slice {
+  // How much water it gives up for each unit of load.
+  storage: F64,
+  // How easily water passes straight out of it, and how easily into the slice below.
+  outlet: F64,
+  link: F64,
+}
+
+// All of a borehole's slices, from the top down.
+pub type Column {
+  slices: List<Slice>,
+  // For each slice, the part of the load that its trapped water still carries.
+  lags: List<F64>,
+  load: Load = 0,
+}
+
+// Returns a column that's at rest.
+pub fn Column.new(layers: [Layer]) -> Column {
+  var slices = List<Slice>()
+  for index, layer in layers {
+    half = half_slice_resistance(layer)
+    storage = slice_thickness(layer) / F64(layer.stiffness)
+    is_covered = index > 0 and are_one_bed(layers[index - 1], layer)
+
+    slices.push(Slice { storage, outlet: if is_covered { 0 } else { 1 / half }, link: 0.5 / half })
+    slices.grow_by(slice_count - 2, Slice { storage, outlet: 0, link: 0.5 / half })
+    slices.push(
+      if layers.get(index + 1) is some(below) and are_one_bed(layer, below) {
+        Slice { storage, outlet: 0, link: 1 / (half + half_slice_resistance(below)) }
+      } else {
+        Slice { storage, outlet: 1 / half, link: 0 }
+      }
+    )
+  }
+
+  Column { lags: List.filled(slices.size, 0.0), slices }
+}
+
+fn are_one_bed(upper: Layer, lower: Layer) -> Bool { upper.soil is :clay and lower.soil is :clay }
+
+fn slice_thickness(layer: Layer) -> F64 { F64(layer.thickness) / F64(slice_count) }
+
+// Returns the resistance to flow from a slice's center to its face.
+fn half_slice_resistance(layer: Layer) -> F64 {
+  permeability = F64(layer.drainage) / F64(layer.stiffness)
+  slice_thickness(layer) / 2 / permeability
+}
+
+// Lets time pass in equal steps, while the load moves steadily to `load`.
+pub fn Column.advance(edit self, years: F64, steps: Int, load: Load) {
+  require steps > 0
+
+  step = years / F64(steps)
+  added = F64(load - @load) / F64(steps)
+  pivots = inverse_pivots(@slices, step)
+  for _ in 0..steps {
+    // Each step is a tridiagonal system, solved by a sweep down and a sweep up.
+    var from_above = 0.0
+    for at, slice in @slices {
+      @lags[at] = (slice.storage * (@lags[at] + added) + from_above) * pivots[at]
+      from_above = step * slice.link * @lags[at]
+    }
+
+    var below = 0.0
+    for at, slice in reverse @slices {
+      @lags[at] += step * slice.link * pivots[at] * below
+      below = @lags[at]
+    }
+  }
+
+  for edit lag in @lags {
+    if lag.abs() < negligible_lag { lag = 0 }
+  }
+
+  @load = load
+}
+
+// This is the Thomas algorithm's elimination, arranged so that it never subtracts. The usual form
+// loses its digits where a fast clay lies between two slow ones.
+fn inverse_pivots(slices: [Slice], step: F64) -> List<F64> {
+  var pivots = List<F64>(), from_above = 0.0
+  for slice in slices {
+    own = slice.storage + step * slice.outlet + from_above
+    link = step * slice.link
+    pivots.push(1 / (own + link))
+    from_above = own * link / (own + link)
+  }
+
+  pivots
+}
+
+// Returns the load that the grains of each slice of a layer carry now.
+pub fn Column.loads(self, layer_index: Size) -> SliceLoads {
+  var loads: SliceLoads = [0; slice_count]
+  for at in 0..slice_count {
+    carried = F64(@load) - @lags[layer_index * slice_count + at]
+    loads[at] = Load(carried.round().to_int() else panic("an implicit step never overshoots"))
+  }
+
+  loads
+}

@@ -1,0 +1,69 @@
+import math { pi }
+import ./layer { Drainage }
+
+const drop: Load = 10_000_000
+const clay = Layer.typical(:clay)
+const sand = Layer.typical(:sand)
+
+// Returns the share of `drop` that a layer's grains carry.
+fn share_carried(column: Column, layer_index: Size) -> F64 {
+  F64(column.loads(layer_index).sum(load => Int(load))) / F64(slice_count * drop)
+}
+
+// Returns the column after the water has fallen steadily for a year, and then stayed for `years`.
+fn after_drop(layers: [Layer], years: Int) -> Column {
+  var column = Column.new(layers)
+  for _ in 0..=years { column.advance(1, 12, drop) }
+  column
+}
+
+// Olson's (1977) series for the degree of consolidation after a load that rose steadily until the
+// time factor `ramp`, in a layer that drains both ways.
+fn textbook_share(time: F64, ramp: F64) -> F64 {
+  var left = 0.0
+  for term in 0..2000 {
+    root = (pi * F64(2 * term + 1) / 2).powi(2)
+    left += 2 / root.powi(2) * ((-root * (time - ramp)).exp() - (-root * time).exp()) / ramp
+  }
+
+  1 - left
+}
+
+test "a layer drains as the textbook's series says, to within 2% of its final squeeze" {
+  drainage = Drainage.units(each(10, 100, 500, 2000, 10_000, 50_000, 1_000_000))
+  years = each(0, 1, 2, 5, 20, 100)
+  ramp = F64(drainage) / 25  // The water's longest way out is 5 m.
+  found = share_carried(after_drop([Layer { ..clay, drainage }], years), 0)
+  expect (found - textbook_share(ramp * F64(years + 1), ramp)).abs() < 0.02
+}
+
+test "sand keeps up with the water, and clay doesn't" {
+  column = after_drop([sand, clay], 0)
+  expect share_carried(column, 0) > 0.999 and share_carried(column, 1) < 0.25
+}
+
+test "two clays that touch drain like one, and a sand between them speeds them up" {
+  whole = share_carried(after_drop([Layer { ..clay, thickness: 20 }], 10), 0)
+  expect (share_carried(after_drop([clay, clay], 10), 0) - whole).abs() < 0.005
+  expect share_carried(after_drop([clay, sand, clay], 10), 0) > whole + 0.3
+}
+
+test "a slow clay holds back the fast clay that it encloses" {
+  fast = Layer { ..clay, drainage: 1_000_000, thickness: 0.01, stiffness: 0.1 }
+  slow = Layer { ..clay, drainage: 0.001, thickness: 1000, stiffness: 100_000 }
+  expect share_carried(after_drop([slow, fast, slow], 100), 1) == 0
+}
+
+test "no slice carries more or less than the water has ever put on it" (
+  layers: List<Layer>,
+  history: List<Load>,
+) {
+  var column = Column.new(layers), least = 0, most = 0
+  for load in history {
+    column.advance(1, 12, load)
+    (least, most) = (min(least, load), max(most, load))
+    for index in 0..layers.size {
+      expect column.loads(index).all(carried => least <= carried <= most)
+    }
+  }
+}
