@@ -1,0 +1,98 @@
+// The two tables that a student fills in: the layers, and the water levels of each scenario.
+import ./layer { Layer, Meters, Name }
+
+pub type Year = Int where 0 <= it <= 9999
+
+// How far below the ground the water stands. It's negative in a well that overflows.
+pub type Depth = Meters where -1000 <= it <= 1000
+
+// How far the ground has sunk since the first year, in millimeters.
+pub type Sinking = Int where -1_000_000 <= it <= 1_000_000
+
+// A row of the second table. `depths` has a cell for each scenario.
+pub data Reading { year: Year, measured: Sinking? = none, depths: List<Depth?> }
+
+pub type Study {
+  // From the surface down.
+  pub layers: List<Layer> = [],
+  pub readonly scenarios: List<Name> = ["Scenario 1"],
+  pub readonly readings: List<Reading> = [],
+}
+  claim @scenarios.size > 0
+  claim every reading in @readings { reading.depths.size == @scenarios.size }
+
+  // The years are in order, and none is there twice.
+  claim every at in 1..@readings.size { @readings[at - 1].year < @readings[at].year }
+
+pub data YearTaken { year: Year }
+
+pub fn Study.new() -> Study { Study {} }
+
+// Adds a blank row for the year, and returns its position.
+pub fn Study.add_year(edit self, year: Year) -> Size {
+  claim if succeeds { result < @readings.size and @readings[result].year == year }
+  claim if fails { identical(self, old self) }
+
+  at = @readings.find_where(reading => reading.year >= year) else @readings.size
+  if at < @readings.size and @readings[at].year == year { fail YearTaken { year } }
+  @readings.insert(at, Reading { year, depths: List.filled(@scenarios.size, none) })
+  at
+}
+
+pub fn Study.remove_year(edit self, row: Size) { _ = @readings.remove(row) }
+
+// Gives a row another year, and returns its new position.
+pub fn Study.change_year(edit self, row: Size, year: Year) -> Size {
+  if @readings[row].year == year { return row }
+
+  moved = Reading { ..@readings[row], year }
+  at = @add_year(year)
+  @readings[at] = moved
+  @remove_year(if at <= row { row + 1 } else { row })
+  if at <= row { at } else { at - 1 }
+}
+
+pub fn Study.set_measured(edit self, row: Size, measured: Sinking?) {
+  @readings[row].measured = measured
+}
+
+pub fn Study.set_depth(edit self, row: Size, scenario: Size, depth: Depth?) {
+  @readings[row].depths[scenario] = depth
+}
+
+// Adds a scenario at the end, with the same levels as `original`.
+pub fn Study.copy_scenario(edit self, original: Size, take name: Name) {
+  @scenarios.push(name)
+  for edit reading in @readings { reading.depths.push(reading.depths[original]) }
+}
+
+pub fn Study.rename_scenario(edit self, scenario: Size, take name: Name) {
+  @scenarios[scenario] = name
+}
+
+pub fn Study.remove_scenario(edit self, scenario: Size) {
+  require @scenarios.size > 1
+
+  _ = @scenarios.remove(scenario)
+  for edit reading in @readings { _ = reading.depths.remove(scenario) }
+}
+
+// Returns the water's depth in each year from the table's first to its last. Between two levels
+// that were entered it follows a straight line, and beyond them it stays where it was. A scenario
+// with no levels stays at the surface.
+pub fn Study.yearly_depths(self, scenario: Size) -> List<Depth> {
+  first = @readings.first() else return []
+  var depths = List<Depth>()
+  for reading in @readings {
+    depth = reading.depths[scenario] else continue
+    from = depths.last() else depth
+    gap = reading.year - first.year + 1 - depths.size
+    for step in 1..=gap {
+      depths.push(Depth(from + ((depth - from) * step).div(gap, :half_even)))
+    }
+  }
+
+  last_year = @readings[@readings.size - 1].year
+  depths.grow_to(last_year - first.year + 1, depths.last() else 0)
+  depths
+}

@@ -1,0 +1,44 @@
+fn with_levels(levels: [(Year, Depth?)]) -> Study {
+  var study = Study.new()
+  for (year, depth) in levels { study.set_depth(study.add_year(year), 0, depth) }
+  study
+}
+
+fn Study.years(self) -> List<Int> { @readings.map(reading => Int(reading.year)) }
+
+test "years are kept in order, once each" {
+  var study = with_levels([(2000, 1), (1980, 2), (1990, 3)])
+  expect study.years() == [1980, 1990, 2000]
+  expect study.add_year(1990) fails YearTaken { year: 1990 }
+  expect study.change_year(0, 2000) fails YearTaken { year: 2000 }
+  expect study.years() == [1980, 1990, 2000]
+}
+
+test "a row takes its cells along to its new year" {
+  var study = with_levels([(1980, 1), (1990, 2), (2000, 3)])
+  row = Size(each(0..3))
+  year = Year(each(1970, 1985, 1995, 2010))
+  moved = Reading { ..study.readings[row], year }
+  others = study.readings.filter(reading => reading.depths != moved.depths)
+
+  at = study.change_year(row, year)
+  expect study.readings[at] == moved
+  expect study.readings.filter(reading => reading.year != year) == others
+}
+
+test "missing levels lie on a straight line, and stay put at the ends" {
+  study = with_levels([(1, none), (2, 10), (3, none), (5, 11), (6, -2), (8, none)])
+  expect study.yearly_depths(0) == [10, 10, 10.33, 10.67, 11, -2, -2, -2]
+  expect with_levels([(1, none), (3, none)]).yearly_depths(0) == [0, 0, 0]
+  expect Study.new().yearly_depths(0).is_empty()
+}
+
+test "a scenario starts as a copy, and then goes its own way" {
+  var study = with_levels([(1, 5), (2, 6)])
+  study.copy_scenario(0, "Less pumping")
+  study.set_depth(1, 1, 4)
+  expect study.yearly_depths(0) == [5, 6] and study.yearly_depths(1) == [5, 4]
+
+  study.remove_scenario(0)
+  expect study.scenarios == ["Less pumping"] and study.yearly_depths(0) == [5, 4]
+}
