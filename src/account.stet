@@ -1,0 +1,101 @@
+// The year-by-year figures that are shown and saved, in whole millimeters. Sinking is positive.
+import ./layer { Layer }
+import ./rounding
+import ./stratum { SliceLoads, Stratum }
+
+// What one layer, or the surface, has done by the end of a year.
+pub data Share {
+  // In that year alone.
+  change: Int = 0,
+  // Since the first year.
+  total: Int = 0,
+  // The part of the total that never comes back. It's rounded down, so that it's never overstated.
+  permanent: Int = 0,
+}
+
+// One year of the account.
+pub data Entry { surface: Share, layers: List<Share> }
+
+pub type Account { pub readonly strata: List<Stratum>, pub readonly entries: List<Entry> }
+  claim @entries.size > 0
+  claim every entry in @entries { entry.layers.size == @strata.size and adds_up(entry) }
+  claim every year in 1..@entries.size { follows(@entries[year], @entries[year - 1]) }
+  claim describes(@entries[@entries.size - 1], @strata)
+
+// The layers' figures add up to the surface's.
+spec fn adds_up(entry: Entry) -> Bool {
+  entry.layers.sum(share => share.change) == entry.surface.change
+    and entry.layers.sum(share => share.total) == entry.surface.total
+    and entry.layers.sum(share => share.permanent) == entry.surface.permanent
+}
+
+// No layer has less permanent compaction than the year before, and its change is the difference
+// between the two totals.
+spec fn follows(entry: Entry, previous: Entry) -> Bool {
+  entry.layers.size == previous.layers.size and every at in 0..entry.layers.size {
+    entry.layers[at].permanent >= previous.layers[at].permanent
+      and entry.layers[at].change == entry.layers[at].total - previous.layers[at].total
+  }
+}
+
+// Each layer's figures are less than a millimeter from what was calculated for it.
+spec fn describes(entry: Entry, strata: [Stratum]) -> Bool {
+  entry.layers.size == strata.size and every at in 0..strata.size {
+    0 <= strata[at].permanent() - entry.layers[at].permanent * 1000 < 1000
+      and -1000 < strata[at].total() - entry.layers[at].total * 1000 < 1000
+  }
+}
+
+// Returns an account with just the first year, in which nothing has moved.
+pub fn Account.new(layers: [Layer]) -> Account {
+  first = Entry { surface: Share {}, layers: List.filled(layers.size, Share {}) }
+  Account { strata: layers.map(layer => Stratum.new(layer)), entries: [first] }
+}
+
+pub fn Account.latest(self) -> read Entry { @entries[@entries.size - 1] }
+
+// Adds a year at whose end the layers carry these loads.
+pub fn Account.add_year(edit self, loads: [SliceLoads]) {
+  require loads.size == @strata.size
+
+  // Earlier years stay as they were.
+  claim @entries.size == (old @entries).size + 1 and @entries[..@entries.size - 1] == old @entries
+
+  for at, edit stratum in @strata { stratum.bear(loads[at]) }
+  entry = entry_after(@entries[@entries.size - 1], @strata)
+  prove follows(entry, @entries[@entries.size - 1])
+  @entries.push(entry)
+}
+
+// Returns the entry for layers that have come to be as `strata` are since `previous`.
+pub fn entry_after(previous: Entry, strata: [Stratum]) -> Entry {
+  require previous.layers.size == strata.size
+  claim adds_up(result) and describes(result, strata)
+  claim every at in 0..strata.size {
+    result.layers[at].change == result.layers[at].total - previous.layers[at].total
+  }
+
+  // However many layers were rounded, the surface is right to the nearest millimeter.
+  claim -500 <= strata.sum(stratum => stratum.total()) - result.surface.total * 1000 < 500
+
+  totals = rounding.share_out(
+    strata.map(stratum => stratum.total()),
+    previous.layers.map(share => share.total),
+  )
+
+  var surface = Share {}, layers = List<Share>()
+  for at, stratum in strata {
+    share = Share {
+      change: totals[at] - previous.layers[at].total,
+      total: totals[at],
+      permanent: stratum.permanent() / 1000,
+    }
+
+    layers.push(share)
+    surface.change += share.change
+    surface.total += share.total
+    surface.permanent += share.permanent
+  }
+
+  Entry { surface, layers }
+}
