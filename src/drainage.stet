@@ -23,7 +23,7 @@ pub type Column {
   slices: List<Slice>,
   // For each slice, the part of the load that its trapped water still carries.
   lags: List<F64>,
-  load: Load = 0,
+  pub readonly load: Load = 0,
 }
 
 // Returns a column that's at rest.
@@ -111,3 +111,5 @@ pub fn Column.loads(self, layer_index: Size) -> SliceLoads {
 
   loads
 }
+
+pub fn Column.is_at_rest(self) -> Bool { @lags.all(lag => lag == 0) }
