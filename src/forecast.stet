@@ -1,8 +1,9 @@
 // Runs one scenario's water levels through the borehole.
 import ./account { Account }
 import ./drainage { Column }
+import ./fit { Fit }
 import ./stratum { Load, Stratum, load_per_centimeter }
-import ./study { Depth, Study }
+import ./study { Depth, Study, Year }
 
 const steps_per_year = 12
 
@@ -20,20 +21,33 @@ pub data Remainder {
 pub data Outlook { surface: Remainder, layers: List<Remainder> }
 
 // `depths` and the account have an item for each year from the table's first to its last.
-pub data Forecast { depths: List<Depth>, account: Account, outlook: Outlook }
+pub data Forecast {
+  first_year: Year,
+  depths: List<Depth>,
+  account: Account,
+  outlook: Outlook,
+  fit: Fit?,
+}
 
 // Returns none if the study has no years.
 pub fn run(study: Study, scenario: Size) -> Forecast? {
+  first_year = try study.readings.first()?.year
   depths = study.yearly_depths(scenario)
-  start = try depths.first()
   var column = Column.new(study.layers), account = Account.new(study.layers)
   for depth in depths[1..] {
-    column.advance(1, steps_per_year, Load((depth - start).units * load_per_centimeter))
+    column.advance(1, steps_per_year, Load((depth - depths[0]).units * load_per_centimeter))
     account.add_year(List.filled_by(study.layers.size, index => column.loads(index)))
   }
 
   outlook = look_ahead(column, account)
-  Forecast { depths, account, outlook }
+  sinking = account.entries.map(entry => entry.surface.total)
+  Forecast {
+    first_year,
+    depths,
+    account,
+    outlook,
+    fit: fit.judge(study.readings, first_year, sinking),
+  }
 }
 
 // Each layer's squeeze in micrometers, some years after the last.

@@ -1,5 +1,4 @@
 import ./layer { Layer }
-import ./study { Year }
 
 const clay = Layer.typical(:clay)
 const sand = Layer.typical(:sand)
@@ -42,6 +41,17 @@ test "little rebounds when the water returns" {
 test "the middle of a clay goes on compacting after the water has returned" {
   entries = forecast_of([clay], [(0, 0), (1, 10), (2, 0), (3, 0)]).account.entries
   expect entries[3].surface.permanent > entries[2].surface.permanent
+}
+
+test "a scenario is judged by the years that were measured" {
+  var study = Study.new()
+  study.layers = [sand]
+  study.set_depth(study.add_year(1990), 0, 0)
+  study.set_depth(study.add_year(2010), 0, 100)
+  study.set_measured(study.add_year(2000), 45)
+
+  // By 2000 the water is down 50 m, and the sand has lost 49 mm.
+  expect run(study, 0)?.fit == Fit { years: 1, misses: 4, squares: 16 }
 }
 
 test "a layer that's squeezed by over a quarter is pointed out" {

@@ -1,0 +1,49 @@
+// How well a scenario's sinking matches the measurements.
+import ./study { Reading }
+
+pub data Fit {
+  // How many years have a measurement.
+  years: Size,
+  // Over those years, the sum of calculated less measured millimeters, and of its square.
+  misses: i128,
+  squares: i128,
+}
+
+// `sinking` has the surface's total for each year from `first_year` on. Returns none if nothing
+// was measured.
+pub fn judge(readings: [Reading], first_year: Int, sinking: [Int]) -> Fit? {
+  require every reading in readings { 0 <= reading.year - first_year < sinking.size }
+
+  // Every measurement counts, even one of 0, and a year without one doesn't.
+  claim (result is none) == readings.all(reading => reading.measured is none)
+  claim if result is some(fit) {
+    fit.years == readings.count(reading => reading.measured is not none)
+      and fit.misses == readings.sum(reading => miss(reading, first_year, sinking))
+      and fit.squares == readings.sum(reading => square(miss(reading, first_year, sinking)))
+  }
+
+  var fit = Fit { years: 0, misses: 0, squares: 0 }
+  for reading in readings {
+    measured = reading.measured else continue
+    difference = i128(sinking[reading.year - first_year]) - measured
+    fit.years += 1
+    fit.misses += difference
+    fit.squares += difference * difference
+  }
+
+  if fit.years == 0 { none } else { fit }
+}
+
+spec fn miss(reading: Reading, first_year: Int, sinking: [Int]) -> Int {
+  measured = reading.measured else return 0
+  calculated = sinking.get(reading.year - first_year) else return 0
+  calculated - measured
+}
+
+spec fn square(number: Int) -> Int { number * number }
+
+// Returns the root mean square of the misses, in millimeters.
+pub fn Fit.typical_miss(self) -> F64 { (F64(@squares) / F64(@years)).sqrt() }
+
+// Returns the mean of the misses, which is positive if the scenario sinks too far.
+pub fn Fit.bias(self) -> F64 { F64(@misses) / F64(@years) }
