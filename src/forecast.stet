@@ -105,3 +105,5 @@ pub fn Forecast.overstrained_layer(self) -> Size? {
 
   none
 }
+
+pub fn Forecast.last_year(self) -> Int { @first_year + @depths.size - 1 }

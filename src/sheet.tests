@@ -26,4 +26,7 @@ test "the table scrolls to the cursor, and the first column stays" {
   expect ui.highlighted_text(frame).trim() == "49:5"
 }
 
-test "it can be drawn in any room" { _ = frame_after("\x1b[6~\x1b[C", (each(0..12), each(0..5))) }
+test "in any room, a cell is shown whole or not at all" {
+  words = frame_after("\x1b[6~\x1b[C", (each(0..12), each(0..5))).text().words().list()
+  expect words.all(word => not word.contains(":") or word.cut(':').1?.get(0) is some('0'..='5'))
+}

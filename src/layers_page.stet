@@ -1,0 +1,95 @@
+// The table of layers, above what each of them contributes.
+import extra/term_ui as ui
+import ./account { Share }
+import ./app { App }
+import ./fields { LayerField }
+import ./forecast { Forecast, Remainder }
+import ./layer { Layer }
+import ./palette
+import ./sheet { Cell, Cursor, Heading, Sheet }
+
+const bar_width = 14
+
+pub fn show(state: App) {
+  layers = state.study().layers
+  ui.panel("Borehole", height: :fill, padding: (1, 0), () => {
+    headings = LayerField.all.map(field => {
+      Heading { top: field.title, bottom: field.unit, is_text: field is :label | :soil }
+    })
+
+    Sheet { headings, rows: layers.size, cursor: state.layer_cursor }.show(row => {
+      LayerField.all.map(field => input_cell(layers[row], field))
+    })
+  })
+
+  if state.forecast() is some(found) {
+    contributions(found, layers, state.layer_cursor.row)
+  } else {
+    ui.text(" Add some years on the Water page, to see what each layer does.")
+  }
+}
+
+pub fn handle_keys(edit state: App) {
+  rows = state.study().layers.size
+  sheet.steer(edit state.layer_cursor, rows, LayerField.all.size)
+}
+
+fn input_cell(layer: Layer, field: LayerField) -> Cell {
+  if not field.applies_to(layer) { return Cell { text: "–", style: palette.muted } }
+  if field is :label | :soil {
+    return Cell { text: sheet.short(field.text(layer)), style: palette.soil(layer.soil) }
+  }
+
+  Cell { text: field.text(layer) }
+}
+
+fn contributions(found: Forecast, layers: [Layer], row: Size) {
+  last = found.account.latest()
+  largest = last.layers.map(share => max(share.total, share.permanent)).max() else 0
+  totals = [Cell { text: "Surface", style: palette.strong }]
+    + figures(last.surface, found.outlook.surface).map(text => Cell { text, style: palette.strong })
+    + [Cell { text: "" }]
+  headings: List<Heading> = [
+    Heading { top: "Layer", is_text: true },
+    Heading { top: "Total", bottom: "mm" },
+    Heading { top: "Permanent", bottom: "mm" },
+    Heading { top: "Elastic", bottom: "mm" },
+    Heading { top: "To come", bottom: "mm" },
+    Heading { top: "90% in", bottom: "years" },
+    Heading { top: "█ permanent", bottom: "░ elastic", is_text: true, style: palette.muted },
+  ]
+
+  title = "Sinking by {found.last_year()}, and what's to come if the water then stays put"
+  ui.panel(title, height: :fill, padding: (1, 0), () => {
+    Sheet { headings, rows: layers.size, cursor: Cursor { row }, totals }.show(at => {
+      style = palette.soil(layers[at].soil)
+      [Cell { text: sheet.short(layers[at].name), style }]
+        + figures(last.layers[at], found.outlook.layers[at]).map(text => Cell { text })
+        + [Cell { text: bar(last.layers[at], largest), style }]
+    })
+  })
+}
+
+fn figures(share: Share, remainder: Remainder) -> List<Text> {
+  [
+    "{share.total}",
+    "{share.permanent}",
+    "{share.total - share.permanent}",
+    "{remainder.millimeters}",
+    duration(remainder),
+  ]
+}
+
+fn duration(remainder: Remainder) -> Text {
+  if remainder.millimeters == 0 { return "–" }
+  if remainder.years < 1 { return "<1" }
+  if remainder.years > 9999 { ">9999" } else { remainder.years.to_fixed(0) }
+}
+
+fn bar(share: Share, largest: Int) -> Text {
+  if largest <= 0 { return "" }
+
+  permanent = (share.permanent * bar_width).ceil_div(largest)
+  total = (share.total * bar_width).ceil_div(largest)
+  "█".repeat(permanent) + "░".repeat(max(total - permanent, 0))
+}
