@@ -1,15 +1,24 @@
 // The state of the interface, and what the student can do to it. It draws nothing.
-import ./fields { LayerField }
+import ./fields { LayerField, Target }
 import ./forecast { Forecast }
+import ./layer { Layer, Soil }
 import ./sheet { Cursor }
 import ./study { Study }
 import ./workbook { Workbook }
+
+// A value that's being typed.
+pub data Prompt { target: Target, draft: Text }
+
+// A message that lasts until the next key.
+pub type Notice = info(Text) | problem(Text)
 
 pub data App {
   book: Workbook,
   // The scenario whose results are shown.
   scenario: Size = 0,
   layer_cursor: Cursor = Cursor {},
+  prompt: Prompt? = none,
+  notice: Notice? = none,
 }
 
 pub fn App.new(take study: Study) -> App { App { book: Workbook.new(study) } }
@@ -23,4 +32,83 @@ pub fn App.layer_field(self) -> LayerField { LayerField.all[@layer_cursor.column
 
 pub fn App.step_scenario(edit self, step: Int) {
   @scenario = (@scenario + step).floor_mod(@study().scenarios.size)
+}
+
+// Asks for a value. The prompt starts with `typed`, or else with the present value.
+pub fn App.ask(edit self, target: Target, typed: Str? = none) {
+  if target is :layer(row, field) and not field.applies_to(@study().layers[row]) {
+    @notice = :problem("Sand springs all the way back, so only clay has this.")
+    return
+  }
+
+  @prompt = Prompt { target, draft: typed else target.text(@study()) }
+}
+
+// Closes the prompt if what it holds is accepted.
+pub fn App.answer(edit self) {
+  prompt = @prompt else return
+  if @set(prompt.target, prompt.draft) { @prompt = none }
+}
+
+// Returns false, and says why, if the text is refused.
+pub fn App.set(edit self, target: Target, text: Str) -> Bool {
+  var edited: Study = @study()
+  target.set(edit edited, text) catch refusal {
+    @notice = :problem(refusal.message)
+    return false
+  }
+
+  @book.commit(edited)
+  true
+}
+
+pub fn App.undo(edit self) {
+  @notice = :info(if @book.undo() { "Undone." } else { "There's nothing to undo." })
+  @keep_cursors_in_range()
+}
+
+pub fn App.redo(edit self) {
+  @notice = :info(if @book.redo() { "Redone." } else { "There's nothing to redo." })
+  @keep_cursors_in_range()
+}
+
+// Adds a layer below the cursor.
+pub fn App.add_layer(edit self, soil: Soil) {
+  row = min(@layer_cursor.row + 1, @study().layers.size)
+  @change(study => study.layers.insert(row, Layer.typical(soil)))
+  @layer_cursor.row = row
+}
+
+pub fn App.remove_layer(edit self) {
+  row = @layer_cursor.row
+  @notice = :info("Removed {@study().layers[row].name}. Press u to undo.")
+  @change(study => { _ = study.layers.remove(row) })
+}
+
+// Moves the cursor's layer up by -1 or down by 1.
+pub fn App.move_layer(edit self, step: Int) {
+  from = @layer_cursor.row
+  to = from + step
+  if not 0 <= to < @study().layers.size { return }
+
+  @change(study => study.layers.swap(from, to))
+  @layer_cursor.row = to
+}
+
+pub fn App.switch_soil(edit self) {
+  row = @layer_cursor.row
+  soil: Soil = if @study().layers[row].soil is :sand { :clay } else { :sand }
+  @change(study => study.layers[row].soil = soil)
+  @notice = :info("It's {soil.name} now. Check that its stiffness and drainage suit that.")
+}
+
+fn App.change(edit self, apply: fn(edit Study)) {
+  var edited: Study = @study()
+  apply(edit edited)
+  @book.commit(edited)
+  @keep_cursors_in_range()
+}
+
+fn App.keep_cursors_in_range(edit self) {
+  @layer_cursor = @layer_cursor.within(@study().layers.size, LayerField.all.size)
 }

@@ -1,5 +1,10 @@
 // The cells that a student can edit, and how each is written.
-import ./layer { Layer }
+import unicode
+import ./layer {
+  Drainage, Layer, Meters, Name, Percent, Preload, Soil, Stiffness, Thickness, Megapascals,
+  SquareMetersPerYear,
+}
+import ./study { Study }
 
 pub table LayerField | title: Str  | unit: Str | meaning: Str {
   label              | "Layer"     | ""        | "The layer's name. The top row is at the surface."
@@ -24,5 +29,64 @@ pub fn LayerField.text(self, layer: Layer) -> Text {
     :drainage => layer.drainage.text().without_trailing_zeros()
     :rebound => "{layer.rebound}"
     :preload => layer.preload.text().without_trailing_zeros()
+  }
+}
+
+// Why what was typed can't be used.
+pub data Refusal { message: Text }
+
+// Something that the student can type a value for.
+pub type Target = | layer(row: Size, field: LayerField)
+
+pub fn Target.question(self) -> Text {
+  match self {
+    :layer(_, field) if field.unit.is_empty() => field.title
+    :layer(_, field) => "{field.title} ({field.unit})"
+  }
+}
+
+// Returns the present value, as it would be typed.
+pub fn Target.text(self, study: Study) -> Text {
+  match self {
+    :layer(row, field) => field.text(study.layers[row])
+  }
+}
+
+// Puts what was typed in the study, or fails with a Refusal.
+pub fn Target.set(self, edit study: Study, typed: Str) {
+  text = unicode.trim(typed)
+  match self {
+    :layer(row, field) => set_in_layer(edit study.layers[row], field, text)
+  }
+}
+
+fn set_in_layer(edit layer: Layer, field: LayerField, text: Str) {
+  match field {
+    :label => layer.name = read_name(text)
+    :soil => layer.soil = Soil.from_name(text) else fail Refusal { message: "Type sand or clay." }
+    :thickness => layer.thickness = Thickness(read_decimal<Meters>(text, 0.01, 1000))
+    :stiffness => layer.stiffness = Stiffness(read_decimal<Megapascals>(text, 0.1, 100_000))
+    :drainage =>
+      layer.drainage = Drainage(read_decimal<SquareMetersPerYear>(text, 0.001, 1_000_000))
+    :rebound => layer.rebound = Percent(read_whole(text, 0, 100))
+    :preload => layer.preload = Preload(read_decimal<Meters>(text, 0, 1000))
+  }
+}
+
+fn read_name(text: Str) -> Name {
+  if text.is_blank() { fail Refusal { message: "Type a name." } }
+  Name(text)
+}
+
+fn read_whole(text: Str, low: Int, high: Int) -> Int {
+  if text.to_int() is some(number) and low <= number <= high { return number }
+  fail Refusal { message: "Type a whole number from {low} to {high}." }
+}
+
+fn read_decimal<D: Decimal>(text: Str, low: D, high: D) -> D {
+  if D.read(text) is some(number) and low.units <= number.units <= high.units { return number }
+  range = "{low.text().without_trailing_zeros()} to {high.text().without_trailing_zeros()}"
+  fail Refusal {
+    message: "Type a number from {range}, with at most {D.places} digits after the point.",
   }
 }

@@ -6,6 +6,7 @@ import ./fields { LayerField }
 import ./forecast { Forecast, Remainder }
 import ./layer { Layer }
 import ./palette
+import ./prompt
 import ./sheet { Cell, Cursor, Heading, Sheet }
 
 const bar_width = 14
@@ -32,6 +33,29 @@ pub fn show(state: App) {
 pub fn handle_keys(edit state: App) {
   rows = state.study().layers.size
   sheet.steer(edit state.layer_cursor, rows, LayerField.all.size)
+  if rows > 0 {
+    field = state.layer_field()
+    if field is not :soil {
+      prompt.open_on_keys(edit state, :layer(state.layer_cursor.row, field))
+    } else if ui.is_pressed(:enter, help: "switch") {
+      state.switch_soil()
+    }
+  }
+
+  if ui.is_pressed(:char('c'), help: "+clay") { state.add_layer(:clay) }
+  if ui.is_pressed(:char('s'), help: "+sand") { state.add_layer(:sand) }
+  if rows > 0 and ui.is_pressed(:char('d'), help: "delete") { state.remove_layer() }
+  if rows > 0 and ui.is_pressed(:char('<')) { state.move_layer(-1) }
+  if rows > 0 and ui.is_pressed(:char('>')) { state.move_layer(1) }
+}
+
+// Returns what the cell at the cursor means.
+pub fn hint(state: App) -> Str {
+  if state.study().layers.is_empty() {
+    return "Press c for a layer of clay, or s for sand. Start at the surface."
+  }
+
+  state.layer_field().meaning
 }
 
 fn input_cell(layer: Layer, field: LayerField) -> Cell {

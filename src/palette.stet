@@ -4,6 +4,7 @@ import ./layer { Soil }
 
 pub const muted = Style { dim: true }
 pub const strong = Style { bold: true }
+pub const alarm = Style { color: :red, bold: true }
 
 const scenario_colors: [Color; 6] = [:red, :cyan, :green, :magenta, :yellow, :blue]
 

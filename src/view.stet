@@ -3,15 +3,40 @@ import extra/term_ui as ui
 import ./app { App }
 import ./layers_page
 import ./palette
+import ./prompt
 import ./sheet
 
 // This runs again after every key, so the state only changes inside a handler.
 pub fn show(edit state: App) {
+  ui.intercept_keys(_ => {
+    state.notice = none
+    false
+  })
+
   title_bar(state)
   layers_page.show(state)
-  ui.label(state.layer_field().meaning, style: palette.muted)
+  status_line(state)
+  if state.prompt is not none { return prompt.show(edit state) }
+
   handle_keys(edit state)
   ui.key_help()
+}
+
+fn status_line(state: App) {
+  if state.notice is some(notice) {
+    return match notice {
+      :info(text) => ui.label(text)
+      :problem(text) => ui.label(text, style: palette.alarm)
+    }
+  }
+
+  if state.forecast() is some(found) and found.overstrained_layer() is some(index) {
+    name = sheet.short(state.study().layers[index].name)
+    warning = "{name} changes by over a quarter of its thickness: too much to trust."
+    return ui.label(warning, style: palette.alarm)
+  }
+
+  ui.label(layers_page.hint(state), style: palette.muted)
 }
 
 fn title_bar(state: App) {
@@ -27,5 +52,7 @@ fn handle_keys(edit state: App) {
   layers_page.handle_keys(edit state)
   if ui.is_pressed(:char('[')) { state.step_scenario(-1) }
   if ui.is_pressed(:char(']'), help: "scenario") { state.step_scenario(1) }
+  if ui.is_pressed(:char('u'), help: "undo") { state.undo() }
+  if ui.is_pressed(:char('U')) { state.redo() }
   if ui.is_pressed(:char('q'), help: "quit") { ui.quit() }
 }

@@ -43,3 +43,53 @@ test "the line at the bottom explains the cell" {
   screen.press(down + right.repeat(3))
   expect screen.shows("Stiffness under a new load.")
 }
+
+test "typing a number replaces a cell, and the results follow" {
+  var screen = Screen.new(example.jakarta())
+  screen.press(down + right.repeat(2) + "24")
+  expect screen.shows("Thickness (m): 24") and screen.shows("Upper sand 98 0 98")
+
+  screen.press("\r")
+  expect screen.shows("Upper sand sand 24 80") and screen.shows("Upper sand 197 0 197")
+  screen.press("u")
+  expect screen.shows("Upper sand 98 0 98")
+  screen.press("U")
+  expect screen.shows("Upper sand 197 0 197")
+}
+
+test "a value that's refused stays to be corrected, and Esc leaves the cell as it was" {
+  var screen = Screen.new(example.jakarta())
+  screen.press(right.repeat(2) + "-3\r")
+  expect screen.shows("Type a number from 0.01 to 1000") and screen.shows("Thickness (m): -3")
+  screen.press("\x1b")
+  expect screen.state.prompt is none and screen.state.study() == example.jakarta()
+}
+
+test "letters in a name aren't commands" {
+  var screen = Screen.new(example.jakarta())
+  screen.press("\r\x15quicksand\r")
+  expect screen.shows("quicksand clay 14") and not screen.session.has_quit()
+}
+
+test "layers are added, moved, switched and deleted" {
+  var screen = Screen.new(Study.new())
+  screen.press("d<\r")
+  expect screen.shows("Press c for a layer of clay")
+
+  screen.press("css<<<")
+  expect screen.state.study().layers.map(layer => layer.soil) == [:sand, :clay, :sand]
+  screen.press(right + "\r" + down + down + "d")
+  expect screen.state.study().layers.map(layer => layer.soil) == [:clay, :clay]
+}
+
+test "sand has no rebound to edit" {
+  var screen = Screen.new(example.jakarta())
+  screen.press(down + right.repeat(5) + "5")
+  expect screen.state.prompt is none and screen.shows("only clay has this")
+}
+
+test "a squeeze that no soil could take gets a warning" {
+  var screen = Screen.new(example.jakarta())
+  screen.press(right.repeat(3) + "0.5\r")
+  expect screen.shows("Marine clay changes by over a quarter of its thickness")
+}
