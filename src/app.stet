@@ -12,11 +12,21 @@ pub data Prompt { target: Target, draft: Text }
 // A message that lasts until the next key.
 pub type Notice = info(Text) | problem(Text)
 
+pub table Page | title: Str {
+  layers       | "Layers"
+  water        | "Water"
+}
+
+// The second table has the year and the measurement, and then a column for each scenario.
+pub const first_scenario_column = 2
+
 pub data App {
   book: Workbook,
+  page: Page = :layers,
   // The scenario whose results are shown.
   scenario: Size = 0,
   layer_cursor: Cursor = Cursor {},
+  water_cursor: Cursor = Cursor {},
   prompt: Prompt? = none,
   notice: Notice? = none,
 }
@@ -30,8 +40,38 @@ pub fn App.forecast(self) -> read Forecast? { @book.forecasts.get(@scenario) }
 
 pub fn App.layer_field(self) -> LayerField { LayerField.all[@layer_cursor.column] }
 
+pub fn App.water_columns(self) -> Size { first_scenario_column + @study().scenarios.size }
+
+// Returns the cell at the second table's cursor, or none if that table is empty.
+pub fn App.water_target(self) -> Target? {
+  row = @water_cursor.row
+  if @study().readings.is_empty() { return none }
+  match @water_cursor.column {
+    0 => :year(row)
+    1 => :measured(row)
+    else => :depth(row, @water_cursor.column - first_scenario_column)
+  }
+}
+
+pub fn App.step_page(edit self, step: Int) {
+  @page = Page.all[(Int(@page) + step).floor_mod(Page.all.size)]
+}
+
 pub fn App.step_scenario(edit self, step: Int) {
-  @scenario = (@scenario + step).floor_mod(@study().scenarios.size)
+  @select_scenario((@scenario + step).floor_mod(@study().scenarios.size))
+}
+
+// The second table's cursor is never in the column of a scenario other than the one that's shown.
+pub fn App.select_scenario(edit self, scenario: Size) {
+  @scenario = scenario
+  if @water_cursor.column >= first_scenario_column {
+    @water_cursor.column = first_scenario_column + scenario
+  }
+}
+
+pub fn App.move_water_cursor(edit self, cursor: Cursor) {
+  @water_cursor = cursor
+  if cursor.column >= first_scenario_column { @scenario = cursor.column - first_scenario_column }
 }
 
 // Asks for a value. The prompt starts with `typed`, or else with the present value.
@@ -53,12 +93,17 @@ pub fn App.answer(edit self) {
 // Returns false, and says why, if the text is refused.
 pub fn App.set(edit self, target: Target, text: Str) -> Bool {
   var edited: Study = @study()
-  target.set(edit edited, text) catch refusal {
+  moved_to = target.set(edit edited, text) catch refusal {
     @notice = :problem(refusal.message)
     return false
   }
 
   @book.commit(edited)
+  if moved_to is some(row) { @water_cursor.row = row }
+  if target is :new_scenario(_) {
+    @move_water_cursor(Cursor { ..@water_cursor, column: @water_columns() - 1 })
+  }
+
   true
 }
 
@@ -102,6 +147,23 @@ pub fn App.switch_soil(edit self) {
   @notice = :info("It's {soil.name} now. Check that its stiffness and drainage suit that.")
 }
 
+pub fn App.remove_year(edit self) {
+  row = @water_cursor.row
+  @notice = :info("Removed {@study().readings[row].year}. Press u to undo.")
+  @change(study => study.remove_year(row))
+}
+
+pub fn App.remove_scenario(edit self) {
+  if @study().scenarios.size == 1 {
+    @notice = :problem("A study needs at least one scenario.")
+    return
+  }
+
+  scenario = @scenario
+  @notice = :info("Removed {@study().scenarios[scenario]}. Press u to undo.")
+  @change(study => study.remove_scenario(scenario))
+}
+
 fn App.change(edit self, apply: fn(edit Study)) {
   var edited: Study = @study()
   apply(edit edited)
@@ -111,4 +173,6 @@ fn App.change(edit self, apply: fn(edit Study)) {
 
 fn App.keep_cursors_in_range(edit self) {
   @layer_cursor = @layer_cursor.within(@study().layers.size, LayerField.all.size)
+  @water_cursor = @water_cursor.within(@study().readings.size, @water_columns())
+  @select_scenario(min(@scenario, @study().scenarios.size - 1))
 }

@@ -4,7 +4,7 @@ import ./layer {
   Drainage, Layer, Meters, Name, Percent, Preload, Soil, Stiffness, Thickness, Megapascals,
   SquareMetersPerYear,
 }
-import ./study { Study }
+import ./study { Depth, Sinking, Study, Year }
 
 pub table LayerField | title: Str  | unit: Str | meaning: Str {
   label              | "Layer"     | ""        | "The layer's name. The top row is at the surface."
@@ -36,12 +36,25 @@ pub fn LayerField.text(self, layer: Layer) -> Text {
 pub data Refusal { message: Text }
 
 // Something that the student can type a value for.
-pub type Target = | layer(row: Size, field: LayerField)
+pub type Target =
+  | layer(row: Size, field: LayerField)
+  | year(row: Size)
+  | measured(row: Size)
+  | depth(row: Size, scenario: Size)
+  | scenario_name(scenario: Size)
+  | new_year
+  | new_scenario(original: Size)
 
 pub fn Target.question(self) -> Text {
   match self {
     :layer(_, field) if field.unit.is_empty() => field.title
     :layer(_, field) => "{field.title} ({field.unit})"
+    :year(_) => "Year"
+    :measured(_) => "Measured sinking (mm)"
+    :depth(_, _) => "Water depth (m)"
+    :scenario_name(_) => "Scenario"
+    :new_year => "New year"
+    :new_scenario(_) => "New scenario"
   }
 }
 
@@ -49,15 +62,61 @@ pub fn Target.question(self) -> Text {
 pub fn Target.text(self, study: Study) -> Text {
   match self {
     :layer(row, field) => field.text(study.layers[row])
+    :year(row) => "{study.readings[row].year}"
+    :measured(row) => study.readings[row].measured.map(sinking => "{sinking}") else ""
+    :depth(row, scenario) => {
+      depth = study.readings[row].depths[scenario] else return ""
+      depth.text().without_trailing_zeros()
+    }
+    :scenario_name(scenario) => study.scenarios[scenario]
+    :new_year | :new_scenario(_) => ""
   }
 }
 
-// Puts what was typed in the study, or fails with a Refusal.
-pub fn Target.set(self, edit study: Study, typed: Str) {
+// Puts what was typed in the study, or fails with a Refusal. For a year, it returns the row that
+// the year is now in.
+pub fn Target.set(self, edit study: Study, typed: Str) -> Size? {
   text = unicode.trim(typed)
   match self {
     :layer(row, field) => set_in_layer(edit study.layers[row], field, text)
+    :year(row) => return place_year(edit study, row, text)
+    :new_year => return place_year(edit study, none, text)
+    :measured(row) => study.set_measured(row, read_sinking(text))
+    :depth(row, scenario) => study.set_depth(row, scenario, read_depth(text))
+    :scenario_name(scenario) => {
+      if text != study.scenarios[scenario] {
+        study.rename_scenario(scenario, read_unused_name(study, text))
+      }
+    }
+    :new_scenario(original) => study.copy_scenario(original, read_unused_name(study, text))
   }
+
+  none
+}
+
+fn place_year(edit study: Study, row: Size?, text: Str) -> Size {
+  year = Year(read_whole(text, 0, 9999))
+  (if row is some(moved) { study.change_year(moved, year) } else { study.add_year(year) }) catch _ {
+    fail Refusal { message: "The table already has {year}." }
+  }
+}
+
+fn read_sinking(text: Str) -> Sinking? {
+  if text.is_empty() { none } else { Sinking(read_whole(text, -1_000_000, 1_000_000)) }
+}
+
+fn read_depth(text: Str) -> Depth? {
+  if text.is_empty() { none } else { Depth(read_decimal<Meters>(text, -1000, 1000)) }
+}
+
+// The saved account tells scenarios apart by their names.
+fn read_unused_name(study: Study, text: Str) -> Name {
+  name = read_name(text)
+  if study.scenarios.has(name) {
+    fail Refusal { message: "A scenario already has that name." }
+  }
+
+  name
 }
 
 fn set_in_layer(edit layer: Layer, field: LayerField, text: Str) {

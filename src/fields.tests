@@ -1,14 +1,16 @@
-fn with_one_clay() -> Study {
+fn small_study() -> Study {
   var study = Study.new()
   study.layers.push(Layer.typical(:clay))
+  for year in [1990, 2000] { _ = study.add_year(Year(year)) }
+  study.copy_scenario(0, "Refill")
   study
 }
 
 // Returns how the cell reads after this is typed, or none if it's refused.
 fn after_typing(target: Target, typed: Str) -> Text? {
-  var study = with_one_clay()
-  target.set(edit study, typed) catch _ {
-    expect study == with_one_clay()
+  var study = small_study()
+  _ = target.set(edit study, typed) catch _ {
+    expect study == small_study()
     return none
   }
 
@@ -36,4 +38,28 @@ test "a number is never rounded or guessed at" {
 test "a name can't be blank" {
   expect after_typing(:layer(0, :label), " \u{a0}") is none
   expect after_typing(:layer(0, :label), " Lempung biru ") == "Lempung biru"
+}
+
+test "the second table's numbers have their ranges too" {
+  (target, inside, outside) = each(
+    (Target.year(0), "0", "-1"),
+    (Target.year(1), "9999", "10000"),
+    (Target.measured(0), "-1000000", "-1000001"),
+    (Target.measured(0), "1000000", "1000001"),
+    (Target.depth(0, 1), "-1000", "-1000.01"),
+    (Target.depth(0, 1), "1000", "1000.01"),
+  )
+  expect after_typing(target, inside) == inside and after_typing(target, outside) is none
+}
+
+test "a measurement or a level can be blank, and a year can't" {
+  expect after_typing(:measured(0), "") == "" and after_typing(:depth(0, 0), " ") == ""
+  expect after_typing(:year(0), "") is none
+}
+
+test "no year or scenario is there twice" {
+  expect after_typing(:year(0), "2000") is none and after_typing(:new_year, "2000") is none
+  expect after_typing(:scenario_name(0), "Refill") is none
+  expect after_typing(:new_scenario(0), "Refill") is none
+  expect after_typing(:scenario_name(1), "Refill") == "Refill"
 }

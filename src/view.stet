@@ -1,10 +1,12 @@
 // The screen around each page, and the keys that work on all of them.
 import extra/term_ui as ui
-import ./app { App }
+import extra/tui { Style }
+import ./app { App, Page }
 import ./layers_page
 import ./palette
 import ./prompt
 import ./sheet
+import ./water_page
 
 // This runs again after every key, so the state only changes inside a handler.
 pub fn show(edit state: App) {
@@ -14,7 +16,11 @@ pub fn show(edit state: App) {
   })
 
   title_bar(state)
-  layers_page.show(state)
+  match state.page {
+    :layers => layers_page.show(state)
+    :water => water_page.show(state)
+  }
+
   status_line(state)
   if state.prompt is not none { return prompt.show(edit state) }
 
@@ -36,12 +42,21 @@ fn status_line(state: App) {
     return ui.label(warning, style: palette.alarm)
   }
 
-  ui.label(layers_page.hint(state), style: palette.muted)
+  hint = match state.page {
+    :layers => layers_page.hint(state)
+    :water => water_page.hint(state)
+  }
+
+  ui.label(hint, style: palette.muted)
 }
 
 fn title_bar(state: App) {
   ui.row(gap: 1, padding: (1, 0), () => {
     ui.label("Why the Ground Sinks", style: palette.strong)
+    for page in Page.all {
+      ui.label(" {page.title} ", style: Style { reverse: page == state.page })
+    }
+
     ui.spacer()
     name = sheet.short(state.study().scenarios[state.scenario])
     ui.label("[ {name} ]", style: palette.scenario(state.scenario))
@@ -49,9 +64,15 @@ fn title_bar(state: App) {
 }
 
 fn handle_keys(edit state: App) {
-  layers_page.handle_keys(edit state)
+  match state.page {
+    :layers => layers_page.handle_keys(edit state)
+    :water => water_page.handle_keys(edit state)
+  }
+
+  if ui.is_pressed(:tab, help: "page") { state.step_page(1) }
+  if ui.is_pressed(:tab, mods: :shift) { state.step_page(-1) }
   if ui.is_pressed(:char('[')) { state.step_scenario(-1) }
-  if ui.is_pressed(:char(']'), help: "scenario") { state.step_scenario(1) }
+  if ui.is_pressed(:char(']')) { state.step_scenario(1) }
   if ui.is_pressed(:char('u'), help: "undo") { state.undo() }
   if ui.is_pressed(:char('U')) { state.redo() }
   if ui.is_pressed(:char('q'), help: "quit") { ui.quit() }

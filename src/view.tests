@@ -93,3 +93,36 @@ test "a squeeze that no soil could take gets a warning" {
   screen.press(right.repeat(3) + "0.5\r")
   expect screen.shows("Marine clay changes by over a quarter of its thickness")
 }
+
+test "a study is entered from nothing" {
+  var screen = Screen.new(Study.new())
+  screen.press("c\ta2100\ra2000\r" + right.repeat(2) + "5\r" + down + "15\r" + "a2050\r")
+  expect screen.shows("2000 – 5") and screen.shows("2050 – ~10") and screen.shows("2100 – 15")
+  expect screen.state.water_cursor.row == 1
+
+  screen.press("\x1b[Z")
+  expect screen.shows("Sinking by 2100") and screen.shows("Surface 188 169 19 8")
+}
+
+test "a cell is blanked, and a year is changed or deleted" {
+  var screen = Screen.new(example.jakarta())
+  screen.press("\t" + down + right + "\x1b[3~" + right + "\x7f")
+  expect screen.shows("1982 – ~10.88 9 9")
+
+  screen.press("\x1b[D\x1b[D1999\r")
+  expect screen.shows("1999 – ~31.67 9 9") and screen.state.water_cursor.row == 3
+  screen.press("d")
+  expect screen.shows("Removed 1999") and not screen.shows("1999 –")
+}
+
+test "scenarios are copied, renamed and removed" {
+  var screen = Screen.new(example.jakarta())
+  screen.press("\t]nPiped\r4\r")
+  expect screen.shows("[ Piped ]") and screen.shows("1975 – 3 3 3 4")
+  screen.press("r water\r")
+  expect screen.state.study().scenarios[3] == "Piped water"
+
+  screen.press("xxxx")
+  expect screen.shows("at least one scenario")
+  expect screen.state.study().scenarios == ["Keep pumping"]
+}

@@ -1,0 +1,82 @@
+// The table of years, with what was measured and each scenario's water levels.
+import extra/term_ui as ui
+import extra/tui { Style }
+import ./app { App }
+import ./palette
+import ./prompt
+import ./sheet { Cell, Heading, Sheet }
+
+pub fn show(state: App) {
+  study = state.study()
+  var headings: List<Heading> = [Heading { top: "Year" }, Heading { top: "Measured", bottom: "mm" }]
+  for index, name in study.scenarios {
+    headings.push(Heading.named(name, Style {
+      ..palette.scenario(index),
+      bold: index == state.scenario,
+    }))
+  }
+
+  ui.panel("Sinking, and meters down to the water", height: :fill, padding: (1, 0), () => {
+    Sheet { headings, rows: study.readings.size, cursor: state.water_cursor }.show(row => {
+      cells(state, row)
+    })
+  })
+}
+
+fn cells(state: App, row: Size) -> List<Cell> {
+  reading = state.study().readings[row]
+  var line: List<Cell> = [Cell { text: "{reading.year}" }]
+  line.push(
+    if reading.measured is some(sinking) {
+      Cell { text: "{sinking}" }
+    } else {
+      Cell { text: "–", style: palette.muted }
+    }
+  )
+
+  for scenario, forecast in state.book.forecasts.value {
+    depth = forecast.depths[reading.year - forecast.first_year].text().without_trailing_zeros()
+    line.push(
+      if reading.depths[scenario] is none {
+        Cell { text: "~{depth}", style: palette.muted }
+      } else {
+        Cell { text: depth }
+      }
+    )
+  }
+
+  line
+}
+
+pub fn handle_keys(edit state: App) {
+  var cursor = copy state.water_cursor
+  sheet.steer(edit cursor, state.study().readings.size, state.water_columns())
+  state.move_water_cursor(cursor)
+
+  if state.water_target() is some(target) {
+    prompt.open_on_keys(edit state, target)
+    if target is not :year(_) and (ui.is_pressed(:delete) or ui.is_pressed(:backspace)) {
+      _ = state.set(target, "")
+    }
+  }
+
+  if ui.is_pressed(:char('a'), help: "+year") { state.ask(:new_year) }
+  if ui.is_pressed(:char('n'), help: "+scenario") { state.ask(:new_scenario(state.scenario)) }
+  if state.water_target() is not none and ui.is_pressed(:char('d'), help: "delete") {
+    state.remove_year()
+  }
+
+  if ui.is_pressed(:char('r')) { state.ask(:scenario_name(state.scenario)) }
+  if ui.is_pressed(:char('x')) { state.remove_scenario() }
+}
+
+// Returns what the cell at the cursor means.
+pub fn hint(state: App) -> Str {
+  match state.water_target() {
+    none => "Press a to add a year. The ground is taken to be at rest in the first."
+    some(:year(_)) => "Skip any years you like. Add one in the future to see what's ahead."
+    some(:measured(_)) =>
+      "Total sinking since the first year. Del blanks it, and the fit leaves it out."
+    else => "Meters down to the water. Del blanks it, and ~ marks a level that's filled in."
+  }
+}
