@@ -3,7 +3,7 @@
 import extra/term_ui as ui
 import extra/tui { Frame, Style }
 
-const gap = 2
+pub const gap = 2
 const heading_rows = 2
 const page_rows = 10
 const max_name_width = 16
@@ -38,6 +38,8 @@ pub fn Heading.named(name: Str, style: Style) -> Heading {
   (first, rest) = name.trim().cut(' ')
   Heading { top: short(first), bottom: short(rest else ""), style }
 }
+
+pub fn Heading.width(self) -> Size { max(tui.display_width(@top), tui.display_width(@bottom)) }
 
 // Returns the nearest cell that a table of this size has.
 pub fn Cursor.within(self, rows: Size, columns: Size) -> Cursor {

@@ -126,3 +126,11 @@ test "scenarios are copied, renamed and removed" {
   expect screen.shows("at least one scenario")
   expect screen.state.study().scenarios == ["Keep pumping"]
 }
+
+test "the charts give way when the table needs their room" {
+  var screen = Screen.new(example.jakarta())
+  screen.press("\t")
+  expect screen.shows("Water, m below ground") and screen.shows("●")
+  screen.press("nA\rnB\r")
+  expect screen.shows("1975 – 3 3 3 3 3") and not screen.shows("●")
+}

@@ -3,24 +3,42 @@ import extra/term_ui as ui
 import extra/tui { Style }
 import ./app { App }
 import ./palette
+import ./plots
 import ./prompt
 import ./sheet { Cell, Heading, Sheet }
 
+// The table's border, its arrows, and its first two columns.
+const fixed_width = 19
+const usual_depth_width = 7
+const min_chart_width = 24
+
+// The charts get the room that the table doesn't need.
 pub fn show(state: App) {
   study = state.study()
-  var headings: List<Heading> = [Heading { top: "Year" }, Heading { top: "Measured", bottom: "mm" }]
-  for index, name in study.scenarios {
-    headings.push(Heading.named(name, Style {
-      ..palette.scenario(index),
-      bold: index == state.scenario,
-    }))
-  }
-
-  ui.panel("Sinking, and meters down to the water", height: :fill, padding: (1, 0), () => {
-    Sheet { headings, rows: study.readings.size, cursor: state.water_cursor }.show(row => {
-      cells(state, row)
-    })
+  scenarios = List.filled_by(study.scenarios.size, index => {
+    style = Style { ..palette.scenario(index), bold: index == state.scenario }
+    Heading.named(study.scenarios[index], style)
   })
+
+  width =
+    fixed_width + scenarios.sum(heading => max(heading.width(), usual_depth_width) + sheet.gap)
+  headings = [Heading { top: "Year" }, Heading { top: "Measured", bottom: "mm" }] + scenarios
+  years = Sheet { headings, rows: study.readings.size, cursor: state.water_cursor }
+
+  ui.with_size((columns, _) => ui.row(height: :fill, () => {
+    has_charts = columns - width >= min_chart_width
+    table_width: ui.Length = if has_charts { :fixed(Size(width)) } else { :fill }
+    ui.panel("Sinking, and meters down to the water", width: table_width, padding: (1, 0), () => {
+      years.show(row => cells(state, row))
+    })
+
+    if has_charts {
+      ui.column(width: :fill, () => {
+        plots.water(state)
+        plots.sinking(state)
+      })
+    }
+  }))
 }
 
 fn cells(state: App, row: Size) -> List<Cell> {
