@@ -15,6 +15,7 @@ pub type Notice = info(Text) | problem(Text)
 pub table Page | title: Str {
   layers       | "Layers"
   water        | "Water"
+  compare      | "Compare"
 }
 
 // The second table has the year and the measurement, and then a column for each scenario.

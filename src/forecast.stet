@@ -107,3 +107,10 @@ pub fn Forecast.overstrained_layer(self) -> Size? {
 }
 
 pub fn Forecast.last_year(self) -> Int { @first_year + @depths.size - 1 }
+
+// Returns how far the surface has come back up from its lowest, in millimeters.
+pub fn Forecast.rebound(self) -> Int {
+  lowest =
+    @account.entries.map(entry => entry.surface.total).max() else panic("there's a first year")
+  lowest - @account.latest().surface.total
+}

@@ -35,7 +35,7 @@ test "a thick clay takes the textbook's time to do nine tenths of its sinking" {
 test "little rebounds when the water returns" {
   forecast = forecast_of([sand, clay], [(0, 0), (1, 10), (200, 10), (201, 0), (400, 0)])
   expect forecast.account.entries[200].surface.total == 206
-  expect forecast.account.latest().surface.total == 177
+  expect forecast.account.latest().surface.total == 177 and forecast.rebound() == 29
 }
 
 test "the middle of a clay goes on compacting after the water has returned" {

@@ -2,6 +2,7 @@
 import extra/term_ui as ui
 import extra/tui { Style }
 import ./app { App, Page }
+import ./compare_page
 import ./layers_page
 import ./palette
 import ./prompt
@@ -19,6 +20,7 @@ pub fn show(edit state: App) {
   match state.page {
     :layers => layers_page.show(state)
     :water => water_page.show(state)
+    :compare => compare_page.show(state)
   }
 
   status_line(state)
@@ -45,6 +47,7 @@ fn status_line(state: App) {
   hint = match state.page {
     :layers => layers_page.hint(state)
     :water => water_page.hint(state)
+    :compare => compare_page.hint(state)
   }
 
   ui.label(hint, style: palette.muted)
@@ -67,6 +70,7 @@ fn handle_keys(edit state: App) {
   match state.page {
     :layers => layers_page.handle_keys(edit state)
     :water => water_page.handle_keys(edit state)
+    :compare => compare_page.handle_keys(edit state)
   }
 
   if ui.is_pressed(:tab, help: "page") { state.step_page(1) }

@@ -134,3 +134,24 @@ test "the charts give way when the table needs their room" {
   screen.press("nA\rnB\r")
   expect screen.shows("1975 – 3 3 3 3 3") and not screen.shows("●")
 }
+
+// A sand that loses 0.981 mm for each meter, under water that falls in one scenario and returns in
+// the other.
+const small_study = "s\ta2000\r\x1b[C\x1b[C0\ra2001\r10\ra2002\r20\rnBack\r0\r"
+
+test "scenarios are judged by the measured years alone" {
+  var screen = Screen.new(Study.new())
+  screen.press(small_study + "\t")
+  expect screen.shows("No measurements to fit") and not screen.shows("best fit")
+  expect screen.shows("Scenario 1 – – 20 0 0") and screen.shows("Back – – 0 10 0")
+
+  screen.press("\x1b[Z\x1b[D\x1b[D3\r\t")
+  expect screen.shows("Fit to 1 measured year")
+  expect screen.shows("Scenario 1 17.0 17.0 20") and screen.shows("Back 3.0 -3.0 best fit 0")
+}
+
+test "scenarios that fit equally well are both the best" {
+  var screen = Screen.new(Study.new())
+  screen.press(small_study + "\x1b[D\x1b[D10\r\t")
+  expect screen.shows("Scenario 1 10.0 10.0 best fit") and screen.shows("Back 10.0 -10.0 best fit")
+}
