@@ -13,6 +13,20 @@ pub data Share {
   permanent: Int = 0,
 }
 
+pub table Measure | title: Str {
+  change          | "Sinking in each year, mm"
+  total           | "Sinking since the first year, mm"
+  permanent       | "Permanent compaction since the first year, mm"
+}
+
+pub fn Measure.of(self, share: Share) -> Int {
+  match self {
+    :change => share.change
+    :total => share.total
+    :permanent => share.permanent
+  }
+}
+
 // One year of the account.
 pub data Entry { surface: Share, layers: List<Share> }
 

@@ -1,4 +1,5 @@
 // The state of the interface, and what the student can do to it. It draws nothing.
+import ./account { Measure }
 import ./fields { LayerField, Target }
 import ./forecast { Forecast }
 import ./layer { Layer, Soil }
@@ -16,10 +17,14 @@ pub table Page | title: Str {
   layers       | "Layers"
   water        | "Water"
   compare      | "Compare"
+  account      | "Account"
 }
 
 // The second table has the year and the measurement, and then a column for each scenario.
 pub const first_scenario_column = 2
+
+// The account has the year, the water and the surface, and then a column for each layer.
+pub const account_lead_columns = 3
 
 pub data App {
   book: Workbook,
@@ -28,6 +33,8 @@ pub data App {
   scenario: Size = 0,
   layer_cursor: Cursor = Cursor {},
   water_cursor: Cursor = Cursor {},
+  account_cursor: Cursor = Cursor {},
+  measure: Measure = :change,
   prompt: Prompt? = none,
   notice: Notice? = none,
 }
@@ -52,6 +59,15 @@ pub fn App.water_target(self) -> Target? {
     1 => :measured(row)
     else => :depth(row, @water_cursor.column - first_scenario_column)
   }
+}
+
+// Returns the account's rows and columns.
+pub fn App.account_size(self) -> (Size, Size) {
+  (@forecast()?.depths.size else 0, account_lead_columns + @study().layers.size)
+}
+
+pub fn App.next_measure(edit self) {
+  @measure = Measure.all[(Int(@measure) + 1) % Measure.all.size]
 }
 
 pub fn App.step_page(edit self, step: Int) {
@@ -100,6 +116,7 @@ pub fn App.set(edit self, target: Target, text: Str) -> Bool {
   }
 
   @book.commit(edited)
+  @keep_cursors_in_range()
   if moved_to is some(row) { @water_cursor.row = row }
   if target is :new_scenario(_) {
     @move_water_cursor(Cursor { ..@water_cursor, column: @water_columns() - 1 })
@@ -176,4 +193,6 @@ fn App.keep_cursors_in_range(edit self) {
   @layer_cursor = @layer_cursor.within(@study().layers.size, LayerField.all.size)
   @water_cursor = @water_cursor.within(@study().readings.size, @water_columns())
   @select_scenario(min(@scenario, @study().scenarios.size - 1))
+  (rows, columns) = @account_size()
+  @account_cursor = @account_cursor.within(rows, columns)
 }

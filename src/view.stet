@@ -3,6 +3,7 @@ import extra/term_ui as ui
 import extra/tui { Style }
 import ./app { App, Page }
 import ./compare_page
+import ./account_page
 import ./layers_page
 import ./palette
 import ./prompt
@@ -21,6 +22,7 @@ pub fn show(edit state: App) {
     :layers => layers_page.show(state)
     :water => water_page.show(state)
     :compare => compare_page.show(state)
+    :account => account_page.show(state)
   }
 
   status_line(state)
@@ -48,6 +50,7 @@ fn status_line(state: App) {
     :layers => layers_page.hint(state)
     :water => water_page.hint(state)
     :compare => compare_page.hint(state)
+    :account => account_page.hint(state)
   }
 
   ui.label(hint, style: palette.muted)
@@ -71,6 +74,7 @@ fn handle_keys(edit state: App) {
     :layers => layers_page.handle_keys(edit state)
     :water => water_page.handle_keys(edit state)
     :compare => compare_page.handle_keys(edit state)
+    :account => account_page.handle_keys(edit state)
   }
 
   if ui.is_pressed(:tab, help: "page") { state.step_page(1) }

@@ -155,3 +155,32 @@ test "scenarios that fit equally well are both the best" {
   screen.press(small_study + "\x1b[D\x1b[D10\r\t")
   expect screen.shows("Scenario 1 10.0 10.0 best fit") and screen.shows("Back 10.0 -10.0 best fit")
 }
+
+// Returns the surface's and the layers' figures on each of the account's rows that's in view.
+fn Screen.account_rows(self) -> List<List<Int>> {
+  @text.lines().filter(line => line.contains(".") and line.starts_with("│")).map(line => {
+    line.replace("↑", " ").replace("↓", " ").words().filter_map(word => word.to_int())[1..]
+  })
+}
+
+test "on every row of the account, the layers on the screen add up to the surface" {
+  var screen = Screen.new(example.jakarta())
+  screen.press("\t\t\t" + "]".repeat(each(0..3)) + "v".repeat(each(0..3)))
+  for _ in 0..10 {
+    rows = screen.account_rows()
+    expect rows.size == 17 and rows.all(row => row.size == 7 and row[1..].sum() == row[0])
+    screen.press("\x1b[6~")
+  }
+
+  expect screen.shows("2070")
+}
+
+test "v turns the account from yearly to total to permanent" {
+  var screen = Screen.new(Study.new())
+  screen.press(small_study + "\t\t")
+  expect screen.shows("Sinking in each year") and screen.shows("2002 0.00 -10 -10")
+  screen.press("v")
+  expect screen.shows("2001 10.00 10 10") and screen.shows("2002 0.00 0 0")
+  screen.press("v")
+  expect screen.shows("Permanent compaction") and screen.shows("2001 10.00 0 0")
+}

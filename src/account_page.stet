@@ -1,0 +1,53 @@
+// One scenario's account, with a row for each year and a column for each layer.
+import extra/term_ui as ui
+import extra/tui { Style }
+import ./app { App, account_lead_columns }
+import ./forecast { Forecast }
+import ./palette
+import ./sheet { Cell, Heading, Sheet }
+
+pub fn show(state: App) {
+  ui.panel(state.measure.title, height: :fill, padding: (1, 0), () => {
+    found = state.forecast() else return
+    headings = [
+      Heading { top: "Year" },
+      Heading { top: "Water", bottom: "m" },
+      Heading { top: "Surface", bottom: "= sum" },
+    ]
+      + state.study().layers.map(layer => {
+        Heading.named(layer.name, Style { ..palette.soil(layer.soil), bold: true })
+      })
+
+    years = Sheet {
+      headings,
+      rows: found.depths.size,
+      cursor: state.account_cursor,
+      pinned_columns: account_lead_columns,
+    }
+
+    years.show(row => cells(state, found, row))
+  })
+}
+
+fn cells(state: App, found: Forecast, row: Size) -> List<Cell> {
+  entry = found.account.entries[row]
+  [
+    Cell { text: "{found.first_year + row}" },
+    Cell { text: found.depths[row].text(), style: palette.muted },
+    Cell { text: "{state.measure.of(entry.surface)}", style: palette.strong },
+  ] + entry.layers.map(share => Cell { text: "{state.measure.of(share)}" })
+}
+
+pub fn handle_keys(edit state: App) {
+  (rows, columns) = state.account_size()
+  sheet.steer(edit state.account_cursor, rows, columns)
+  if ui.is_pressed(:char('v'), help: "yearly, total or permanent") { state.next_measure() }
+}
+
+pub fn hint(state: App) -> Str {
+  if state.forecast() is none {
+    return "Add some years on the Water page, to get an account."
+  }
+
+  "The layers add up to the surface. A negative number is a rise."
+}
