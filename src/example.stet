@@ -21,14 +21,14 @@ const layers: List<Layer> = [
 // The year, the measured sinking, and the water's depth in each scenario.
 const rows: List<(Year, Sinking?, [Depth?; 3])> = [
   (1975, none, [3, 3, 3]),
-  (1982, 60, [9, 9, 9]),
-  (1991, 390, [21, 21, 21]),
-  (1997, 690, [none, none, none]),
+  (1982, 80, [9, 9, 9]),
+  (1991, 450, [21, 21, 21]),
+  (1997, 810, [none, none, none]),
   (2000, none, [33, 33, 33]),
-  (2007, 1310, [41, 33, 41]),
-  (2015, 1750, [47, none, 47]),
-  (2020, 2010, [50, none, 44]),
-  (2025, 2190, [53, none, 36]),
+  (2007, 1390, [41, 33, 41]),
+  (2015, 1930, [47, none, 47]),
+  (2020, 2180, [50, none, 44]),
+  (2025, 2470, [53, none, 36]),
   (2045, none, [none, none, 3]),
   (2070, none, [70, none, none]),
 ]

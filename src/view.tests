@@ -184,3 +184,10 @@ test "v turns the account from yearly to total to permanent" {
   screen.press("v")
   expect screen.shows("Permanent compaction") and screen.shows("2001 10.00 0 0")
 }
+
+test "the example's measurements favor the scenario that keeps pumping" {
+  var screen = Screen.new(example.jakarta())
+  screen.press("\t\t")
+  best = screen.text.lines().filter(line => line.contains("best fit"))
+  expect best.size == 1 and best[0].contains("Keep pumping")
+}
