@@ -37,6 +37,8 @@ pub data App {
   measure: Measure = :change,
   prompt: Prompt? = none,
   notice: Notice? = none,
+  // Why the study isn't saved. It's shown until a save succeeds.
+  save_problem: Text? = none,
 }
 
 pub fn App.new(take study: Study) -> App { App { book: Workbook.new(study) } }

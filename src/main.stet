@@ -1,42 +1,90 @@
-// sinking
+// sinking FOLDER [--example]
 //
-// Shows a screen on the terminal until the user quits.
+// Opens the study in FOLDER on the terminal, and saves it there as it's edited.
 import cli
 import io
+import json
 import screen_io { ScreenIo }
 import terminal
 import extra/term_ui as ui
 import ./app { App }
 import ./example
+import ./store { Store }
+import ./study { Study }
 import ./view
 
-// Shows which layers of the ground compress as the groundwater falls.
-data Options is cli.Cli {}
+// Shows which layers of the ground compress as the groundwater falls. The study is kept in FOLDER,
+// which is made if it's missing.
+data Options {
+  folder: cli.File,
+  example: Bool,  // start a new study from made-up figures like Jakarta's
+}
+
+Options is cli.Cli { folder as "FOLDER" }
 
 // How long the program has to finish after a signal such as SIGTERM.
 const time_to_stop = 5s
+const save_interval = 250ms
 
-// Takes over the terminal, runs the view until it ends, and then puts the terminal back.
-fn run_on_screen(edit app: App) -> ui.Ending {
+type Failure { message: LogLine }
+type State { app: App, store: Store }
+
+fn load(folder: Path, is_example: Bool) -> State {
+  opened = Store.open(folder) catch e {
+    fail Failure {
+      message: match e {
+        io.Error(problem) => "can't read the study: {problem}"
+        json.Error(problem) => "study.json isn't a valid study: {problem}"
+      },
+    }
+  }
+
+  if not is_example { return State { app: App.new(opened.saved), store: opened } }
+  if opened.saved != Study.new() {
+    fail Failure { message: "that folder already has a study, so leave out --example" }
+  }
+
+  State { app: App.new(example.jakarta()), store: opened }
+}
+
+// After a failure the student can keep working, and the save is tried again.
+fn autosave(folder: Path, edit state: State) {
+  if state.store.holds(state.app.study()) or not ui.every("save", save_interval) { return }
+
+  state.app.save_problem = none
+  state.store.save(folder, state.app.study()) catch e {
+    state.app.save_problem = "Not saved: {e}. If you quit now, the study will be printed."
+  }
+}
+
+fn run(folder: Path, is_example: Bool) -> ui.Ending {
+  var state = load(folder, is_example)
   (ending, received) = terminal.full_screen(time_to_stop, screen => with ScreenIo = screen.io() {
-    ui.run(edit app, (edit draft, edit provider) => with ui.View = edit provider {
-      view.show(edit draft)
+    ui.run(edit state, (edit draft, edit provider) => with ui.View = edit provider {
+      view.show(edit draft.app)
+      autosave(folder, edit draft)
     })
-  })
+  }) catch e {
+    fail Failure { message: "can't use the terminal: {e}" }
+  }
 
   // If a signal stopped the program, it exits by that signal once main has returned.
   if received is some(signal) { Signals.exit_with_signal(signal) }
+
+  state.store.save(folder, state.app.study()) catch e {
+    Console.print(store.to_json(state.app.study()).trim_end())
+    fail Failure { message: "can't save the study, so it's printed above: {e}" }
+  }
+
   ending
 }
 
 fn main() -> u8 {
-  _ = cli.read<Options>("sinking") catch e { return cli.report(e) }
-  var app = App.new(example.jakarta())
-  ending = run_on_screen(edit app) catch e {
-    return io.report(1, "sinking: can't use the terminal: {e}")
+  options = cli.read<Options>("sinking") catch e { return cli.report(e) }
+  ending = run(options.folder.path(), options.example) catch failure {
+    return io.report(1, "sinking: {failure.message}")
   }
 
-  // Save the user's work however it ended, but act on what they chose only after a quit.
   match ending {
     :quit => 0
     :interrupted => 130  // as a shell reports Ctrl-C

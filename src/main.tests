@@ -1,38 +1,71 @@
 // These tests run the real main on a fake terminal. Time is simulated, so waiting takes no time.
 import sockets { FakeSignals }
-import system { FakeEnv, FakeLog, FakeStdin, FakeStdout }
+import system { FakeDisk, FakeEnv, FakeLog, FakeStdin, FakeStdout }
 import unix { FakeTerminal }
 
-with Env = FakeEnv.new(),
+with Env = FakeEnv { vars: Map(), arguments: ["site"] },
+  Fs, Disk, FileInfo, FileControl = FakeDisk.new(),
   Log = FakeLog.new(),
   Signals = FakeSignals.new(),
   Stdin = FakeStdin { input: [], stays_open: true },
   Stdout, Console = FakeStdout.new(),
   Terminal = FakeTerminal.new()
 
-test "q quits, and the terminal is put back" {
+fn saved_layers() -> List<Text> {
+  Store.open("site").saved.layers.map(layer => Text(layer.name))
+}
+
+test "q quits, the terminal is put back, and the next run carries on" {
   // If the q were lost, the program would rightly keep running.
   run_as_written()
-  Stdin.after(1s, "]")
-  Stdin.after(2s, "q")
+  Stdin.after(1s, "cq")
   expect main() == 0 and Terminal.mode is :normal
-  expect Stdout.out.contains("Borehole")
+  expect Stdout.out.contains("Borehole") and saved_layers() == ["Clay"]
+
+  Stdin.after(1s, "sq")
+  expect main() == 0 and saved_layers() == ["Clay", "Sand"]
 }
 
-test "Ctrl-C isn't a success" {
+test "Ctrl-C isn't a success, but it loses nothing" {
   run_as_written()
-  Stdin.after(1s, "\x03")
-  expect main() == 130
+  Stdin.after(1s, "c\x03")
+  expect main() == 130 and saved_layers() == ["Clay"]
 }
 
-test "the terminal is put back after SIGTERM" {
+test "after SIGTERM the terminal is put back, and the last edit is saved" {
   run_as_written()  // If the signal were lost, the program would rightly keep running.
+  Stdin.after(990ms, "c")
   Signals.after(1s, :term)
   _ = main()
   expect Terminal.mode is :normal and Signals.exit_signal == :term
+  expect saved_layers() == ["Clay"]
 }
 
 test "it says so if there's no terminal" {
   Terminal.attached = false
   expect main() == 1 and Log.lines.any(line => line.contains("can't use the terminal"))
+}
+
+test "--example starts a study, and never replaces one" {
+  run_as_written()
+  Env.arguments = ["site", "--example"]
+  Stdin.after(1s, "dq")
+  expect main() == 0 and saved_layers().size == 5
+  expect main() == 1 and saved_layers().size == 5
+}
+
+test "a file that isn't a study is left alone" {
+  run_as_written()
+  Fs.files["site/study.json"] = copy "shopping list".bytes
+  expect main() == 1 and Fs.files["site/study.json"] == "shopping list"
+  expect Log.lines.any(line => line.contains("isn't a valid study"))
+}
+
+test "a study that can't be saved is warned of, and printed at the end" {
+  run_as_written()
+  Fs.free_bytes = 0
+  Stdin.after(1s, "c")
+  Stdin.after(2s, "q")
+  expect main() == 1
+  expect Stdout.out.contains("Not saved") and Stdout.out.contains(`"soil": "clay"`)
 }

@@ -1,4 +1,5 @@
 // The two tables that a student fills in: the layers, and the water levels of each scenario.
+import json { Json }
 import ./layer { Layer, Meters, Name }
 
 pub type Year = Int where 0 <= it <= 9999
@@ -23,6 +24,8 @@ pub type Study {
 
   // The years are in order, and none is there twice.
   claim every at in 1..@readings.size { @readings[at - 1].year < @readings[at].year }
+
+pub Study is Json { is_saved = true }
 
 pub data YearTaken { year: Year }
 

@@ -25,6 +25,7 @@ pub fn show(edit state: App) {
     :account => account_page.show(state)
   }
 
+  if state.save_problem is some(problem) { ui.text(problem, style: palette.alarm) }
   status_line(state)
   if state.prompt is not none { return prompt.show(edit state) }
 

@@ -1,0 +1,42 @@
+// Keeps a study in its folder.
+import file_changes { Snapshot }
+import io
+import json
+import ./study { Study }
+
+// What this run knows about the study's file.
+pub type Store {
+  // The bytes that were last read or written, or none if there's no file.
+  contents: List<u8>?,
+  // What a failed save was writing. It may have reached the file all the same.
+  attempted: List<u8>? = none,
+  pub readonly saved: Study,
+}
+
+// A folder with no study in it has an empty one. Nothing is written until that changes.
+pub fn Store.open(folder: Path) -> Store {
+  contents = file_changes.snapshot("{folder}/study.json").bytes
+  saved = if contents is some(bytes) { json.decode_saved<Study>(bytes) } else { Study.new() }
+  Store { contents, saved }
+}
+
+pub fn to_json(study: Study) -> Text { json.pretty(json.encode(study)) + "\n" }
+
+// Saves the study if it has changed. It fails with `changed`, and writes nothing, if another
+// program has changed the file.
+pub fn Store.save(edit self, folder: Path, study: Study) {
+  if @holds(study) { return }
+
+  path: Path = "{folder}/study.json"
+  if @attempted is not none and file_changes.snapshot(path).bytes == @attempted {
+    @contents = @attempted
+  }
+
+  bytes = to_json(study).into_bytes()
+  @attempted = bytes
+  io.make_folders(folder)
+  Snapshot { bytes: @contents }.replace_if_unchanged(path, bytes)
+  self = Store { contents: bytes, saved: study }
+}
+
+pub fn Store.holds(self, study: Study) -> Bool { study == @saved and @attempted is none }

@@ -1,0 +1,70 @@
+import sim
+import system { FakeDisk }
+import tasks
+import ./example
+import ./layer { Layer }
+
+with Fs, Disk, FileInfo, FileControl = FakeDisk.new()
+
+fn with_layers(count: Size) -> Study {
+  var study = Study.new()
+  study.layers = List.filled(count, Layer.typical(:clay))
+  study
+}
+
+test "a study reads back as it was saved" {
+  var opened = Store.open("site")
+  opened.save("site", example.jakarta())
+  expect Store.open("site").saved == example.jakarta()
+}
+
+test "a file that breaks a rule of the tables is refused" {
+  (valid, broken) = each(
+    (`"thickness": 14.00`, `"thickness": 0`),
+    (`"soil": "clay"`, `"soil": "peat"`),
+    (`"year": 1982`, `"year": 1975`),
+    (`"year": 1982`, `"year": 1999`),
+    (`"Refill"`, `"Refill", "One too many"`),
+    (`"preload"`, `"misspelled"`),
+  )
+  io.make_folders("site")
+  io.save("site/study.json", to_json(example.jakarta()).replace(valid, broken))
+  expect Store.open("site") fails json.Error { .. }
+}
+
+test "of two windows that save at once, one is kept and the other is told" {
+  windows = [Store.open("site"), Store.open("site")]
+  kept = tasks.map([0, 1], index => {
+    var window = copy windows[index]
+    window.save("site", with_layers(index + 1)) catch io.Error { reason: :changed, .. } {
+      return false
+    }
+
+    true
+  })
+
+  expect kept.count(is_kept => is_kept) == 1
+  expect Store.open("site").saved == with_layers(if kept[0] { 1 } else { 2 })
+}
+
+test "a save that fails at any point doesn't block the next" {
+  var opened = Store.open("site")
+  Fs.failing_changes = [each(0..12)]
+  opened.save("site", with_layers(1)) catch _ {}
+  Fs.failing_changes = []
+
+  next = with_layers(each(0, 1, 2))
+  opened.save("site", next)
+  expect Store.open("site").saved == next
+}
+
+test "a power cut leaves the old study or the new one" {
+  var opened = Store.open("site")
+  opened.save("site", with_layers(1))
+  Disk.power_loss_after = each(0..10)
+  opened.save("site", with_layers(2)) catch _ {}
+  Disk.restart(each(0..10))
+
+  found = Store.open("site").saved
+  expect found == opened.saved or found == with_layers(2)
+}
