@@ -37,8 +37,11 @@ pub data App {
   measure: Measure = :change,
   prompt: Prompt? = none,
   notice: Notice? = none,
+  shows_help: Bool = false,
   // Why the study isn't saved. It's shown until a save succeeds.
   save_problem: Text? = none,
+  // Set when the student asks for the account's file, until main has written it.
+  wants_export: Bool = false,
 }
 
 pub fn App.new(take study: Study) -> App { App { book: Workbook.new(study) } }
@@ -125,6 +128,14 @@ pub fn App.set(edit self, target: Target, text: Str) -> Bool {
   }
 
   true
+}
+
+pub fn App.request_export(edit self) {
+  if @forecast() is none {
+    @notice = :problem("There's no account until the Water page has a year.")
+  } else {
+    @wants_export = true
+  }
 }
 
 pub fn App.undo(edit self) {

@@ -9,6 +9,7 @@ import terminal
 import extra/term_ui as ui
 import ./app { App }
 import ./example
+import ./report
 import ./store { Store }
 import ./study { Study }
 import ./view
@@ -57,11 +58,23 @@ fn autosave(folder: Path, edit state: State) {
   }
 }
 
+fn export(folder: Path, edit app: App) {
+  path: Path = "{folder}/account.csv"
+  {
+    io.make_folders(folder)
+    io.save(path, report.to_csv(app.book))
+    app.notice = :info("Saved every scenario's account in {path.display()}")
+  } catch e {
+    app.notice = :problem("The account wasn't saved: {e}")
+  }
+}
+
 fn run(folder: Path, is_example: Bool) -> ui.Ending {
   var state = load(folder, is_example)
   (ending, received) = terminal.full_screen(time_to_stop, screen => with ScreenIo = screen.io() {
     ui.run(edit state, (edit draft, edit provider) => with ui.View = edit provider {
       view.show(edit draft.app)
+      if replace(edit draft.app.wants_export, false) { export(folder, edit draft.app) }
       autosave(folder, edit draft)
     })
   }) catch e {

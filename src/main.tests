@@ -69,3 +69,21 @@ test "a study that can't be saved is warned of, and printed at the end" {
   expect main() == 1
   expect Stdout.out.contains("Not saved") and Stdout.out.contains(`"soil": "clay"`)
 }
+
+test "e saves the account beside the study" {
+  run_as_written()
+  Env.arguments = ["site", "--example"]
+  Stdin.after(1s, "e")
+  Stdin.after(2s, "q")
+  expect main() == 0 and Stdout.out.contains("site/account.csv")
+  expect io.read_text("site/account.csv").lines().size == 1 + 3 * 96
+}
+
+test "it says so if the account can't be saved" {
+  run_as_written()
+  Env.arguments = ["site", "--example"]
+  Fs.denied = ["site/account.csv"]
+  Stdin.after(1s, "e")
+  Stdin.after(2s, "q")
+  expect main() == 0 and Stdout.out.contains("wasn't saved") and saved_layers().size == 6
+}

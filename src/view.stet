@@ -4,6 +4,7 @@ import extra/tui { Style }
 import ./app { App, Page }
 import ./compare_page
 import ./account_page
+import ./help
 import ./layers_page
 import ./palette
 import ./prompt
@@ -31,6 +32,7 @@ pub fn show(edit state: App) {
 
   handle_keys(edit state)
   ui.key_help()
+  if state.shows_help { help.show(edit state.shows_help) }
 }
 
 fn status_line(state: App) {
@@ -82,7 +84,12 @@ fn handle_keys(edit state: App) {
   if ui.is_pressed(:tab, mods: :shift) { state.step_page(-1) }
   if ui.is_pressed(:char('[')) { state.step_scenario(-1) }
   if ui.is_pressed(:char(']')) { state.step_scenario(1) }
+  if ui.is_pressed(:char('e'), help: if state.page is :account { "export" } else { "" }) {
+    state.request_export()
+  }
+
   if ui.is_pressed(:char('u'), help: "undo") { state.undo() }
   if ui.is_pressed(:char('U')) { state.redo() }
+  if ui.is_pressed(:char('?'), help: "keys") { state.shows_help = true }
   if ui.is_pressed(:char('q'), help: "quit") { ui.quit() }
 }

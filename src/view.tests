@@ -1,5 +1,7 @@
 // A Session runs the view with no terminal.
+import json
 import ./example
+import ./store
 import ./study { Study }
 
 const down = "\x1b[B"
@@ -190,4 +192,39 @@ test "the example's measurements favor the scenario that keeps pumping" {
   screen.press("\t\t")
   best = screen.text.lines().filter(line => line.contains("best fit"))
   expect best.size == 1 and best[0].contains("Keep pumping")
+}
+
+test "? lists the keys, and nothing is edited behind the list" {
+  var screen = Screen.new(example.jakarta())
+  screen.press("?d")
+  expect screen.shows("move the layer up or down") and screen.state.study() == example.jakarta()
+  screen.press("\x1b")
+  expect not screen.shows("move the layer up or down")
+}
+
+test "every page's keys fit in 80 columns" {
+  var screen = Screen.new(example.jakarta())
+  screen.press("\t".repeat(each(0..4)))
+  expect screen.shows("? keys q quit")
+}
+
+// Each word is a whole action, so that a short random list of them gets somewhere.
+const actions =
+  "\t \x1b[Z \x1b[A \x1b[B \x1b[C \x1b[D \x1b[F \x1b[3~ \x1b \r [ ] c s d < > u U v x e"
+    + " 7\r -40\r 0.1\r 1000\r a1999\r a2009\r nB\r nC\r"
+
+test "whatever is pressed, on any size of screen, the study can be saved and all undone" (
+  choices: List<u8>,
+  size: (u8, u8),
+) {
+  set_time_limit(120s)
+  var screen = Screen.new(Study.new())
+  screen.press(small_study)
+  screen.session.resize((size.0 % 100, size.1 % 30))
+  keys = actions.split(' ').list()
+  for choice in choices { screen.press(keys[choice % keys.size]) }
+
+  expect json.decode_saved<Study>(store.to_json(screen.state.study())) == screen.state.study()
+  while screen.state.book.undo() {}
+  expect screen.state.study() == Study.new()
 }
