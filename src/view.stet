@@ -26,7 +26,7 @@ pub fn show(edit state: App) {
     :account => account_page.show(state)
   }
 
-  if state.save_problem is some(problem) { ui.text(problem, style: palette.alarm) }
+  warnings(state)
   status_line(state)
   if state.prompt is not none { return prompt.show(edit state) }
 
@@ -35,18 +35,22 @@ pub fn show(edit state: App) {
   if state.shows_help { help.show(edit state.shows_help) }
 }
 
+// These stay for as long as they're true.
+fn warnings(state: App) {
+  if state.save_problem is some(problem) { ui.text(problem, style: palette.alarm) }
+  if state.forecast() is some(found) and found.overstrained_layer() is some(index) {
+    name = sheet.short(state.study().layers[index].name)
+    warning = "{name} changes by over a quarter of its thickness: too much to trust."
+    ui.text(warning, style: palette.alarm)
+  }
+}
+
 fn status_line(state: App) {
   if state.notice is some(notice) {
     return match notice {
       :info(text) => ui.label(text)
       :problem(text) => ui.label(text, style: palette.alarm)
     }
-  }
-
-  if state.forecast() is some(found) and found.overstrained_layer() is some(index) {
-    name = sheet.short(state.study().layers[index].name)
-    warning = "{name} changes by over a quarter of its thickness: too much to trust."
-    return ui.label(warning, style: palette.alarm)
   }
 
   hint = match state.page {
@@ -59,17 +63,20 @@ fn status_line(state: App) {
   ui.label(hint, style: palette.muted)
 }
 
+// The program's name is the first thing to go on a narrow screen.
 fn title_bar(state: App) {
-  ui.row(gap: 1, padding: (1, 0), () => {
-    ui.label("Why the Ground Sinks", style: palette.strong)
+  title = "Why the Ground Sinks "
+  scenario = "[ {sheet.short(state.study().scenarios[state.scenario])} ]"
+  needed = title.size + Page.all.sum(page => page.title.size + 2) + tui.display_width(scenario) + 2
+  ui.with_size(height: :fixed(1), (columns, _) => ui.row(padding: (1, 0), () => {
+    if columns >= needed { ui.label(title, style: palette.strong) }
     for page in Page.all {
       ui.label(" {page.title} ", style: Style { reverse: page == state.page })
     }
 
     ui.spacer()
-    name = sheet.short(state.study().scenarios[state.scenario])
-    ui.label("[ {name} ]", style: palette.scenario(state.scenario))
-  })
+    ui.label(scenario, style: palette.scenario(state.scenario))
+  }))
 }
 
 fn handle_keys(edit state: App) {

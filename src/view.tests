@@ -94,6 +94,7 @@ test "a squeeze that no soil could take gets a warning" {
   var screen = Screen.new(example.jakarta())
   screen.press(right.repeat(3) + "0.5\r")
   expect screen.shows("Marine clay changes by over a quarter of its thickness")
+  expect screen.shows("Soft clay is 2 to 5")
 }
 
 test "a study is entered from nothing" {
@@ -227,4 +228,11 @@ test "whatever is pressed, on any size of screen, the study can be saved and all
   expect json.decode_saved<Study>(store.to_json(screen.state.study())) == screen.state.study()
   while screen.state.book.undo() {}
   expect screen.state.study() == Study.new()
+}
+
+test "a narrow screen keeps the pages and the scenario in its top line" {
+  var screen = Screen.new(example.jakarta())
+  screen.session.resize((60, 16))
+  screen.press("")
+  expect screen.shows("Layers Water Compare Account [ Keep pumping ]")
 }

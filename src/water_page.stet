@@ -28,7 +28,7 @@ pub fn show(state: App) {
   ui.with_size((columns, _) => ui.row(height: :fill, () => {
     has_charts = columns - width >= min_chart_width
     table_width: ui.Length = if has_charts { :fixed(Size(width)) } else { :fill }
-    ui.panel("Sinking, and meters down to the water", width: table_width, padding: (1, 0), () => {
+    ui.panel("Depth to water, m", width: table_width, padding: (1, 0), () => {
       years.show(row => cells(state, row))
     })
 
