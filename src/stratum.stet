@@ -34,7 +34,10 @@ pub fn Stratum.bear(edit self, loads: SliceLoads) {
   // Permanent compaction is never recovered.
   claim @permanent() >= (old self).permanent()
 
-  // It only grows under a load that the slice has never borne, and no load is forgotten.
+  // Unless the water is above where it started, the layer never rises past that compaction.
+  claim if every load in loads { load >= 0 } { @total() >= @permanent() }
+
+  // Permanent compaction only grows under a load that's new, and no load is forgotten.
   claim if every at in 0..slice_count { loads[at] <= (old @borne)[at] } {
     @permanent() == (old self).permanent()
   }
