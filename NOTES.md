@@ -1,8 +1,8 @@
 # Notes
 
 ## Open questions
-- **Is measured sinking a total, or one year's worth?** It's taken as the total since the table's first year, as a surveyed benchmark gives it.
-- **Does each aquifer have its own water level?** The spec has one level for each year, so a scenario's level applies to the whole borehole.
+- **Is measured sinking a total, or one year's worth?** It's taken as the total since the table's first year, as a surveyed benchmark gives it. Adding or deleting a first year doesn't adjust the measurements.
+- **Does each aquifer have its own water level?** The spec has one level for each year, so a scenario's level applies to the whole borehole, and at its top and bottom.
 
 ## Rules that must always hold
 1. The layers' millimeters add up exactly to the surface's, on the screen and in the saved account.
@@ -12,3 +12,19 @@
 5. A year without a measurement has no say in how well a scenario fits.
 6. The results that I see are always those of the tables that I see.
 7. What I've typed isn't lost, and a file that can't be read isn't overwritten.
+
+## Other rules
+- Sinking is positive, and so is a depth to water. A rise, or water above the ground, is negative.
+- The ground is at rest in the table's first year, at each scenario's own level for that year.
+- A missing level lies on a straight line between its neighbors, and before the first or after the last it stays put. It's shown with a ~. A scenario with no levels doesn't move.
+- Sand has a drainage speed too, so a sand that's given a slow one lags. Switching a layer's soil keeps its numbers.
+- So that the layers add up, one that's nearly at rest can show an odd millimeter in either direction. Permanent compaction is rounded down, and the elastic part is the rest of the total.
+- "To come" supposes that the water stays at its last level. "90% in" is how long until nine tenths of that has happened, or less than half a millimeter is left.
+- "Rebounded" is how far the surface has risen from its lowest by the last year.
+- The best fit has the least root mean square miss, and all that tie are marked. A measurement of 0 counts. With no measurements there's no fit.
+- A value that's out of range or has too many decimals is refused, and never rounded. Thickness is 0.01 to 1,000 m, stiffness 0.1 to 100,000 MPa, drainage 0.001 to 1,000,000 m²/yr, preload 0 to 1,000 m, a depth within 1,000 m of the ground, a measurement whole millimeters within 1,000 m, and a year 0 to 9999. The decimal mark is a point.
+- A study keeps at least one scenario, and a name that another scenario has is refused.
+- Undo goes back as far as the start of this run.
+- If a save fails, or something else has changed study.json, the screen says so and the save is tried again. If it still fails on quitting, the study is printed and the exit code is 1.
+- `--example` is refused if the folder has a study that isn't empty.
+- account.csv is replaced by each `e`, and doesn't follow later edits by itself.

@@ -1,9 +1,9 @@
 // The screen around each page, and the keys that work on all of them.
 import extra/term_ui as ui
 import extra/tui { Style }
+import ./account_page
 import ./app { App, Page }
 import ./compare_page
-import ./account_page
 import ./help
 import ./layers_page
 import ./palette
