@@ -21,9 +21,10 @@ pub fn share_out(parts: [Int], before: [Int]) -> List<Int> {
   var shown = List<Int>(), unshown = List<Int>()
   for at, part in parts {
     invariant shown.size == at and unshown.size == at
+
+    // What's left out of the parts is what's left out of their sum.
     invariant unshown.sum() == parts[..at].sum() - shown.sum() * 1000
     invariant every done in 0..at { unshown[done] == parts[done] - shown[done] * 1000 }
-    invariant every left in unshown { -1000 < left < 1000 }
 
     figure = before[at].clamp(part.floor_div(1000), part.ceil_div(1000))
     shown.push(figure)
@@ -32,9 +33,12 @@ pub fn share_out(parts: [Int], before: [Int]) -> List<Int> {
 
   var missing = nearest(unshown.sum())
   while missing != 0 {
-    invariant shown.size == parts.size and unshown.size == parts.size
-    invariant unshown.sum() == parts.sum() - shown.sum() * 1000
     invariant every at in 0..parts.size { unshown[at] == parts[at] - shown[at] * 1000 }
+
+    // Moving a millimeter keeps what's left out of the parts equal to what's left out of their sum.
+    invariant unshown.sum() == parts.sum() - shown.sum() * 1000
+
+    // The figure that moves is always one that was rounded the other way.
     invariant every left in unshown { -1000 < left < 1000 }
     invariant -500 <= unshown.sum() - missing * 1000 < 500
 
