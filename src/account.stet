@@ -35,6 +35,7 @@ pub type Account { pub readonly strata: List<Stratum>, pub readonly entries: Lis
   claim every entry in @entries { entry.layers.size == @strata.size and adds_up(entry) }
   claim every year in 1..@entries.size { follows(@entries[year], @entries[year - 1]) }
   claim describes(@entries[@entries.size - 1], @strata)
+  claim is_nearest(@entries[@entries.size - 1], @strata)
 
 // The layers' figures add up to the surface's.
 spec fn adds_up(entry: Entry) -> Bool {
@@ -58,6 +59,11 @@ spec fn describes(entry: Entry, strata: [Stratum]) -> Bool {
     0 <= strata[at].permanent() - entry.layers[at].permanent * 1000 < 1000
       and -1000 < strata[at].total() - entry.layers[at].total * 1000 < 1000
   }
+}
+
+// However many layers were rounded, the surface is right to the nearest millimeter.
+spec fn is_nearest(entry: Entry, strata: [Stratum]) -> Bool {
+  -500 <= strata.sum(stratum => stratum.total()) - entry.surface.total * 1000 < 500
 }
 
 // Returns an account with just the first year, in which nothing has moved.
@@ -84,13 +90,10 @@ pub fn Account.add_year(edit self, loads: [SliceLoads]) {
 // Returns the entry for layers that have come to be as `strata` are since `previous`.
 pub fn entry_after(previous: Entry, strata: [Stratum]) -> Entry {
   require previous.layers.size == strata.size
-  claim adds_up(result) and describes(result, strata)
+  claim adds_up(result) and describes(result, strata) and is_nearest(result, strata)
   claim every at in 0..strata.size {
     result.layers[at].change == result.layers[at].total - previous.layers[at].total
   }
-
-  // However many layers were rounded, the surface is right to the nearest millimeter.
-  claim -500 <= strata.sum(stratum => stratum.total()) - result.surface.total * 1000 < 500
 
   totals = rounding.share_out(
     strata.map(stratum => stratum.total()),
