@@ -1,7 +1,7 @@
 // The year-by-year figures that are shown and saved, in whole millimeters. Sinking is positive.
 import ./layer { Layer }
 import ./rounding
-import ./stratum { SliceLoads, Stratum }
+import ./stratum { Loading, Stratum }
 
 // What one layer, or the surface, has done by the end of a year.
 pub data Share {
@@ -74,14 +74,14 @@ pub fn Account.new(layers: [Layer]) -> Account {
 
 pub fn Account.latest(self) -> read Entry { @entries[@entries.size - 1] }
 
-// Adds a year at whose end the layers carry these loads.
-pub fn Account.add_year(edit self, loads: [SliceLoads]) {
-  require loads.size == @strata.size
+// Adds a year that leaves the layers with these loadings.
+pub fn Account.add_year(edit self, loadings: [Loading]) {
+  require loadings.size == @strata.size
 
   // Earlier years stay as they were.
   claim @entries.size == (old @entries).size + 1 and @entries[..@entries.size - 1] == old @entries
 
-  for at, edit stratum in @strata { stratum.bear(loads[at]) }
+  for at, edit stratum in @strata { stratum.bear(loadings[at]) }
   entry = entry_after(@entries[@entries.size - 1], @strata)
   prove follows(entry, @entries[@entries.size - 1])
   @entries.push(entry)

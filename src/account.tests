@@ -1,10 +1,10 @@
-import ./stratum { Load, slice_count }
+import ./stratum { Load }
 
 // Returns the account of layers that drain at once, under these drops in meters.
 fn after_drops(layers: [Layer], drops: [Int]) -> Account {
   var account = Account.new(layers)
   for meters in drops {
-    account.add_year(List.filled(layers.size, [Load(meters * 1_000_000); slice_count]))
+    account.add_year(List.filled(layers.size, Loading.even(Load(meters * 1_000_000))))
   }
 
   account

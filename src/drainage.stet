@@ -4,7 +4,7 @@
 // at any length. A layer drains through its top and bottom into water at the scenario's level,
 // except where two clays touch: there the water of one has to pass through the other.
 import ./layer { Layer }
-import ./stratum { Load, SliceLoads, slice_count }
+import ./stratum { Load, Loading, slice_count }
 
 // A lag this small rounds to nothing. Left to decay, it would become a subnormal float, which is
 // very slow to compute with.
@@ -23,6 +23,9 @@ pub type Column {
   slices: List<Slice>,
   // For each slice, the part of the load that its trapped water still carries.
   lags: List<F64>,
+  // For each slice, the most that its grains have carried after any step. The inside of a clay
+  // lags, so it often peaks in the middle of a year.
+  peaks: List<F64>,
   pub readonly load: Load = 0,
 }
 
@@ -45,7 +48,7 @@ pub fn Column.new(layers: [Layer]) -> Column {
     )
   }
 
-  Column { lags: List.filled(slices.size, 0.0), slices }
+  Column { lags: List.filled(slices.size, 0.0), peaks: List.filled(slices.size, 0.0), slices }
 }
 
 fn are_one_bed(upper: Layer, lower: Layer) -> Bool { upper.soil is :clay and lower.soil is :clay }
@@ -65,7 +68,7 @@ pub fn Column.advance(edit self, years: F64, steps: Int, load: Load) {
   step = years / F64(steps)
   added = F64(load - @load) / F64(steps)
   pivots = inverse_pivots(@slices, step)
-  for _ in 0..steps {
+  for done in 1..=steps {
     // Each step is a tridiagonal system, solved by a sweep down and a sweep up.
     var from_above = 0.0
     for at, slice in @slices {
@@ -73,10 +76,12 @@ pub fn Column.advance(edit self, years: F64, steps: Int, load: Load) {
       from_above = step * slice.link * @lags[at]
     }
 
+    load_by_now = F64(@load) + added * F64(done)
     var below = 0.0
     for at, slice in reverse @slices {
       @lags[at] += step * slice.link * pivots[at] * below
       below = @lags[at]
+      if load_by_now - below > @peaks[at] { @peaks[at] = load_by_now - below }
     }
   }
 
@@ -101,15 +106,20 @@ fn inverse_pivots(slices: [Slice], step: F64) -> List<F64> {
   pivots
 }
 
-// Returns the load that the grains of each slice of a layer carry now.
-pub fn Column.loads(self, layer_index: Size) -> SliceLoads {
-  var loads: SliceLoads = [0; slice_count]
+// Returns the load that the grains of each slice of a layer carry, and the most that they have.
+pub fn Column.loading(self, layer_index: Size) -> Loading {
+  var loading = Loading.even(0)
   for at in 0..slice_count {
-    carried = F64(@load) - @lags[layer_index * slice_count + at]
-    loads[at] = Load(carried.round().to_int() else panic("an implicit step never overshoots"))
+    slice = layer_index * slice_count + at
+    loading.now[at] = to_load(F64(@load) - @lags[slice])
+    loading.peak[at] = to_load(@peaks[slice])
   }
 
-  loads
+  loading
+}
+
+fn to_load(carried: F64) -> Load {
+  Load(carried.round().to_int() else panic("an implicit step never overshoots"))
 }
 
 pub fn Column.is_at_rest(self) -> Bool { @lags.all(lag => lag == 0) }

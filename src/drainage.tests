@@ -7,7 +7,7 @@ const sand = Layer.typical(:sand)
 
 // Returns the share of `drop` that a layer's grains carry.
 fn share_carried(column: Column, layer_index: Size) -> F64 {
-  F64(column.loads(layer_index).sum(load => Int(load))) / F64(slice_count * drop)
+  F64(column.loading(layer_index).now.sum(load => Int(load))) / F64(slice_count * drop)
 }
 
 // Returns the column after the water has fallen steadily for a year, and then stayed for `years`.
@@ -63,7 +63,32 @@ test "no slice carries more or less than the water has ever put on it" (
     column.advance(1, 12, load)
     (least, most) = (min(least, load), max(most, load))
     for index in 0..layers.size {
-      expect column.loads(index).all(carried => least <= carried <= most)
+      loading = column.loading(index)
+      expect loading.now.all(carried => least <= carried <= most)
+      expect loading.peak.all(carried => 0 <= carried <= most)
+    }
+  }
+}
+
+test "a slice's peak is the most that it carried after any step" (
+  layers: List<Layer>,
+  history: List<Load>,
+) {
+  var by_years = Column.new(layers), by_steps = Column.new(layers)
+  var most = List.filled(layers.size, [0; slice_count])
+  for drawn in history {
+    // Each step's load is then a whole number.
+    load = Load(drawn / 12 * 12)
+    for month in 1..=12 {
+      by_steps.advance(1.0 / 12, 1, Load(by_years.load + (load - by_years.load) / 12 * month))
+      for index in 0..layers.size {
+        for at, now in by_steps.loading(index).now { most[index][at] = max(most[index][at], now) }
+      }
+    }
+
+    by_years.advance(1, 12, load)
+    for index in 0..layers.size {
+      for at, peak in by_years.loading(index).peak { expect (peak - most[index][at]).abs() <= 1 }
     }
   }
 }

@@ -36,7 +36,7 @@ pub fn run(study: Study, scenario: Size) -> Forecast? {
   var column = Column.new(study.layers), account = Account.new(study.layers)
   for depth in depths[1..] {
     column.advance(1, steps_per_year, Load((depth - depths[0]).units * load_per_centimeter))
-    account.add_year(List.filled_by(study.layers.size, index => column.loads(index)))
+    account.add_year(List.filled_by(study.layers.size, index => column.loading(index)))
   }
 
   outlook = look_ahead(column, account)
@@ -62,7 +62,7 @@ fn look_ahead(take column: Column, so_far: Account) -> Outlook {
   var samples: List<Sample> = [Sample.of(years, strata)]
   while not column.is_at_rest() {
     column.advance(step, 1, column.load)
-    for index, edit stratum in strata { stratum.bear(column.loads(index)) }
+    for index, edit stratum in strata { stratum.bear(column.loading(index)) }
     years += step
     step *= step_growth
     samples.push(Sample.of(years, strata))

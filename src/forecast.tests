@@ -43,6 +43,14 @@ test "the middle of a clay goes on compacting after the water has returned" {
   expect entries[3].surface.permanent > entries[2].surface.permanent
 }
 
+test "a load that peaks inside a year leaves its compaction" {
+  thin = Layer { ..clay, thickness: 4, stiffness: 3 }
+  forecast = forecast_of([thin], [(0, 0), (1, 20), (2, 0), (5, 0)])
+
+  // The loads at the ends of the years would only give 134.
+  expect forecast.account.latest().surface.permanent == 150
+}
+
 test "a scenario is judged by the years that were measured" {
   var study = Study.new()
   study.layers = [sand]

@@ -9,6 +9,14 @@ pub const slice_count = 20
 pub type Load = Int where -2_000_000_000 <= it <= 2_000_000_000
 pub type SliceLoads = [Load; slice_count]
 
+// What each slice carries now, and the most that it has carried on the way there.
+pub data Loading { now: SliceLoads, peak: SliceLoads }
+
+// Returns a loading that's the same all through a layer, and has never been greater.
+pub fn Loading.even(load: Load) -> Loading {
+  Loading { now: [load; slice_count], peak: [load; slice_count] }
+}
+
 pub const load_per_centimeter = 10_000
 
 // A layer that remembers its past.
@@ -30,27 +38,33 @@ pub fn Stratum.new(take layer: Layer) -> Stratum {
 }
 
 // Replaces the load on each slice.
-pub fn Stratum.bear(edit self, loads: SliceLoads) {
+pub fn Stratum.bear(edit self, loading: Loading) {
   // Permanent compaction is never recovered.
   claim @permanent() >= (old self).permanent()
 
   // Unless the water is above where it started, the layer never rises past that compaction.
-  claim if every load in loads { load >= 0 } { @total() >= @permanent() }
+  claim if every load in loading.now { load >= 0 } { @total() >= @permanent() }
 
   // Permanent compaction only grows under a load that's new, and no load is forgotten.
-  claim if every at in 0..slice_count { loads[at] <= (old @borne)[at] } {
+  claim if every at in 0..slice_count {
+    max(loading.now[at], loading.peak[at]) <= (old @borne)[at]
+  } {
     @permanent() == (old self).permanent()
   }
 
-  claim every at in 0..slice_count { @borne[at] == max((old @borne)[at], loads[at]) }
+  claim every at in 0..slice_count {
+    @borne[at] == max((old @borne)[at], max(loading.now[at], loading.peak[at]))
+  }
+
   claim @layer == old @layer
 
   @load = 0
-  for at, load in loads {
+  for at, load in loading.now {
     @load += load
-    if load > @borne[at] {
-      @new_load += load - @borne[at]
-      @borne[at] = load
+    greatest = max(load, loading.peak[at])
+    if greatest > @borne[at] {
+      @new_load += greatest - @borne[at]
+      @borne[at] = greatest
     }
   }
 }

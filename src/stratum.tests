@@ -1,7 +1,7 @@
 // Returns the total and the permanent squeeze once the water has been down by each of these meters.
 fn after_drops(layer: Layer, drops: [Int]) -> (Int, Int) {
   var stratum = Stratum.new(layer)
-  for meters in drops { stratum.bear([Load(meters * 1_000_000); slice_count]) }
+  for meters in drops { stratum.bear(Loading.even(Load(meters * 1_000_000))) }
   (stratum.total(), stratum.permanent())
 }
 
@@ -34,4 +34,10 @@ test "sand springs all the way back, and swells if the water rises further" {
 test "the softest, thickest layer takes the greatest load" {
   extreme = Layer { ..clay, thickness: 1000, stiffness: 0.1, rebound: 0 }
   expect after_drops(extreme, [2000, -2000]) == (196_200_000_000, 196_200_000_000)
+}
+
+test "a peak that has passed leaves its compaction" {
+  var stratum = Stratum.new(clay)
+  stratum.bear(Loading { ..Loading.even(0), peak: [10_000_000; slice_count] })
+  expect (stratum.total(), stratum.permanent()) == after_drops(clay, [10, 0])
 }

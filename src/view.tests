@@ -37,7 +37,7 @@ test "the layers are shown with what each contributes" {
 
   screen.press("[")
   expect screen.shows("[ Refill ]") and screen.shows("Upper sand 0 0 0 0 –")
-  expect screen.shows("Surface 1860 1827 33 -31 85")
+  expect screen.shows("Surface 1861 1828 33 -31 85")
 }
 
 test "the line at the bottom explains the cell" {
