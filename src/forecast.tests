@@ -1,4 +1,5 @@
-import ./layer { Layer }
+import ./layer { Drainage, Layer, Percent, Preload, Soil, Stiffness, Thickness }
+import ./model { Ground }
 
 const clay = Layer.typical(:clay)
 const sand = Layer.typical(:sand)
@@ -83,4 +84,122 @@ test "any ground settles where the last level says, apart from what's permanent"
       forecast.account.latest().layers[index].total + forecast.outlook.layers[index].millimeters
     expect (F64(found) - expected).abs() < 1.001
   }
+}
+
+// How far the program's micrometers may be from the model's floats, in millimeters. Loads are
+// rounded to a micrometer of water, and each squeeze is cut to a micrometer.
+fn slack(layer: Layer) -> F64 {
+  0.002 + 9.81e-6 * F64(layer.thickness) / F64(layer.stiffness)
+}
+
+// `depths` has a level for each year.
+fn expect_as_modeled(layers: [Layer], depths: [Depth]) {
+  if depths.is_empty() { return }
+
+  forecast = forecast_of(layers, List.filled_by(depths.size, at => (Year(at), depths[at])))
+  expect forecast.account.entries.size == depths.size
+
+  var ground = Ground.new(layers)
+  for year, entry in forecast.account.entries {
+    if year > 0 { ground.pass_year(F64(depths[year]) - F64(depths[0])) }
+    modeled = ground.squeezes()
+    expect (F64(entry.surface.total) - modeled.total.sum()).abs() <= 0.5 + layers.sum(slack)
+    for index, share in entry.layers {
+      error = slack(layers[index])
+      expect (F64(share.total) - modeled.total[index]).abs() < 1 + error
+      expect -error <= modeled.permanent[index] - F64(share.permanent) < 1 + error
+    }
+  }
+
+  expect_outlook_as_modeled(forecast, layers, ground)
+}
+
+fn expect_outlook_as_modeled(forecast: Forecast, layers: [Layer], take ground: Ground) {
+  var times: List<F64> = [0], totals: List<List<F64>> = [ground.squeezes().total]
+  while not ground.is_drained() {
+    years = 0.01 * 1.05.powi(times.size - 1)
+    ground.step(years)
+    times.push(times[times.size - 1] + years)
+    totals.push(ground.squeezes().total)
+  }
+
+  (latest, outlook) = (forecast.account.latest(), forecast.outlook)
+  expect outlook.layers.sum(remainder => remainder.millimeters) == outlook.surface.millimeters
+
+  surface = totals.map(all => all.sum())
+  settled = latest.surface.total + outlook.surface.millimeters
+  expect (F64(settled) - surface[surface.size - 1]).abs() <= 0.5 + layers.sum(slack)
+  expect_nine_tenths_in(outlook.surface.years, times, surface, layers.sum(slack))
+
+  for index, remainder in outlook.layers {
+    (own, error) = (totals.map(all => all[index]), slack(layers[index]))
+    expect (F64(latest.layers[index].total + remainder.millimeters) - own[own.size - 1]).abs()
+      < 1 + error
+    expect_nine_tenths_in(remainder.years, times, own, error)
+  }
+}
+
+// Little is left from `years` on, and that wasn't yet so one step earlier.
+fn expect_nine_tenths_in(years: F64, times: [F64], totals: [F64], error: F64) {
+  left = totals.map(total => (totals[totals.size - 1] - total).abs())
+  little = max(left[0] / 10, 0.5)
+  first = times.count(time => time < years * 0.999)
+  expect left[first..].all(amount => amount <= little + 3 * error)
+  expect first == 0 or left[first - 1] > little - 3 * error
+}
+
+test "a forecast agrees with a plain model as the water falls and rises" {
+  thin = Layer { ..clay, thickness: 4, stiffness: 3 }
+  firm = Layer { ..clay, stiffness: 12, drainage: 9, rebound: 25, preload: 6 }
+  layers: List<Layer> = each([thin], [sand, thin, firm], [firm, sand, thin])
+  depths: List<Depth> = each([0, 20, 0, 0, 0, 0], [8, 30, 2, 2, 45, -5, 12.34], [40, 10, 60, 59])
+  expect_as_modeled(layers, depths)
+}
+
+test "a forecast agrees with a plain model where a soft, fast clay is sealed in" {
+  seal = Layer { ..clay, thickness: 0.01, stiffness: 26_694.28, drainage: 0.001, rebound: 0 }
+  soft = Layer { ..seal, stiffness: 0.1, drainage: 175_126.286 }
+  depths: List<Depth> = each([0, 0, 0, 0.01], [-1000, 1000, -1000, 1000])
+  expect_as_modeled([seal, soft, Layer { ..seal, stiffness: 44_530.44 }], depths)
+}
+
+// Ground that takes months or years to drain, which few layers drawn from the whole ranges do.
+data OrdinaryLayer {
+  soil: Soil,
+  thickness: u8,
+  stiffness: u8,
+  drainage: u8,
+  rebound: Percent,
+  preload: u8,
+}
+
+fn OrdinaryLayer.layer(self) -> Layer {
+  Layer {
+    name: "Ordinary",
+    soil: @soil,
+    thickness: Thickness.units(100 + 10 * Int(@thickness)),
+    stiffness: Stiffness.units(200 + 10 * Int(@stiffness)),
+    drainage: Drainage.units(500 + 100 * Int(@drainage)),
+    rebound: @rebound,
+    preload: Preload.units(10 * Int(@preload)),
+  }
+}
+
+type OrdinaryLayers = List<OrdinaryLayer> where it.size <= 3
+type FewLayers = List<Layer> where it.size <= 3
+
+test "a forecast agrees with a plain model in any ordinary ground" (
+  layers: OrdinaryLayers,
+  depths: [i8; 6],
+) {
+  set_time_limit(120s)
+  expect_as_modeled(layers.map(drawn => drawn.layer()), depths.map(depth => Depth(Int(depth))))
+}
+
+test "a forecast agrees with a plain model over the whole of every range" (
+  layers: FewLayers,
+  depths: [Depth; 4],
+) {
+  set_time_limit(120s)
+  expect_as_modeled(layers, depths)
 }

@@ -1,0 +1,103 @@
+// A slow, plain model of a forecast, written from README.md and NOTES.md for tests to compare with.
+// It calls none of the program's calculations, and mustn't be merged with them.
+//
+// Its unknowns are the loads on the grains, in meters of water. It looks at them after every step,
+// and rounds nothing.
+import ./layer { Layer }
+
+const slices = 20
+
+// How far each layer is squeezed, in millimeters.
+pub data Squeezes { total: List<F64>, permanent: List<F64> }
+
+pub type Ground { layers: List<Layer>, loads: List<F64>, greatest: List<F64>, drop: F64 = 0 }
+
+pub fn Ground.new(layers: [Layer]) -> Ground {
+  Ground {
+    layers,
+    loads: List.filled(layers.size * slices, 0.0),
+    greatest: layers.flat_map(layer => List.filled(slices, F64(layer.preload))),
+  }
+}
+
+// Takes a year, in which the water moves steadily to `drop` meters below its first level.
+pub fn Ground.pass_year(edit self, drop: F64) {
+  from = @drop
+  for month in 1..=12 {
+    @drop = from + (drop - from) * F64(month) / 12
+    @step(1.0 / 12)
+  }
+}
+
+// Something that draws a slice's load toward its own, through a path of this conductance.
+data Pull { conductance: F64, load: F64 }
+
+fn Pull.plus(self, other: Pull) -> Pull {
+  conductance = @conductance + other.conductance
+  Pull { conductance, load: (@conductance * @load + other.conductance * other.load) / conductance }
+}
+
+// Takes one implicit step, with the water outside the layers where it is now. It's solved as a
+// ladder of resistors, since Gaussian elimination loses all its digits in extreme ground.
+pub fn Ground.step(edit self, years: F64) {
+  own = List.filled_by(@loads.size, at => {
+    Pull { conductance: @millimeters_per_meter(at) / years, load: @loads[at] }
+  })
+
+  (above, below) = (@pulls_from(-1, own), @pulls_from(1, own))
+  for at, pull in own {
+    @loads[at] = pull.plus(above[at]).plus(below[at]).load
+    @greatest[at] = max(@greatest[at], @loads[at])
+  }
+}
+
+// Returns the pull on each slice of all that's above it if `side` is -1, or below it if it's 1.
+fn Ground.pulls_from(self, side: Int, own: [Pull]) -> List<Pull> {
+  var pulls = copy own
+  for done in 0..own.size {
+    at = if side < 0 { done } else { own.size - 1 - done }
+    next = at + side
+    pulls[at] = if @are_joined(at, next) {
+      beyond = own[next].plus(pulls[next])
+      resistance = @resistance_to_face(at) + @resistance_to_face(next) + 1 / beyond.conductance
+      Pull { conductance: 1 / resistance, load: beyond.load }
+    } else {
+      Pull { conductance: 1 / @resistance_to_face(at), load: @drop }
+    }
+  }
+
+  pulls
+}
+
+pub fn Ground.is_drained(self) -> Bool { @loads.all(load => (load - @drop).abs() < 1e-8) }
+
+pub fn Ground.squeezes(self) -> Squeezes {
+  var total = List.filled(@layers.size, 0.0), permanent = List.filled(@layers.size, 0.0)
+  for at, load in @loads {
+    layer = @layers[at / slices]
+    springs_back = if layer.soil is :sand { 1.0 } else { F64(layer.rebound) / 100 }
+    kept = (@greatest[at] - F64(layer.preload)) * (1 - springs_back)
+    permanent[at / slices] += kept * @millimeters_per_meter(at)
+    total[at / slices] += (kept + load * springs_back) * @millimeters_per_meter(at)
+  }
+
+  Squeezes { total, permanent }
+}
+
+// A kilopascal on a meter of soil at one megapascal squeezes it by a millimeter.
+fn Ground.millimeters_per_meter(self, at: Int) -> F64 {
+  layer = @layers[at / slices]
+  9.81 * F64(layer.thickness) / F64(slices) / F64(layer.stiffness)
+}
+
+fn Ground.are_joined(self, at: Int, other: Int) -> Bool {
+  if not 0 <= other < @loads.size { return false }
+  if at / slices == other / slices { return true }
+  @layers[at / slices].soil is :clay and @layers[other / slices].soil is :clay
+}
+
+fn Ground.resistance_to_face(self, at: Int) -> F64 {
+  layer = @layers[at / slices]
+  height = F64(layer.thickness) / F64(slices)
+  height * height / 2 / F64(layer.drainage) / @millimeters_per_meter(at)
+}
