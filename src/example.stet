@@ -36,9 +36,14 @@ const rows: List<(Year, Sinking?, [Depth?; 3])> = [
 pub fn jakarta() -> Study {
   var study = Study.new()
   study.layers = layers
-  study.rename_scenario(0, "Keep pumping")
-  study.copy_scenario(0, "Hold at 2000")
-  study.copy_scenario(0, "Refill")
+  {
+    study.rename_scenario(0, "Keep pumping")
+    study.copy_scenario(0, "Hold at 2000")
+    study.copy_scenario(0, "Refill")
+  } catch _ {
+    panic("the example's names differ")
+  }
+
   for (year, measured, depths) in rows {
     row = study.add_year(year) catch _ { panic("the example's years differ") }
     study.set_measured(row, measured)

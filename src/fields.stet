@@ -4,7 +4,7 @@ import ./layer {
   Drainage, Layer, Meters, Name, Percent, Preload, Soil, Stiffness, Thickness, Megapascals,
   SquareMetersPerYear,
 }
-import ./study { Depth, Sinking, Study, Year }
+import ./study { Depth, NameTaken, Sinking, Study, Year }
 
 pub table LayerField | title: Str  | unit: Str | meaning: Str {
   label              | "Layer"     | ""        | "The layer's name. The top row is at the surface."
@@ -84,11 +84,11 @@ pub fn Target.set(self, edit study: Study, typed: Str) -> Size? {
     :measured(row) => study.set_measured(row, read_sinking(text))
     :depth(row, scenario) => study.set_depth(row, scenario, read_depth(text))
     :scenario_name(scenario) => {
-      if text != study.scenarios[scenario] {
-        study.rename_scenario(scenario, read_unused_name(study, text))
-      }
+      study.rename_scenario(scenario, read_name(text)) catch NameTaken(_) { fail name_taken() }
     }
-    :new_scenario(original) => study.copy_scenario(original, read_unused_name(study, text))
+    :new_scenario(original) => {
+      study.copy_scenario(original, read_name(text)) catch NameTaken(_) { fail name_taken() }
+    }
   }
 
   none
@@ -109,15 +109,7 @@ fn read_depth(text: Str) -> Depth? {
   if text.is_empty() { none } else { Depth(read_decimal<Meters>(text, -1000, 1000)) }
 }
 
-// The saved account tells scenarios apart by their names.
-fn read_unused_name(study: Study, text: Str) -> Name {
-  name = read_name(text)
-  if study.scenarios.has(name) {
-    fail Refusal { message: "A scenario already has that name." }
-  }
-
-  name
-}
+fn name_taken() -> Refusal { Refusal { message: "A scenario already has that name." } }
 
 fn set_in_layer(edit layer: Layer, field: LayerField, text: Str) {
   match field {

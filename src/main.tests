@@ -61,6 +61,14 @@ test "a file that isn't a study is left alone" {
   expect Log.lines.any(line => line.contains("isn't a valid study"))
 }
 
+test "a file with two scenarios of one name is refused, and left alone" {
+  run_as_written()
+  twins = `{"layers": [], "scenarios": ["A", "A"], "readings": []}`
+  Fs.files["site/study.json"] = copy twins.bytes
+  expect main() == 1 and Fs.files["site/study.json"] == twins
+  expect Log.lines.any(line => line.contains(`breaks a rule on "scenarios"`))
+}
+
 test "a study that can't be saved is warned of, and printed at the end" {
   run_as_written()
   Fs.free_bytes = 0

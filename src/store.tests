@@ -25,6 +25,7 @@ test "a file that breaks a rule of the tables is refused" {
     (`"year": 1982`, `"year": 1975`),
     (`"year": 1982`, `"year": 1999`),
     (`"Refill"`, `"Refill", "One too many"`),
+    (`"Refill"`, `"Keep pumping"`),
     (`"preload"`, `"misspelled"`),
   )
   io.make_folders("site")

@@ -25,9 +25,14 @@ pub type Study {
   // The years are in order, and none is there twice.
   claim every at in 1..@readings.size { @readings[at - 1].year < @readings[at].year }
 
+  // The saved account tells scenarios apart by their names.
+  // allow(slow-guard): a study has few scenarios, and each one's forecast costs far more than this.
+  claim every at, name in @scenarios { not @scenarios[..at].has(name) }
+
 pub Study is Json { is_saved = true }
 
 pub data YearTaken { year: Year }
+pub data NameTaken {}
 
 pub fn Study.new() -> Study { Study {} }
 
@@ -65,11 +70,18 @@ pub fn Study.set_depth(edit self, row: Size, scenario: Size, depth: Depth?) {
 
 // Adds a scenario at the end, with the same levels as `original`.
 pub fn Study.copy_scenario(edit self, original: Size, take name: Name) {
+  claim fails == (old @scenarios).has(name)
+
+  if @scenarios.has(name) { fail NameTaken {} }
   @scenarios.push(name)
   for edit reading in @readings { reading.depths.push(reading.depths[original]) }
 }
 
 pub fn Study.rename_scenario(edit self, scenario: Size, take name: Name) {
+  claim fails == ((old @scenarios).has(name) and (old @scenarios)[scenario] != name)
+
+  if @scenarios[scenario] == name { return }
+  if @scenarios.has(name) { fail NameTaken {} }
   @scenarios[scenario] = name
 }
 
