@@ -38,8 +38,16 @@ pub fn Study.new() -> Study { Study {} }
 
 // Adds a blank row for the year, and returns its position.
 pub fn Study.add_year(edit self, year: Year) -> Size {
-  claim if succeeds { result < @readings.size and @readings[result].year == year }
+  claim fails == (old @readings).any(reading => reading.year == year)
   claim if fails { identical(self, old self) }
+  claim @layers == old @layers and @scenarios == old @scenarios
+  claim if succeeds {
+    result < @readings.size
+      and @readings[result].year == year
+      and @readings[result].measured is none
+      and @readings[result].depths.all(depth => depth is none)
+      and without(@readings, result) == old @readings
+  }
 
   at = @readings.find_where(reading => reading.year >= year) else @readings.size
   if at < @readings.size and @readings[at].year == year { fail YearTaken { year } }
@@ -47,10 +55,26 @@ pub fn Study.add_year(edit self, year: Year) -> Size {
   at
 }
 
-pub fn Study.remove_year(edit self, row: Size) { _ = @readings.remove(row) }
+pub fn Study.remove_year(edit self, row: Size) {
+  claim @layers == old @layers and @scenarios == old @scenarios
+  claim @readings == without(old @readings, row)
+
+  _ = @readings.remove(row)
+}
 
 // Gives a row another year, and returns its new position.
 pub fn Study.change_year(edit self, row: Size, year: Year) -> Size {
+  claim fails == without(old @readings, row).any(reading => reading.year == year)
+  claim if fails { identical(self, old self) }
+  claim @layers == old @layers and @scenarios == old @scenarios
+
+  // The row takes its cells along, and the other rows stay as they were.
+  claim if succeeds {
+    result < @readings.size
+      and @readings[result] == Reading { ..(old @readings)[row], year }
+      and without(@readings, result) == without(old @readings, row)
+  }
+
   if @readings[row].year == year { return row }
 
   moved = Reading { ..@readings[row], year }
@@ -71,6 +95,13 @@ pub fn Study.set_depth(edit self, row: Size, scenario: Size, depth: Depth?) {
 // Adds a scenario at the end, with the same levels as `original`.
 pub fn Study.copy_scenario(edit self, original: Size, take name: Name) {
   claim fails == (old @scenarios).has(name)
+  claim if fails { identical(self, old self) }
+  claim differs_in_scenarios_alone(self, old self)
+  claim if succeeds {
+    @scenarios == old @scenarios + [name] and every row, before in old @readings {
+      @readings[row].depths == before.depths + [before.depths[original]]
+    }
+  }
 
   if @scenarios.has(name) { fail NameTaken {} }
   @scenarios.push(name)
@@ -78,7 +109,10 @@ pub fn Study.copy_scenario(edit self, original: Size, take name: Name) {
 }
 
 pub fn Study.rename_scenario(edit self, scenario: Size, take name: Name) {
-  claim fails == ((old @scenarios).has(name) and (old @scenarios)[scenario] != name)
+  claim fails == without(old @scenarios, scenario).has(name)
+  claim if fails { identical(self, old self) } else { @scenarios[scenario] == name }
+  claim @layers == old @layers and @readings == old @readings
+  claim without(@scenarios, scenario) == without(old @scenarios, scenario)
 
   if @scenarios[scenario] == name { return }
   if @scenarios.has(name) { fail NameTaken {} }
@@ -87,9 +121,28 @@ pub fn Study.rename_scenario(edit self, scenario: Size, take name: Name) {
 
 pub fn Study.remove_scenario(edit self, scenario: Size) {
   require @scenarios.size > 1
+  claim differs_in_scenarios_alone(self, old self)
+
+  // Every other scenario keeps its own levels.
+  claim @scenarios == without(old @scenarios, scenario)
+  claim every row, before in old @readings {
+    @readings[row].depths == without(before.depths, scenario)
+  }
 
   _ = @scenarios.remove(scenario)
   for edit reading in @readings { _ = reading.depths.remove(scenario) }
+}
+
+spec fn without<T: Exact>(items: [T], at: Int) -> [T] {
+  if 0 <= at < items.size { items[..at] + items[at + 1..] } else { items }
+}
+
+spec fn differs_in_scenarios_alone(study: Study, other: Study) -> Bool {
+  study.layers == other.layers
+    and study.readings.size == other.readings.size
+    and every row, reading in study.readings {
+      reading.year == other.readings[row].year and reading.measured == other.readings[row].measured
+    }
 }
 
 // Returns the water's depth in each year from the table's first to its last. Between two levels
