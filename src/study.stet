@@ -1,4 +1,6 @@
 // The two tables that a student fills in: the layers, and the water levels of each scenario.
+part levels
+
 import json { Json }
 import ./layer { Layer, Meters, Name }
 
@@ -143,24 +145,4 @@ spec fn differs_in_scenarios_alone(study: Study, other: Study) -> Bool {
     and every row, reading in study.readings {
       reading.year == other.readings[row].year and reading.measured == other.readings[row].measured
     }
-}
-
-// Returns the water's depth in each year from the table's first to its last. Between two levels
-// that were entered it follows a straight line, and beyond them it stays where it was. A scenario
-// with no levels stays at the surface.
-pub fn Study.yearly_depths(self, scenario: Size) -> List<Depth> {
-  first = @readings.first() else return []
-  var depths = List<Depth>()
-  for reading in @readings {
-    depth = reading.depths[scenario] else continue
-    from = depths.last() else depth
-    gap = reading.year - first.year + 1 - depths.size
-    for step in 1..=gap {
-      depths.push(Depth(from + ((depth - from) * step).div(gap, :half_even)))
-    }
-  }
-
-  last_year = @readings[@readings.size - 1].year
-  depths.grow_to(last_year - first.year + 1, depths.last() else 0)
-  depths
 }
