@@ -32,8 +32,10 @@ pub data Entry { surface: Share, layers: List<Share> }
 
 pub type Account { pub readonly strata: List<Stratum>, pub readonly entries: List<Entry> }
   claim @entries.size > 0
+  claim every share in @entries[0].layers { share == Share {} }
   claim every entry in @entries { entry.layers.size == @strata.size and adds_up(entry) }
   claim every year in 1..@entries.size { follows(@entries[year], @entries[year - 1]) }
+  claim every entry in @entries { spares_sand(entry, @strata) }
   claim describes(@entries[@entries.size - 1], @strata)
   claim is_nearest(@entries[@entries.size - 1], @strata)
 
@@ -53,6 +55,13 @@ spec fn follows(entry: Entry, previous: Entry) -> Bool {
   }
 }
 
+// No sand has any permanent compaction.
+spec fn spares_sand(entry: Entry, strata: [Stratum]) -> Bool {
+  entry.layers.size == strata.size and every at in 0..strata.size {
+    if strata[at].layer.soil is :sand { entry.layers[at].permanent == 0 }
+  }
+}
+
 // Each layer's figures are less than a millimeter from what was calculated for it.
 spec fn describes(entry: Entry, strata: [Stratum]) -> Bool {
   entry.layers.size == strata.size and every at in 0..strata.size {
@@ -68,8 +77,15 @@ spec fn is_nearest(entry: Entry, strata: [Stratum]) -> Bool {
 
 // Returns an account with just the first year, in which nothing has moved.
 pub fn Account.new(layers: [Layer]) -> Account {
+  claim result.entries.size == 1 and result.is_for(layers)
+
   first = Entry { surface: Share {}, layers: List.filled(layers.size, Share {}) }
   Account { strata: layers.map(layer => Stratum.new(layer)), entries: [first] }
+}
+
+// The account has these layers, in this order.
+pub spec fn Account.is_for(self, layers: [Layer]) -> Bool {
+  @strata.size == layers.size and every at in 0..layers.size { @strata[at].layer == layers[at] }
 }
 
 pub fn Account.latest(self) -> read Entry { @entries[@entries.size - 1] }
@@ -80,6 +96,15 @@ pub fn Account.add_year(edit self, loadings: [Loading]) {
 
   // Earlier years stay as they were.
   claim @entries.size == (old @entries).size + 1 and @entries[..@entries.size - 1] == old @entries
+
+  // Each layer takes its own loading, and its permanent figure only grows if that's new to it.
+  claim @strata.size == loadings.size
+    and every at, before in old @strata { @strata[at].has_taken(loadings[at], before) }
+  claim every at, before in old @strata {
+    if before.has_known(loadings[at]) {
+      @latest().layers[at].permanent == (old self).latest().layers[at].permanent
+    }
+  }
 
   for at, edit stratum in @strata { stratum.bear(loadings[at]) }
   entry = entry_after(@entries[@entries.size - 1], @strata)

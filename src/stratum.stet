@@ -29,9 +29,11 @@ pub type Stratum {
   // The present loads, added up over the slices.
   load: Int = 0,
 }
+  claim @new_load == @borne.sum() - slice_count * preload_of(@layer)
 
 pub fn Stratum.new(take layer: Layer) -> Stratum {
   claim result.permanent() == 0 and result.total() == 0
+  claim result.layer == layer and every load in result.borne { load == preload_of(layer) }
 
   preload: Load = layer.preload.units * load_per_centimeter
   Stratum { layer, borne: [preload; slice_count] }
@@ -45,18 +47,9 @@ pub fn Stratum.bear(edit self, loading: Loading) {
   // Unless the water is above where it started, the layer never rises past that compaction.
   claim if every load in loading.now { load >= 0 } { @total() >= @permanent() }
 
-  // Permanent compaction only grows under a load that's new, and no load is forgotten.
-  claim if every at in 0..slice_count {
-    max(loading.now[at], loading.peak[at]) <= (old @borne)[at]
-  } {
-    @permanent() == (old self).permanent()
-  }
-
-  claim every at in 0..slice_count {
-    @borne[at] == max((old @borne)[at], max(loading.now[at], loading.peak[at]))
-  }
-
-  claim @layer == old @layer
+  // Permanent compaction only grows under a load that's new.
+  claim if (old self).has_known(loading) { @permanent() == (old self).permanent() }
+  claim @has_taken(loading, old self)
 
   @load = 0
   for at, load in loading.now {
@@ -74,11 +67,21 @@ pub fn Stratum.permanent(self) -> Int {
   claim result >= 0
   claim if @layer.soil is :sand { result == 0 }
 
+  // Clay keeps all but its rebound of the squeeze under the greatest loads, less its preload.
+  spec beyond_preload = @borne.sum() - slice_count * preload_of(@layer)
+  claim if @layer.soil is :clay {
+    is_squeeze(result, @layer, beyond_preload, 100 - @layer.rebound)
+  }
+
   squeeze(@layer, @new_load, 100 - @layer.elastic_percent())
 }
 
 // Returns how much thinner the layer is than in the first year, in micrometers.
 pub fn Stratum.total(self) -> Int {
+  // The rest of the squeeze follows the present load: all of a sand's, and a clay's rebound.
+  spec springs_back = if @layer.soil is :clay { @layer.rebound } else { 100 }
+  claim is_squeeze(result - @permanent(), @layer, @load, springs_back)
+
   @permanent() + squeeze(@layer, @load, @layer.elastic_percent())
 }
 
@@ -90,3 +93,29 @@ fn squeeze(layer: Layer, load: Int, percent: Int) -> Int {
   denominator = i128(layer.stiffness.units) * slice_count * 100 * 100_000
   Int(numerator / denominator)
 }
+
+// No slice's load is greater than one that it has borne already.
+pub spec fn Stratum.has_known(self, loading: Loading) -> Bool {
+  every at in 0..slice_count {
+    loading.now[at] <= @borne[at] and loading.peak[at] <= @borne[at]
+  }
+}
+
+// The layer carries the loading's present loads, and has forgotten none of the others.
+pub spec fn Stratum.has_taken(self, loading: Loading, before: Stratum) -> Bool {
+  @layer == before.layer and @load == loading.now.sum() and every at in 0..slice_count {
+    @borne[at] == max(before.borne[at], max(loading.now[at], loading.peak[at]))
+  }
+}
+
+// `micrometers` is less than one from a percentage of load × thickness ÷ stiffness, where the load
+// is the slices' mean and a meter of water is 9.81 kPa.
+spec fn is_squeeze(micrometers: Int, layer: Layer, summed_load: Int, percent: Int) -> Bool {
+  // Both have two decimal places, so those cancel.
+  (meters, megapascals) = (Int(layer.thickness.units), Int(layer.stiffness.units))
+  pascals_per_meter = 9810
+  divisor = slice_count * 100 * megapascals * 1_000_000
+  (micrometers * divisor - summed_load * percent * pascals_per_meter * meters).abs() < divisor
+}
+
+spec fn preload_of(layer: Layer) -> Int { layer.preload.units * 1_000_000 / 100 }
