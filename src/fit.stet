@@ -13,14 +13,7 @@ pub data Fit {
 // was measured.
 pub fn judge(readings: [Reading], first_year: Int, sinking: [Int]) -> Fit? {
   require every reading in readings { 0 <= reading.year - first_year < sinking.size }
-
-  // Every measurement counts, even one of 0, and a year without one doesn't.
-  claim (result is none) == readings.all(reading => reading.measured is none)
-  claim if result is some(fit) {
-    fit.years == readings.count(reading => reading.measured is not none)
-      and fit.misses == readings.sum(reading => miss(reading, first_year, sinking))
-      and fit.squares == readings.sum(reading => square(miss(reading, first_year, sinking)))
-  }
+  claim is_judged(result, readings, first_year, sinking)
 
   var fit = Fit { years: 0, misses: 0, squares: 0 }
   for reading in readings {
@@ -32,6 +25,15 @@ pub fn judge(readings: [Reading], first_year: Int, sinking: [Int]) -> Fit? {
   }
 
   if fit.years == 0 { none } else { fit }
+}
+
+// Every measurement counts, even one of 0, and a year without one doesn't.
+pub spec fn is_judged(judged: Fit?, readings: [Reading], first_year: Int, sinking: [Int]) -> Bool {
+  fit = judged else return readings.all(reading => reading.measured is none)
+  fit.years > 0
+    and fit.years == readings.count(reading => reading.measured is not none)
+    and fit.misses == readings.sum(reading => miss(reading, first_year, sinking))
+    and fit.squares == readings.sum(reading => square(miss(reading, first_year, sinking)))
 }
 
 spec fn miss(reading: Reading, first_year: Int, sinking: [Int]) -> Int {

@@ -2,6 +2,7 @@
 import ./account { Account }
 import ./drainage { Column }
 import ./fit { Fit }
+import ./layer { Layer }
 import ./stratum { Load, Stratum, load_per_centimeter }
 import ./study { Depth, Study, Year }
 
@@ -18,7 +19,9 @@ pub data Remainder {
   years: F64,
 }
 
-pub data Outlook { surface: Remainder, layers: List<Remainder> }
+pub type Outlook { pub readonly surface: Remainder, pub readonly layers: List<Remainder> }
+  // What's to come adds up too.
+  claim @layers.sum(remainder => remainder.millimeters) == @surface.millimeters
 
 // `depths` and the account have an item for each year from the table's first to its last.
 pub data Forecast {
@@ -29,16 +32,33 @@ pub data Forecast {
   fit: Fit?,
 }
 
+// The forecast has the study's layers and years and this scenario's levels, and its fit is judged
+// on its own account, year for year.
+pub spec fn Forecast.is_for(self, study: Study, scenario: Int) -> Bool {
+  sinking = @account.entries.map(entry => entry.surface.total)
+  study.readings.first()?.year == @first_year
+    and @depths.size == study.year_count()
+    and study.are_depths_of(scenario, @depths)
+    and @account.entries.size == @depths.size
+    and @account.is_for(study.layers)
+    and @outlook.layers.size == study.layers.size
+    and fit.is_judged(@fit, study.readings, @first_year, sinking)
+}
+
 // Returns none if the study has no years.
 pub fn run(study: Study, scenario: Size) -> Forecast? {
-  first_year = try study.readings.first()?.year
-  depths = study.yearly_depths(scenario)
-  var column = Column.new(study.layers), account = Account.new(study.layers)
-  for depth in depths[1..] {
-    column.advance(1, steps_per_year, Load((depth - depths[0]).units * load_per_centimeter))
-    account.add_year(List.filled_by(study.layers.size, index => column.loading(index)))
+  require scenario < study.scenarios.size
+  claim (result is none) == study.readings.is_empty()
+  claim if result is some(found) { found.is_for(study, scenario) }
+
+  // The depths that are shown are those that the ground was put through.
+  claim if result is some(found) {
+    identical(found.account, follow_water(study.layers, found.depths).0)
   }
 
+  first_year = try study.readings.first()?.year
+  depths = study.yearly_depths(scenario)
+  (account, column) = follow_water(study.layers, depths)
   outlook = look_ahead(column, account)
   sinking = account.entries.map(entry => entry.surface.total)
   Forecast {
@@ -50,6 +70,36 @@ pub fn run(study: Study, scenario: Size) -> Forecast? {
   }
 }
 
+// Returns the account of the years that have these depths, and the column as they leave it.
+fn follow_water(layers: [Layer], depths: [Depth]) -> (Account, Column) {
+  require depths.size > 0
+  claim result.0.entries.size == depths.size and result.0.is_for(layers)
+
+  // Each entry follows one year of drainage, toward that year's drop from the first level.
+  claim before Column.advance(_, years, _, load) {
+    years == 1 and load == drop_by(Account.add_year.calls.size + 1, depths)
+  }
+
+  claim before Account.add_year(_, _) {
+    Column.advance.calls.size == Account.add_year.calls.size + 1
+  }
+
+  var column = Column.new(layers), account = Account.new(layers)
+  for done, depth in depths[1..] {
+    invariant Account.add_year.calls.size == done
+
+    column.advance(1, steps_per_year, Load((depth - depths[0]).units * load_per_centimeter))
+    account.add_year(List.filled_by(layers.size, index => column.loading(index)))
+  }
+
+  (account, column)
+}
+
+// Returns how far the water has fallen by a year, in micrometers.
+spec fn drop_by(year: Int, depths: [Depth]) -> Int? {
+  ((try depths.get(year)).units - depths[0].units) * 1_000_000 / 100
+}
+
 // Each layer's squeeze in micrometers, some years after the last.
 data Sample { years: F64, totals: List<Int> }
 
@@ -58,6 +108,8 @@ fn Sample.of(years: F64, strata: [Stratum]) -> Sample {
 }
 
 fn look_ahead(take column: Column, so_far: Account) -> Outlook {
+  claim result.layers.size == so_far.strata.size
+
   var strata = copy so_far.strata, years = 0.0, step = 0.01
   var samples: List<Sample> = [Sample.of(years, strata)]
   while not column.is_at_rest() {

@@ -1,4 +1,4 @@
-import ./layer { Drainage, Layer, Percent, Preload, Soil, Stiffness, Thickness }
+import ./layer { Drainage, Percent, Preload, Soil, Stiffness, Thickness }
 import ./model { Ground }
 
 const clay = Layer.typical(:clay)
