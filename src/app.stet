@@ -49,7 +49,11 @@ pub fn App.new(take study: Study) -> App { App { book: Workbook.new(study) } }
 pub fn App.study(self) -> read Study { @book.study.value }
 
 // Returns none if the study has no years.
-pub fn App.forecast(self) -> read Forecast? { @book.forecasts.get(@scenario) }
+pub fn App.forecast(self) -> read Forecast? {
+  claim if result is some(found) { found.is_for(@study(), @scenario) }
+
+  @book.forecasts.get(@scenario)
+}
 
 pub fn App.layer_field(self) -> LayerField { LayerField.all[@layer_cursor.column] }
 
