@@ -2,6 +2,7 @@
 //
 // Opens the study in FOLDER on the terminal, and saves it there as it's edited.
 import cli
+import file_changes { Snapshot }
 import io
 import json
 import screen_io { ScreenIo }
@@ -26,6 +27,17 @@ Options is cli.Cli { folder as "FOLDER" }
 // How long the program has to finish after a signal such as SIGTERM.
 const time_to_stop = 5s
 const save_interval = 250ms
+
+// Apart from the export, a file is only replaced if it still holds what this run knows of, and
+// never before the study has been read.
+claim never uses files except [
+  file_changes.snapshot,
+  Snapshot.replace_if_unchanged,
+  io.make_folders,
+  export,
+]
+
+claim before Snapshot.replace_if_unchanged(_, _, _, _) { Store.open returned _ }
 
 type Failure { message: LogLine }
 type State { app: App, store: Store }
@@ -70,6 +82,9 @@ fn export(folder: Path, edit app: App) {
 }
 
 fn run(folder: Path, is_example: Bool) -> ui.Ending {
+  // However the student quits, the run only succeeds if its last save did.
+  claim if succeeds { save_or_print returned _ }
+
   var state = load(folder, is_example)
   (ending, received) = terminal.full_screen(time_to_stop, screen => with ScreenIo = screen.io() {
     ui.run(edit state, (edit draft, edit provider) => with ui.View = edit provider {
@@ -84,12 +99,17 @@ fn run(folder: Path, is_example: Bool) -> ui.Ending {
   // If a signal stopped the program, it exits by that signal once main has returned.
   if received is some(signal) { Signals.exit_with_signal(signal) }
 
+  save_or_print(folder, edit state)
+  ending
+}
+
+fn save_or_print(folder: Path, edit state: State) {
+  claim if succeeds { state.store.holds(state.app.study()) } else { Console.print called }
+
   state.store.save(folder, state.app.study()) catch e {
     Console.print(store.to_json(state.app.study()).trim_end())
     fail Failure { message: "can't save the study, so it's printed above: {e}" }
   }
-
-  ending
 }
 
 fn main() -> u8 {

@@ -1,6 +1,7 @@
 // These tests run the real main on a fake terminal. Time is simulated, so waiting takes no time.
 import sockets { FakeSignals }
 import system { FakeDisk, FakeEnv, FakeLog, FakeStdin, FakeStdout }
+import tasks
 import unix { FakeTerminal }
 
 with Env = FakeEnv { vars: Map(), arguments: ["site"] },
@@ -76,6 +77,64 @@ test "a study that can't be saved is warned of, and printed at the end" {
   Stdin.after(2s, "q")
   expect main() == 1
   expect Stdout.out.contains("Not saved") and Stdout.out.contains(`"soil": "clay"`)
+}
+
+test "a file that can't be opened is left alone" {
+  run_as_written()
+  Fs.files["site/study.json"] = copy "private".bytes
+  Fs.denied = ["site/study.json"]
+  expect main() == 1 and Fs.files["site/study.json"] == "private"
+  expect Log.lines.any(line => line.contains("can't read the study"))
+}
+
+// Runs main, and `other` beside it. Returns main's exit code.
+fn main_beside<E>(other: fn() fails E) -> u8 {
+  codes = tasks.map([true, false], is_main => {
+    if is_main { return main() }
+    other()
+    u8(0)
+  })
+
+  codes[0]
+}
+
+test "an edit is on the disk within half a second, without quitting" {
+  run_as_written()
+  Stdin.after(1s, "c")
+  Stdin.after(1010ms, "s")
+  Stdin.after(5s, "q")
+  expect main_beside(() => {
+    _ = tasks.sleep(1510ms)
+    expect saved_layers() == ["Clay", "Sand"]
+  }) == 0
+}
+
+test "a save that failed is tried again, with no key pressed" {
+  run_as_written()
+  Fs.free_bytes = 0
+  Stdin.after(1s, "c")
+  Stdin.after(5s, "q")
+  expect main_beside(() => {
+    _ = tasks.sleep(2s)
+    expect Stdout.out.contains("Not saved") and saved_layers().is_empty()
+    Fs.free_bytes = 1_000_000
+    _ = tasks.sleep(1s)
+    expect saved_layers() == ["Clay"]
+  }) == 0
+}
+
+test "if another program changes the file, both its work and the student's are kept" {
+  run_as_written()
+  Stdin.after(1s, "c")
+  Stdin.after(3s, "s")
+  Stdin.after(5s, "q")
+  expect main_beside(() => {
+    _ = tasks.sleep(2s)
+    io.save("site/study.json", "someone else's")
+  }) == 1
+
+  expect Fs.files["site/study.json"] == "someone else's" and Stdout.out.contains("Not saved")
+  expect Stdout.out.contains(`"soil": "clay"`) and Stdout.out.contains(`"soil": "sand"`)
 }
 
 test "e saves the account beside the study" {

@@ -25,6 +25,16 @@ pub fn to_json(study: Study) -> Text { json.pretty(json.encode(study)) + "\n" }
 // Saves the study if it has changed. It fails with `changed`, and writes nothing, if another
 // program has changed the file.
 pub fn Store.save(edit self, folder: Path, study: Study) {
+  claim if succeeds { @holds(study) } else { @saved == old @saved }
+  claim if succeeds and not (old self).holds(study) { Snapshot.replace_if_unchanged returned _ }
+
+  // It writes this study, and only over what this run has read or tried to write itself.
+  claim before Snapshot.replace_if_unchanged(expected, _, bytes, _) {
+    bytes == to_json(study).bytes
+      and (expected.bytes == old @contents
+        or old @attempted is not none and expected.bytes == old @attempted)
+  }
+
   if @holds(study) { return }
 
   path: Path = "{folder}/study.json"
