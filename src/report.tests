@@ -1,4 +1,5 @@
-import ./layer { Layer }
+import ./drawn { DrawnStudy }
+import ./layer { Layer, Name }
 import ./study { Depth, Year }
 
 fn study_of(layers: [Layer], depths: [Depth]) -> Study {
@@ -47,4 +48,34 @@ test "in any saved account the layers add up, and nothing permanent comes back" 
 
     before = numbers
   }
+}
+
+fn saved_rows(study: Study) -> List<List<Text>> {
+  copy csv.rows(to_csv(Workbook.new(study)), ',')[1..]
+}
+
+test "each scenario is saved as it would be alone, beside what was typed" (sample: DrawnStudy) {
+  study = sample.study()
+  rows = saved_rows(study)
+  expect rows == [0, 1, 2].flat_map(scenario => saved_rows(sample.alone(Size(scenario))))
+
+  for scenario, name in drawn.names {
+    own = rows.filter(cells => cells[0] == name)
+    expect own.count(cells => cells[3] != "")
+      == study.readings.count(reading => reading.measured is not none)
+    for reading in study.readings {
+      [cells] = own.filter(cells => cells[1] == "{reading.year}") else panic("a year has one row")
+      expect cells[3].to_int() == reading.measured
+      if reading.depths[scenario] is some(typed) { expect cells[2].to_float() == F64(typed) }
+    }
+  }
+}
+
+test "names that a spreadsheet needs marked stay apart" {
+  var study = study_of([], [0])
+  for name in ["=A", "'=A", "''=A", "-A", "'-A", "A", "'A", "A,=B", "A,'=B"] {
+    study.copy_scenario(0, Name(name))
+  }
+
+  expect Set.of(saved_rows(study).map(cells => cells[0])).size == study.scenarios.size
 }

@@ -1,8 +1,9 @@
 import sim
 import system { FakeDisk }
 import tasks
+import ./drawn { DrawnStudy }
 import ./example
-import ./layer { Layer }
+import ./layer { Layer, Name }
 
 with Fs, Disk, FileInfo, FileControl = FakeDisk.new()
 
@@ -16,6 +17,14 @@ test "a study reads back as it was saved" {
   var opened = Store.open("site")
   opened.save("site", example.jakarta())
   expect Store.open("site").saved == example.jakarta()
+}
+
+test "so does any other study, with any names" (sample: DrawnStudy, layer: Layer, name: Name) {
+  var study = sample.study(), opened = Store.open("site")
+  study.layers.push(layer)
+  if not study.scenarios.has(name) { study.rename_scenario(0, name) }
+  opened.save("site", study)
+  expect Store.open("site").saved == study
 }
 
 test "a file that breaks a rule of the tables is refused" {

@@ -1,6 +1,8 @@
 // A Session runs the view with no terminal.
 import json
+import ./drawn { DrawnStudy }
 import ./example
+import ./forecast
 import ./store
 import ./study { Study }
 
@@ -235,4 +237,129 @@ test "a narrow screen keeps the pages and the scenario in its top line" {
   screen.session.resize((60, 16))
   screen.press("")
   expect screen.shows("Layers Water Compare Account [ Keep pumping ]")
+}
+
+// Returns a screen with room for all of a drawn study.
+fn Screen.roomy(study: Study) -> Screen {
+  var screen = Screen.new(study)
+  screen.session.resize((130, 30))
+  screen.press("")
+  screen
+}
+
+// Returns the other cells of a row that starts with `label`, after skipping some that do.
+fn Screen.row(self, label: Str, skipped: Size = 0) -> List<Text> {
+  rows = @text.lines().map(line => line.replace("│", " ").words().map(word => Text(word)))
+  copy rows.filter(words => words.first() == label)[skipped][1..]
+}
+
+fn whole_numbers(cells: [Text]) -> List<Int> {
+  cells.map(cell => cell.to_int() else panic("{cell} isn't a whole number"))
+}
+
+test "any study's Layers page has its scenario's figures, and every column adds up" (
+  sample: DrawnStudy,
+) {
+  set_time_limit(120s)
+  study = sample.study()
+  last_year = study.readings[study.readings.size - 1].year
+  var screen = Screen.roomy(study)
+  for scenario, name in drawn.names {
+    own = forecast.run(sample.alone(scenario), 0) else panic("it has a year")
+    expect screen.shows("[ {name} ]") and screen.shows("Sinking by {last_year},")
+
+    var sums = [0; 4]
+    for index, share in own.account.latest().layers {
+      shown = whole_numbers(screen.row("L{index}", skipped: 1)[..4])
+      to_come = own.outlook.layers[index].millimeters
+      expect shown == [share.total, share.permanent, share.total - share.permanent, to_come]
+      for column, figure in shown { sums[column] += figure }
+    }
+
+    expect whole_numbers(screen.row("Surface")[..4]) == sums[..]
+    screen.press("]")
+  }
+}
+
+test "any study's Account page has its scenario's figures, and every row adds up" (
+  sample: DrawnStudy,
+) {
+  set_time_limit(120s)
+  var screen = Screen.roomy(sample.study())
+  screen.press("\t\t\t")
+  for scenario in 0..drawn.names.size {
+    own = forecast.run(sample.alone(scenario), 0) else panic("it has a year")
+    for turn in 0..3 {
+      for index, entry in own.account.entries {
+        cells = screen.row("{own.first_year + index}")
+        shown = whole_numbers(cells[1..])
+        expect cells[0].to_float() == F64(own.depths[index]) and shown[0] == shown[1..].sum()
+        expect shown[1..]
+          == entry.layers.map(share => [share.change, share.total, share.permanent][turn])
+      }
+
+      screen.press("v")
+    }
+
+    screen.press("]")
+  }
+}
+
+test "any study's Compare page follows from its Account page and the measured years" (
+  sample: DrawnStudy,
+) {
+  set_time_limit(120s)
+  study = sample.study()
+  var account = Screen.roomy(study), compare = Screen.roomy(study)
+  account.press("\t\t\tv")
+  compare.press("\t\t")
+
+  var squares = List<i128>(), is_marked = List<Bool>()
+  for scenario, name in drawn.names {
+    first = study.readings[0].year
+    years = study.readings[study.readings.size - 1].year - first + 1
+    sunk = whole_numbers(List.filled_by(years, at => account.row("{first + at}")[1]))
+    misses = study.readings.filter_map(reading => sunk[reading.year - first] - try reading.measured)
+    squares.push(misses.sum(miss => i128(miss) * miss))
+
+    cells = compare.row(name)
+    is_marked.push(cells.has("best"))
+    if misses.is_empty() {
+      expect cells[..2] == ["–", "–"]
+    } else {
+      count = F64(misses.size)
+      expect cells[0] == (F64(squares[scenario]) / count).sqrt().to_fixed(1)
+      expect cells[1] == (F64(misses.sum()) / count).to_fixed(1)
+    }
+
+    last = sunk[years - 1]
+    own = forecast.run(sample.alone(scenario), 0) else panic("it has a year")
+    expect whole_numbers(cells.last_items(3))
+      == [last, (sunk.max() else last) - last, own.outlook.surface.millimeters]
+    account.press("]")
+  }
+
+  is_measured = study.readings.any(reading => reading.measured is not none)
+  expect is_marked == squares.map(sum => is_measured and sum == squares.min())
+}
+
+test "any study's Water page has what was typed, and marks what was filled in" (
+  sample: DrawnStudy,
+) {
+  set_time_limit(120s)
+  study = sample.study()
+  var screen = Screen.new(study)
+
+  // This leaves no room for the charts. Beside them, a table of wide levels has to scroll.
+  screen.session.resize((60, 30))
+  screen.press("\t")
+  for reading in study.readings {
+    cells = screen.row("{reading.year}")
+    expect cells[0].to_int() == reading.measured
+    for scenario, typed in reading.depths {
+      used = sample.alone(scenario).yearly_depths(0)[reading.year - study.readings[0].year]
+      expect cells[1 + scenario].starts_with("~") == (typed is none)
+      expect cells[1 + scenario].trim_prefix("~").to_float() == F64(typed else used)
+    }
+  }
 }
