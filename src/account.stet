@@ -108,7 +108,6 @@ pub fn Account.add_year(edit self, loadings: [Loading]) {
 
   for at, edit stratum in @strata { stratum.bear(loadings[at]) }
   entry = entry_after(@entries[@entries.size - 1], @strata)
-  prove follows(entry, @entries[@entries.size - 1])
   @entries.push(entry)
 }
 

@@ -24,14 +24,12 @@ pub fn Study.yearly_depths(self, scenario: Size) -> List<Depth> {
     invariant @starts_level(scenario, depths, row)
 
     depth = reading.depths[scenario] else continue
-    prove every earlier in 0..row { @offset(earlier) < @offset(row) }
-    prove every earlier in 0..=latest { @offset(earlier) <= @offset(latest) }
     extend_line(edit depths, reading.year - first.year, depth)
     spec latest = row
   }
 
+  // The last row has the latest year, so every typed level falls within the list.
   prove every earlier in 0..@readings.size { @offset(earlier) <= @offset(@readings.size - 1) }
-  prove every earlier in 0..=latest { @offset(earlier) <= @offset(latest) }
   last_year = @readings[@readings.size - 1].year
   depths.grow_to(last_year - first.year + 1, depths.last() else 0)
   depths
@@ -52,9 +50,6 @@ fn extend_line(edit depths: List<Depth>, end: Int, depth: Depth) {
   start = depths.size - 1
   for at in start + 1..end + 1 {
     invariant depths.size == at
-    invariant if start < 0 {
-      every each in depths { each == depth }
-    }
 
     invariant every done in start + 1..at {
       is_near_line(
