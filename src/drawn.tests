@@ -1,11 +1,34 @@
-// Builds whole studies from generated values, for the tests of the screen and the files.
-import ./layer { Layer }
+// Builds whole studies and ordinary layers from generated values, for other tests.
+import ./layer { Drainage, Layer, Percent, Preload, Soil, Stiffness, Thickness }
 import ./study { Depth, Sinking, Study, Year }
 
 pub const names: List<Text> = ["First", "Second", "Third"]
 
+// Ground that takes months or years to drain, which few layers drawn from the whole ranges do.
+pub data OrdinaryLayer {
+  soil: Soil,
+  thickness: u8,
+  stiffness: u8,
+  drainage: u8,
+  rebound: Percent,
+  preload: u8,
+}
+
+pub fn OrdinaryLayer.layer(self) -> Layer {
+  Layer {
+    name: "Ordinary",
+    soil: @soil,
+    thickness: Thickness.units(100 + 10 * Int(@thickness)),
+    stiffness: Stiffness.units(200 + 10 * Int(@stiffness)),
+    drainage: Drainage.units(500 + 100 * Int(@drainage)),
+    rebound: @rebound,
+    preload: Preload.units(10 * Int(@preload)),
+  }
+}
+
+type DrawnLayer = ordinary(OrdinaryLayer) | unusual(Layer)
 type Gap = Int where 1 <= it <= 3
-type Layers = List<Layer> where it.size <= 4
+type Layers = List<DrawnLayer> where it.size <= 4
 type Rows = List<Row> where 1 <= it.size <= 6
 
 data Row { gap: Gap, measured: Sinking?, depths: [Depth?; 3] }
@@ -20,7 +43,15 @@ pub fn DrawnStudy.alone(self, scenario: Size) -> Study { @with_scenarios([scenar
 
 fn DrawnStudy.with_scenarios(self, scenarios: [Size]) -> Study {
   var study = Study.new(), year = 2000
-  for index, layer in @layers { study.layers.push(Layer { ..layer, name: "L{index}" }) }
+  for index, choice in @layers {
+    layer = match choice {
+      :ordinary(ordinary) => ordinary.layer()
+      :unusual(unusual) => unusual
+    }
+
+    study.layers.push(Layer { ..layer, name: "L{index}" })
+  }
+
   study.rename_scenario(0, names[scenarios[0]])
   for scenario in scenarios[1..] { study.copy_scenario(0, names[scenario]) }
   for row in @rows {

@@ -1,4 +1,4 @@
-import ./layer { Drainage, Percent, Preload, Soil, Stiffness, Thickness }
+import ./drawn { OrdinaryLayer }
 import ./model { Ground }
 
 const clay = Layer.typical(:clay)
@@ -163,28 +163,6 @@ test "a forecast agrees with a plain model where a soft, fast clay is sealed in"
   expect_as_modeled([seal, soft, Layer { ..seal, stiffness: 44_530.44 }], depths)
 }
 
-// Ground that takes months or years to drain, which few layers drawn from the whole ranges do.
-data OrdinaryLayer {
-  soil: Soil,
-  thickness: u8,
-  stiffness: u8,
-  drainage: u8,
-  rebound: Percent,
-  preload: u8,
-}
-
-fn OrdinaryLayer.layer(self) -> Layer {
-  Layer {
-    name: "Ordinary",
-    soil: @soil,
-    thickness: Thickness.units(100 + 10 * Int(@thickness)),
-    stiffness: Stiffness.units(200 + 10 * Int(@stiffness)),
-    drainage: Drainage.units(500 + 100 * Int(@drainage)),
-    rebound: @rebound,
-    preload: Preload.units(10 * Int(@preload)),
-  }
-}
-
 type OrdinaryLayers = List<OrdinaryLayer> where it.size <= 3
 type FewLayers = List<Layer> where it.size <= 3
 
@@ -193,7 +171,10 @@ test "a forecast agrees with a plain model in any ordinary ground" (
   depths: [i8; 6],
 ) {
   set_time_limit(120s)
-  expect_as_modeled(layers.map(drawn => drawn.layer()), depths.map(depth => Depth(Int(depth))))
+  expect_as_modeled(
+    layers.map(ordinary => ordinary.layer()),
+    depths.map(depth => Depth(Int(depth))),
+  )
 }
 
 test "a forecast agrees with a plain model over the whole of every range" (

@@ -3,8 +3,9 @@ import json
 import ./drawn { DrawnStudy }
 import ./example
 import ./forecast
+import ./layer { Layer }
 import ./store
-import ./study { Study }
+import ./study { Depth, Sinking, Study, Year }
 
 const down = "\x1b[B"
 const right = "\x1b[C"
@@ -153,6 +154,23 @@ test "scenarios are judged by the measured years alone" {
   screen.press("\x1b[Z\x1b[D\x1b[D3\r\t")
   expect screen.shows("Fit to 1 measured year")
   expect screen.shows("Scenario 1 17.0 17.0 20") and screen.shows("Back 3.0 -3.0 best fit 0")
+}
+
+test "misses that cancel out don't make the best fit" {
+  var study = Study.new()
+  study.layers = [Layer.typical(:sand)]
+  study.copy_scenario(0, "Close")
+  rows: List<(Year, Sinking?, Depth, Depth)> = [(0, none, 0, 0), (1, 10, 20, 13), (2, 10, 0, 13)]
+  for (year, measured, swinging, close) in rows {
+    row = study.add_year(year)
+    study.set_measured(row, measured)
+    study.set_depth(row, 0, swinging)
+    study.set_depth(row, 1, close)
+  }
+
+  var screen = Screen.new(study)
+  screen.press("\t\t")
+  expect screen.shows("Scenario 1 10.0 0.0 0") and screen.shows("Close 3.0 3.0 best fit")
 }
 
 test "scenarios that fit equally well are both the best" {
