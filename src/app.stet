@@ -50,6 +50,7 @@ pub fn App.study(self) -> read Study { @book.study.value }
 
 // Returns none if the study has no years.
 pub fn App.forecast(self) -> read Forecast? {
+  claim if @scenario < @study().scenarios.size { (result is none) == @study().readings.is_empty() }
   claim if result is some(found) { found.is_for(@study(), @scenario) }
 
   @book.forecasts.get(@scenario)
