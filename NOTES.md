@@ -5,9 +5,9 @@
 - **Does each aquifer have its own water level?** The spec has one level for each year, so a scenario's level applies to the whole borehole, and at its top and bottom.
 
 ## Rules that must always hold
-1. The layers' millimeters add up exactly to the surface's, on the screen and in the saved account.
+1. The layers' millimeters add up exactly to the surface's, on the screen and in the saved account, and so does what's still to come.
 2. Permanent compaction never comes back, however far the water returns.
-3. Only clay compacts permanently, and only under a load that it has never borne before.
+3. Only clay compacts permanently, and only under a load that it has never borne before. A load counts even if it peaks inside a year.
 4. Clay lags behind the water, as consolidation theory says it should.
 5. A year without a measurement has no say in how well a scenario fits.
 6. The results that I see are always those of the tables that I see.
@@ -23,7 +23,7 @@
 - "Rebounded" is how far the surface has risen from its lowest by the last year.
 - The best fit has the least root mean square miss, and all that tie are marked. A measurement of 0 counts. With no measurements there's no fit.
 - A value that's out of range or has too many decimals is refused, and never rounded. Thickness is 0.01 to 1,000 m, stiffness 0.1 to 100,000 MPa, drainage 0.001 to 1,000,000 m²/yr, preload 0 to 1,000 m, a depth within 1,000 m of the ground, a measurement whole millimeters within 1,000 m, and a year 0 to 9999. The decimal mark is a point.
-- A study keeps at least one scenario, and a name that another scenario has is refused.
+- A study keeps at least one scenario, and a name that another scenario has is refused. Names are compared exactly, so "A" and "a" differ. A study.json that has a name twice isn't opened, and is left as it is.
 - Undo goes back as far as the start of this run.
 - If a save fails, or something else has changed study.json, the screen says so and the save is tried again. If it still fails on quitting, the study is printed and the exit code is 1.
 - `--example` is refused if the folder has a study that isn't empty.
