@@ -15,6 +15,16 @@ pub type Store {
 
 // A folder with no study in it has an empty one. Nothing is written until that changes.
 pub fn Store.open(folder: Path) -> Store {
+  // A file that can't be read, or isn't a study, is never taken for an empty one.
+  claim if succeeds {
+    result.attempted is none
+      and any file_changes.snapshot(_, _) returned found { found.bytes == result.contents }
+  }
+
+  claim if succeeds and result.contents is some(bytes) {
+    json.decode_saved<Study>(bytes) == result.saved
+  }
+
   contents = file_changes.snapshot("{folder}/study.json").bytes
   saved = if contents is some(bytes) { json.decode_saved<Study>(bytes) } else { Study.new() }
   Store { contents, saved }
@@ -26,7 +36,11 @@ pub fn to_json(study: Study) -> Text { json.pretty(json.encode(study)) + "\n" }
 // program has changed the file.
 pub fn Store.save(edit self, folder: Path, study: Study) {
   claim if succeeds { @holds(study) } else { @saved == old @saved }
-  claim if succeeds and not (old self).holds(study) { Snapshot.replace_if_unchanged returned _ }
+  claim if succeeds and not (old self).holds(study) {
+    Snapshot.replace_if_unchanged returned _
+      and @contents is some(bytes)
+      and bytes == to_json(study).bytes
+  }
 
   // It writes this study, and only over what this run has read or tried to write itself.
   claim before Snapshot.replace_if_unchanged(expected, _, bytes, _) {
