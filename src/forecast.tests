@@ -33,6 +33,14 @@ test "a thick clay takes the textbook's time to do nine tenths of its sinking" {
   expect (forecast.outlook.layers[0].years / textbook - 1).abs() < 0.1
 }
 
+test "a thick clay sinks as far as the textbook says in its first years" {
+  thick = Layer { ..clay, thickness: 100, stiffness: 4, drainage: 0.5 }
+  sunk = forecast_of([thick], [(2000, 0), (2010, 20)]).account.latest().surface.total
+
+  // Olson's series gives 165 mm.
+  expect (sunk - 165).abs() <= 3
+}
+
 test "little rebounds when the water returns" {
   forecast = forecast_of([sand, clay], [(0, 0), (1, 10), (200, 10), (201, 0), (400, 0)])
   expect forecast.account.entries[200].surface.total == 206
