@@ -1,5 +1,7 @@
 import ./drawn { OrdinaryLayer }
+import ./layer { Drainage, Thickness }
 import ./model { Ground }
+import ./textbook
 
 const clay = Layer.typical(:clay)
 const sand = Layer.typical(:sand)
@@ -191,4 +193,50 @@ test "a forecast agrees with a plain model over the whole of every range" (
 ) {
   set_time_limit(120s)
   expect_as_modeled(layers, depths)
+}
+
+// The allowance is a share of how far the layer has sunk by then. A share of its final squeeze
+// would let a slow layer hardly move for centuries.
+fn expect_as_in_textbook(layer: Layer, drop: Depth, years: Year) {
+  entries = forecast_of([layer], [(0, 0), (1, drop), (years, drop)]).account.entries
+  for year in 1..entries.size {
+    exact = F64(drop) * textbook.sinking_per_meter(layer, year)
+    expect (F64(entries[year].surface.total) - exact).abs() <= 0.05 * exact + 0.5 + slack(layer)
+  }
+}
+
+test "from the quickest layer to the slowest, each year's total is within 5% of the textbook's" {
+  thickness = Thickness.units(each(1, 100, 400, 1000, 4000, 10_000, 25_000, 100_000))
+  drainage = Drainage.units(each(1, 10, 100, 500, 3000, 10_000, 1_000_000, 1_000_000_000))
+  expect_as_in_textbook(Layer { ..clay, thickness, drainage, stiffness: 0.1 }, 1000, 200)
+}
+
+type Drop = Depth where it >= 0
+
+test "so is that of any layer with no preload" (layer: Layer, drop: Drop) {
+  expect_as_in_textbook(Layer { ..layer, preload: 0 }, drop, 30)
+}
+
+type Parts = Int where 2 <= it <= 5
+
+test "a clay sinks about as far whether it's entered as one layer or as several" (
+  ordinary: OrdinaryLayer,
+  parts: Parts,
+  depths: [i8; 6],
+) {
+  part = Layer { ..ordinary.layer(), soil: :clay }
+  whole = Layer { ..part, thickness: Thickness(part.thickness * parts) }
+  levels = List.filled_by(depths.size, at => (Year(3 * at), Depth(Int(depths[at]))))
+  one = forecast_of([whole], levels).account.entries.map(entry => entry.surface)
+  several =
+    forecast_of(List.filled(parts, part), levels).account.entries.map(entry => entry.surface)
+
+  // That's 5% of how far the widest swing of the water would move it in all of those years.
+  meters = levels.map(level => F64(level.1))
+  swing = meters.flat_map(high => meters.map(low => high - low)).max() else 0
+  allowed = 0.05 * swing * textbook.sinking_per_meter(whole, one.size) + F64(parts)
+  for year, share in one {
+    expect F64(share.total - several[year].total).abs() <= allowed
+    expect F64(share.permanent - several[year].permanent).abs() <= allowed
+  }
 }
