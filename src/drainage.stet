@@ -4,7 +4,7 @@
 // at any length. A layer drains through its top and bottom into water at the scenario's level,
 // except where two clays touch: there the water of one has to pass through the other.
 import ./layer { Layer }
-import ./stratum { Load, Loading, slice_count }
+import ./stratum { Load, Loading, part_count, slice_count, slice_parts }
 
 // A lag this small rounds to nothing. Left to decay, it would become a subnormal float, which is
 // very slow to compute with.
@@ -14,8 +14,8 @@ data Slice {
   // How much water it gives up for each unit of load.
   storage: F64,
   // How easily water passes straight out of it, and how easily into the slice below.
-  outlet: F64,
-  link: F64,
+  outlet: F64 = 0,
+  link: F64 = 0,
 }
 
 // All of a borehole's slices, from the top down.
@@ -33,19 +33,21 @@ pub type Column {
 pub fn Column.new(layers: [Layer]) -> Column {
   var slices = List<Slice>()
   for index, layer in layers {
-    half = half_slice_resistance(layer)
-    storage = slice_thickness(layer) / F64(layer.stiffness)
     is_covered = index > 0 and are_one_bed(layers[index - 1], layer)
-
-    slices.push(Slice { storage, outlet: if is_covered { 0 } else { 1 / half }, link: 0.5 / half })
-    slices.grow_by(slice_count - 2, Slice { storage, outlet: 0, link: 0.5 / half })
-    slices.push(
-      if layers.get(index + 1) is some(below) and are_one_bed(layer, below) {
-        Slice { storage, outlet: 0, link: 1 / (half + half_slice_resistance(below)) }
+    for at in 0..slice_count {
+      half = half_resistance(layer, at)
+      var slice = Slice { storage: slice_thickness(layer, at) / F64(layer.stiffness) }
+      if at == 0 and not is_covered { slice.outlet = 1 / half }
+      if at + 1 < slice_count {
+        slice.link = 1 / (half + half_resistance(layer, at + 1))
+      } else if layers.get(index + 1) is some(below) and are_one_bed(layer, below) {
+        slice.link = 1 / (half + half_resistance(below, 0))
       } else {
-        Slice { storage, outlet: 1 / half, link: 0 }
+        slice.outlet = 1 / half
       }
-    )
+
+      slices.push(slice)
+    }
   }
 
   Column { lags: List.filled(slices.size, 0.0), peaks: List.filled(slices.size, 0.0), slices }
@@ -53,12 +55,14 @@ pub fn Column.new(layers: [Layer]) -> Column {
 
 fn are_one_bed(upper: Layer, lower: Layer) -> Bool { upper.soil is :clay and lower.soil is :clay }
 
-fn slice_thickness(layer: Layer) -> F64 { F64(layer.thickness) / F64(slice_count) }
+fn slice_thickness(layer: Layer, at: Size) -> F64 {
+  F64(layer.thickness) * F64(slice_parts[at]) / F64(part_count)
+}
 
 // Returns the resistance to flow from a slice's center to its face.
-fn half_slice_resistance(layer: Layer) -> F64 {
+fn half_resistance(layer: Layer, at: Size) -> F64 {
   permeability = F64(layer.drainage) / F64(layer.stiffness)
-  slice_thickness(layer) / 2 / permeability
+  slice_thickness(layer, at) / 2 / permeability
 }
 
 // Lets time pass in equal steps, while the load moves steadily to `load`.

@@ -7,7 +7,9 @@ const sand = Layer.typical(:sand)
 
 // Returns the share of `drop` that a layer's grains carry.
 fn share_carried(column: Column, layer_index: Size) -> F64 {
-  F64(column.loading(layer_index).now.sum(load => Int(load))) / F64(slice_count * drop)
+  var carried = 0
+  for at, load in column.loading(layer_index).now { carried += load * slice_parts[at] }
+  F64(carried) / F64(part_count * drop)
 }
 
 // Returns the column after the water has fallen steadily for a year, and then stayed for `years`.

@@ -5,7 +5,14 @@
 // and rounds nothing.
 import ./layer { Layer }
 
-const slices = 20
+const slices = 40
+
+// How thick the slices are beside each other, from a face to the middle.
+const widths: List<F64> = [
+  1, 2, 4, 8, 15, 30, 60, 110, 190, 330, 550, 900, 1400, 2100, 3100, 4200, 5500, 6500, 7300, 7700,
+]
+
+const all_widths = 2 * widths.sum()
 
 // How far each layer is squeezed, in millimeters.
 pub data Squeezes { total: List<F64>, permanent: List<F64> }
@@ -86,8 +93,12 @@ pub fn Ground.squeezes(self) -> Squeezes {
 
 // A kilopascal on a meter of soil at one megapascal squeezes it by a millimeter.
 fn Ground.millimeters_per_meter(self, at: Int) -> F64 {
-  layer = @layers[at / slices]
-  9.81 * F64(layer.thickness) / F64(slices) / F64(layer.stiffness)
+  9.81 * @height(at) / F64(@layers[at / slices].stiffness)
+}
+
+fn Ground.height(self, at: Int) -> F64 {
+  from_face = min(at % slices, slices - 1 - at % slices)
+  F64(@layers[at / slices].thickness) * widths[from_face] / all_widths
 }
 
 fn Ground.are_joined(self, at: Int, other: Int) -> Bool {
@@ -98,6 +109,6 @@ fn Ground.are_joined(self, at: Int, other: Int) -> Bool {
 
 fn Ground.resistance_to_face(self, at: Int) -> F64 {
   layer = @layers[at / slices]
-  height = F64(layer.thickness) / F64(slices)
+  height = @height(at)
   height * height / 2 / F64(layer.drainage) / @millimeters_per_meter(at)
 }

@@ -34,13 +34,13 @@ test "the layers are shown with what each contributes" {
   expect screen.shows("Marine clay clay 14 4 1.5 10 2") and screen.shows("sand 12 80 100000 – –")
 
   // The water falls 67 m, which is 657 kPa, on 12 m of sand at 80 MPa.
-  expect screen.shows("Upper sand 98 0 98 0 – ░")
-  expect screen.shows("Deep clay 1312 1168 144 440 98 ████████░")
-  expect screen.shows("Surface 3983 3325 658 588 85")
+  expect screen.shows("Upper sand 99 0 99 0 – ░")
+  expect screen.shows("Deep clay 1309 1165 144 443 98 ████████░")
+  expect screen.shows("Surface 3980 3321 659 591 85")
 
   screen.press("[")
   expect screen.shows("[ Refill ]") and screen.shows("Upper sand 0 0 0 0 –")
-  expect screen.shows("Surface 1861 1828 33 -31 85")
+  expect screen.shows("Surface 1858 1825 33 -31 89")
 }
 
 test "the line at the bottom explains the cell" {
@@ -52,12 +52,12 @@ test "the line at the bottom explains the cell" {
 test "typing a number replaces a cell, and the results follow" {
   var screen = Screen.new(example.jakarta())
   screen.press(down + right.repeat(2) + "24")
-  expect screen.shows("Thickness (m): 24") and screen.shows("Upper sand 98 0 98")
+  expect screen.shows("Thickness (m): 24") and screen.shows("Upper sand 99 0 99")
 
   screen.press("\r")
   expect screen.shows("Upper sand sand 24 80") and screen.shows("Upper sand 197 0 197")
   screen.press("u")
-  expect screen.shows("Upper sand 98 0 98")
+  expect screen.shows("Upper sand 99 0 99")
   screen.press("U")
   expect screen.shows("Upper sand 197 0 197")
 }
