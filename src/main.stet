@@ -81,17 +81,25 @@ fn export(folder: Path, edit app: App) {
   }
 }
 
+fn work_on_screen(folder: Path, edit state: State) -> ui.Ending {
+  // Once the screen is left, a signal ends the program at once. So by then every edit is saved,
+  // unless saving has failed.
+  claim state.store.holds(state.app.study()) or state.app.save_problem is not none
+
+  ui.run(edit state, (edit draft, edit provider) => with ui.View = edit provider {
+    view.show(edit draft.app)
+    if replace(edit draft.app.wants_export, false) { export(folder, edit draft.app) }
+    autosave(folder, edit draft)
+  })
+}
+
 fn run(folder: Path, is_example: Bool) -> ui.Ending {
   // However the student quits, the run only succeeds if its last save did.
   claim if succeeds { save_or_print returned _ }
 
   var state = load(folder, is_example)
   (ending, received) = terminal.full_screen(time_to_stop, screen => with ScreenIo = screen.io() {
-    ui.run(edit state, (edit draft, edit provider) => with ui.View = edit provider {
-      view.show(edit draft.app)
-      if replace(edit draft.app.wants_export, false) { export(folder, edit draft.app) }
-      autosave(folder, edit draft)
-    })
+    work_on_screen(folder, edit state)
   }) catch e {
     fail Failure { message: "can't use the terminal: {e}" }
   }
