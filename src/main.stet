@@ -64,6 +64,10 @@ fn load(folder: Path, is_example: Bool) -> State {
 fn autosave(folder: Path, edit state: State) {
   if state.store.holds(state.app.study()) or not ui.every("save", save_interval) { return }
 
+  save(folder, edit state)
+}
+
+fn save(folder: Path, edit state: State) {
   state.app.save_problem = none
   state.store.save(folder, state.app.study()) catch e {
     state.app.save_problem = "Not saved: {e}. If you quit now, the study will be printed."
@@ -86,11 +90,15 @@ fn work_on_screen(folder: Path, edit state: State) -> ui.Ending {
   // unless saving has failed.
   claim state.store.holds(state.app.study()) or state.app.save_problem is not none
 
-  ui.run(edit state, (edit draft, edit provider) => with ui.View = edit provider {
+  ending = ui.run(edit state, (edit draft, edit provider) => with ui.View = edit provider {
     view.show(edit draft.app)
     if replace(edit draft.app.wants_export, false) { export(folder, edit draft.app) }
     autosave(folder, edit draft)
   })
+
+  // If a signal has canceled this task, only a cleanup may write.
+  as_cleanup(() => save(folder, edit state))
+  ending
 }
 
 fn run(folder: Path, is_example: Bool) -> ui.Ending {
