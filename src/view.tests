@@ -100,6 +100,13 @@ test "a squeeze that no soil could take gets a warning" {
   expect screen.shows("Soft clay is 2 to 5")
 }
 
+test "a scenario that can't be trusted gets a warning while another is chosen" {
+  var screen = Screen.new(Study.new())
+  screen.press("c\ta2000\r" + right.repeat(2) + "0\ra2050\r20\rnDeep\r150\r[\t")
+  expect screen.shows("[ Scenario 1 ]") and screen.shows("Deep – –")
+  expect screen.shows("In Deep, a layer changes by over a quarter: too much to trust.")
+}
+
 test "a study is entered from nothing" {
   var screen = Screen.new(Study.new())
   screen.press("c\ta2100\ra2000\r" + right.repeat(2) + "5\r" + down + "15\r" + "a2050\r")
