@@ -388,3 +388,29 @@ test "any study's Water page has what was typed, and marks what was filled in" (
     }
   }
 }
+
+test "on any page, every scenario that can't be trusted is warned of, and no other" {
+  // This clay loses a quarter of its thickness when the water falls by 127 m.
+  var study = Study.new()
+  study.layers = [Layer.typical(:clay)]
+  study.rename_scenario(0, drawn.names[0])
+  for name in drawn.names[1..] { study.copy_scenario(0, name) }
+  drops: [Depth; 3] = [each(125, 130), each(125, 130), each(125, 130)]
+  (first, last) = (study.add_year(2000), study.add_year(2010))
+  for scenario, drop in drops {
+    study.set_depth(first, scenario, 0)
+    study.set_depth(last, scenario, drop)
+  }
+
+  var screen = Screen.new(study)
+  screen.press("\t".repeat(each(0..4)))
+  for chosen in 0..drops.size {
+    warnings = screen.text.lines().filter(line => line.contains("too much to trust"))
+    for scenario, name in drawn.names {
+      mention: Str = if scenario == chosen { "Clay changes" } else { name }
+      expect warnings.any(line => line.contains(mention)) == (drops[scenario] > 127)
+    }
+
+    screen.press("]")
+  }
+}
