@@ -43,6 +43,19 @@ fn warnings(state: App) {
     warning = "{name} changes by over a quarter of its thickness: too much to trust."
     ui.text(warning, style: palette.alarm)
   }
+
+  // The comparison, the charts and the export have the other scenarios too.
+  var others = List<Text>()
+  for scenario, found in state.book.forecasts.value {
+    if scenario != state.scenario and found.overstrained_layer() is not none {
+      others.push(sheet.short(state.study().scenarios[scenario]))
+    }
+  }
+
+  if not others.is_empty() {
+    warning = "In {others.join(", ")}, a layer changes by over a quarter: too much to trust."
+    ui.text(warning, style: palette.alarm)
+  }
 }
 
 fn status_line(state: App) {
