@@ -140,6 +140,13 @@ test "scenarios are copied, renamed and removed" {
   expect screen.state.study().scenarios == ["Keep pumping"]
 }
 
+test "scenarios whose names differ at the end can be told apart" {
+  var screen = Screen.new(example.jakarta())
+  screen.press("\tnStop pumping in 2030\rnStop pumping in 2040\r\t")
+  expect screen.shows("4. Stop pumping…") and screen.shows("5. Stop pumping…")
+  expect screen.shows("[ 5. Stop pumping in 2040 ]")
+}
+
 test "the charts give way when the table needs their room" {
   var screen = Screen.new(example.jakarta())
   screen.press("\t")
