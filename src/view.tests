@@ -3,7 +3,7 @@ import json
 import ./drawn { DrawnStudy }
 import ./example
 import ./forecast
-import ./layer { Layer }
+import ./layer { Layer, Name }
 import ./store
 import ./study { Depth, Sinking, Study, Year }
 
@@ -420,4 +420,62 @@ test "on any page, every scenario that can't be trusted is warned of, and no oth
 
     screen.press("]")
   }
+}
+
+type Word = a | stop | pumping | groundwater_extraction
+type Words = List<Word> where 1 <= it.size <= 5
+
+// Returns two layers and two scenarios that differ in nothing but the ends of their names.
+fn twins(words: Words, layer_ends: [Str]) -> Study {
+  start = words.map(word => word.name).join(" ")
+  var study = Study.new()
+  study.layers = layer_ends.map(end => Layer { ..Layer.typical(:sand), name: Name(start + end) })
+  study.rename_scenario(0, Name("{start} A"))
+  study.copy_scenario(0, Name("{start} B"))
+  _ = study.add_year(2000)
+  study
+}
+
+// Returns the lines inside the panel whose title has this text, for its headings and two rows.
+fn Screen.table_lines(self, title: Str) -> List<Text> {
+  lines = @text.lines()
+  top = lines.find_where(line => line.contains(title)) else panic("no panel is called {title}")
+  lines[top + 1..top + 5].map(line => Text(line.split_text("│").get(1) else ""))
+}
+
+// Whether the last two columns have the same heading. `before` has the other headings' words.
+fn have_one_heading(lines: [Text], before: [Size; 2]) -> Bool {
+  [0, 1].all(line => {
+    words = lines[line].words().list()[before[line]..]
+    words[..words.size / 2] == words[words.size / 2..]
+  })
+}
+
+test "no two scenarios are shown under one name" (words: Words) {
+  var screen = Screen.new(twins(words, []))
+  screen.press("\t")
+  expect not have_one_heading(screen.table_lines("Depth to water"), [2, 1])
+
+  top_line = Text(screen.text.lines()[0])
+  screen.press("]\t")
+  rows = screen.table_lines("No measurements")
+  expect screen.text.lines()[0] != top_line and rows[2] != rows[3]
+}
+
+test "no two layers' results are shown under one name, even if they have the same" (words: Words) {
+  var study = twins(words, [" A", each(" A", " B")])
+  var screen = Screen.new(study)
+  rows = screen.table_lines("Sinking by")
+  screen.press("\t\t\t")
+  expect rows[2] != rows[3] and not have_one_heading(screen.table_lines("Sinking in"), [3, 3])
+
+  study.set_depth(0, 0, 0)
+  study.set_depth(study.add_year(2001), 0, 10)
+  warnings = [0, 1].map(soft => {
+    var strained = copy study
+    strained.layers[soft].stiffness = 0.1
+    Screen.new(strained).text.lines().filter(line => line.contains("quarter")).join("")
+  })
+
+  expect warnings[0] != warnings[1]
 }
