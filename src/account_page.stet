@@ -9,13 +9,14 @@ import ./sheet { Cell, Heading, Sheet }
 pub fn show(state: App) {
   ui.panel(state.measure.title, height: :fill, padding: (1, 0), () => {
     found = state.forecast() else return
+    labels = state.layer_labels()
     headings = [
       Heading { top: "Year" },
       Heading { top: "Water", bottom: "m" },
       Heading { top: "Surface", bottom: "= sum" },
     ]
-      + state.study().layers.map(layer => {
-        Heading.named(layer.name, Style { ..palette.soil(layer.soil), bold: true })
+      + List.filled_by(labels.size, at => {
+        labels[at].heading(Style { ..palette.soil(state.study().layers[at].soil), bold: true })
       })
 
     years = Sheet {

@@ -2,6 +2,7 @@
 import ./account { Measure }
 import ./fields { LayerField, Target }
 import ./forecast { Forecast }
+import ./labels { Label }
 import ./layer { Layer, Soil }
 import ./sheet { Cursor }
 import ./study { Study }
@@ -54,6 +55,12 @@ pub fn App.forecast(self) -> read Forecast? {
   claim if result is some(found) { found.is_for(@study(), @scenario) }
 
   @book.forecasts.get(@scenario)
+}
+
+pub fn App.scenario_labels(self) -> List<Label> { labels.tell_apart(@study().scenarios) }
+
+pub fn App.layer_labels(self) -> List<Label> {
+  labels.tell_apart(@study().layers.map(layer => layer.name))
 }
 
 pub fn App.layer_field(self) -> LayerField { LayerField.all[@layer_cursor.column] }

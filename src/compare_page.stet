@@ -14,6 +14,7 @@ pub fn show(state: App) {
   plots.sinking(state)
   selected = state.forecast() else return
   forecasts = state.book.forecasts.value
+  labels = state.scenario_labels()
   headings: List<Heading> = [
     Heading { top: "Scenario", is_text: true },
     Heading { top: "Miss", bottom: "mm" },
@@ -32,7 +33,7 @@ pub fn show(state: App) {
   height = frame_rows + min(forecasts.size, scenarios_in_view)
   ui.panel(title, height: :fixed(height), padding: (1, 0), () => {
     Sheet { headings, rows: forecasts.size, cursor: Cursor { row: state.scenario } }.show(row => {
-      [Cell { text: sheet.short(state.study().scenarios[row]), style: palette.scenario(row) }]
+      [Cell { text: labels[row].short(), style: palette.scenario(row) }]
         + figures(forecasts[row], forecasts).map(text => Cell { text })
     })
   })

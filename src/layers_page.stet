@@ -4,6 +4,7 @@ import ./account { Share }
 import ./app { App }
 import ./fields { LayerField }
 import ./forecast { Forecast, Remainder }
+import ./labels { Label }
 import ./layer { Layer }
 import ./palette
 import ./prompt
@@ -24,7 +25,7 @@ pub fn show(state: App) {
   })
 
   if state.forecast() is some(found) {
-    contributions(found, layers, state.layer_cursor.row)
+    contributions(found, layers, state.layer_labels(), state.layer_cursor.row)
   } else {
     ui.text(" Add some years on the Water page, to see what each layer does.")
   }
@@ -67,7 +68,7 @@ fn input_cell(layer: Layer, field: LayerField) -> Cell {
   Cell { text: field.text(layer) }
 }
 
-fn contributions(found: Forecast, layers: [Layer], row: Size) {
+fn contributions(found: Forecast, layers: [Layer], labels: [Label], row: Size) {
   last = found.account.latest()
   largest = last.layers.map(share => max(share.total, share.permanent)).max() else 0
   totals = [Cell { text: "Surface", style: palette.strong }]
@@ -87,7 +88,7 @@ fn contributions(found: Forecast, layers: [Layer], row: Size) {
   ui.panel(title, height: :fill, padding: (1, 0), () => {
     Sheet { headings, rows: layers.size, cursor: Cursor { row }, totals }.show(at => {
       style = palette.soil(layers[at].soil)
-      [Cell { text: sheet.short(layers[at].name), style }]
+      [Cell { text: labels[at].short(), style }]
         + figures(last.layers[at], found.outlook.layers[at]).map(text => Cell { text })
         + [Cell { text: bar(last.layers[at], largest), style }]
     })

@@ -8,7 +8,6 @@ import ./help
 import ./layers_page
 import ./palette
 import ./prompt
-import ./sheet
 import ./water_page
 
 // This runs again after every key, so the state only changes inside a handler.
@@ -39,16 +38,17 @@ pub fn show(edit state: App) {
 fn warnings(state: App) {
   if state.save_problem is some(problem) { ui.text(problem, style: palette.alarm) }
   if state.forecast() is some(found) and found.overstrained_layer() is some(index) {
-    name = sheet.short(state.study().layers[index].name)
+    name = state.layer_labels()[index].short()
     warning = "{name} changes by over a quarter of its thickness: too much to trust."
     ui.text(warning, style: palette.alarm)
   }
 
   // The comparison, the charts and the export have the other scenarios too.
+  labels = state.scenario_labels()
   var others = List<Text>()
   for scenario, found in state.book.forecasts.value {
     if scenario != state.scenario and found.overstrained_layer() is not none {
-      others.push(sheet.short(state.study().scenarios[scenario]))
+      others.push(labels[scenario].short())
     }
   }
 
@@ -76,19 +76,22 @@ fn status_line(state: App) {
   ui.label(hint, style: palette.muted)
 }
 
-// The program's name is the first thing to go on a narrow screen.
+// The scenario's name is cut as little as can be, so the program's is the first thing to go.
 fn title_bar(state: App) {
   title = "Why the Ground Sinks "
-  scenario = "[ {sheet.short(state.study().scenarios[state.scenario])} ]"
-  needed = title.size + Page.all.sum(page => page.title.size + 2) + tui.display_width(scenario) + 2
+  name = state.scenario_labels()[state.scenario].whole()
+
+  // That's the pages, the padding and the brackets.
+  used = Page.all.sum(page => page.title.size + 2) + 2 + 4
   ui.with_size(height: :fixed(1), (columns, _) => ui.row(padding: (1, 0), () => {
-    if columns >= needed { ui.label(title, style: palette.strong) }
+    room = max(columns - used, 0)
+    if room >= title.size + tui.display_width(name) { ui.label(title, style: palette.strong) }
     for page in Page.all {
       ui.label(" {page.title} ", style: Style { reverse: page == state.page })
     }
 
     ui.spacer()
-    ui.label(scenario, style: palette.scenario(state.scenario))
+    ui.label("[ {tui.truncate(name, room)} ]", style: palette.scenario(state.scenario))
   }))
 }
 

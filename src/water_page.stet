@@ -15,9 +15,10 @@ const min_chart_width = 24
 // The charts get the room that the table doesn't need.
 pub fn show(state: App) {
   study = state.study()
-  scenarios = List.filled_by(study.scenarios.size, index => {
+  labels = state.scenario_labels()
+  scenarios = List.filled_by(labels.size, index => {
     style = Style { ..palette.scenario(index), bold: index == state.scenario }
-    Heading.named(study.scenarios[index], style)
+    labels[index].heading(style)
   })
 
   width =
