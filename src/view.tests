@@ -76,6 +76,12 @@ test "letters in a name aren't commands" {
   expect screen.shows("quicksand clay 14") and not screen.session.has_quit()
 }
 
+test "a long name leaves room for the bars" {
+  var screen = Screen.new(example.jakarta())
+  screen.press("\r\x15Upper marine clay\r")
+  expect screen.shows("Upper marine cl… 2091 1875 216 147 32 █")
+}
+
 test "layers are added, moved, switched and deleted" {
   var screen = Screen.new(Study.new())
   screen.press("d<\r")
