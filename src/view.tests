@@ -1,6 +1,6 @@
 // A Session runs the view with no terminal.
 import json
-import ./drawn { DrawnStudy }
+import ./drawn { DrawnStudy, OrdinaryLayer }
 import ./example
 import ./forecast
 import ./layer { Layer, Name }
@@ -484,4 +484,23 @@ test "no two layers' results are shown under one name, even if they have the sam
   })
 
   expect warnings[0] != warnings[1]
+}
+
+test "at 80 columns, the tables that can't scroll sideways have all of theirs" (
+  ordinary: OrdinaryLayer,
+  words: Words,
+  depth: i8,
+  measured: i16,
+) {
+  var study = twins(words, [""])
+  study.layers[0] = Layer { ..ordinary.layer(), name: study.layers[0].name }
+  row = study.add_year(2100)
+  study.set_measured(row, Sinking(measured))
+  study.set_depth(0, 0, 0)
+  study.set_depth(row, 0, Depth(Int(depth)))
+
+  var screen = Screen.new(study)
+  expect screen.table_lines("Sinking by")[0].contains("90% in  █ permanent")
+  screen.press("\t\t")
+  expect screen.table_lines("Fit to")[0].contains("Rebounded  To come")
 }
