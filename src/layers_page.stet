@@ -10,7 +10,8 @@ import ./palette
 import ./prompt
 import ./sheet { Cell, Cursor, Heading, Sheet }
 
-const bar_width = 14
+// In 80 columns, this is what's left beside the longest name and a total of six digits.
+const bar_width = 12
 
 pub fn show(state: App) {
   layers = state.study().layers

@@ -35,7 +35,7 @@ test "the layers are shown with what each contributes" {
 
   // The water falls 67 m, which is 657 kPa, on 12 m of sand at 80 MPa.
   expect screen.shows("Upper sand 99 0 99 0 – ░")
-  expect screen.shows("Deep clay 1309 1165 144 443 98 ████████░")
+  expect screen.shows("Deep clay 1309 1165 144 443 98 ███████░")
   expect screen.shows("Surface 3980 3321 659 591 85")
 
   screen.press("[")
