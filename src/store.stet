@@ -49,6 +49,15 @@ pub fn Store.save(edit self, folder: Path, study: Study) {
         or old @attempted is not none and expected.bytes == old @attempted)
   }
 
+  // Nor does a save that fails or isn't needed let the next one replace anything else.
+  claim if fails or (old self).holds(study) {
+    (@contents == old @contents or old @attempted is not none and @contents == old @attempted)
+      and (@attempted == old @attempted
+        or @attempted is some(bytes) and bytes == to_json(study).bytes)
+  } else {
+    @attempted is none
+  }
+
   if @holds(study) { return }
 
   path: Path = "{folder}/study.json"
