@@ -1,8 +1,11 @@
 # Notes
 
 ## Open questions
-- **Is measured sinking a total, or one year's worth?** It's taken as the total since the table's first year, as a surveyed benchmark gives it. Adding or deleting a first year doesn't adjust the measurements.
+- **Is measured sinking a total, or one year's worth?** It's taken as the total since the table's first year, as a surveyed benchmark gives it. Adding or deleting a first year doesn't adjust the measurements, and there's no warning. In the example, adding 1950 with the water at 0 m moves the best fit from Keep pumping to Refill. The alternative is to count the measurements from a year that the student chooses.
 - **Does each aquifer have its own water level?** The spec has one level for each year, so a scenario's level applies to the whole borehole, and at its top and bottom.
+- **Should clay drain faster under a load that it has borne before?** It has one drainage speed. Real clay is stiffer then, and so quicker, which means that the rebound here has the right size but comes late.
+- **Should work that can't be saved go to a second file?** It's only printed on quitting, so it's lost if the window is closed while the screen says "Not saved".
+- **Should account.csv mark a scenario that can't be trusted?** Only the screen warns of one.
 
 ## Rules that must always hold
 1. The layers' millimeters add up exactly to the surface's, on the screen and in the saved account, and so does what's still to come.
