@@ -199,6 +199,25 @@ test "scenarios that fit equally well are both the best" {
   expect screen.shows("Scenario 1 10.0 10.0 best fit") and screen.shows("Back 10.0 -10.0 best fit")
 }
 
+// Returns a sand that sinks 10 mm for each meter that the water falls, under these levels.
+fn the_sand(levels: [(Year, Depth)]) -> Study {
+  var study = Study.new()
+  study.layers = [
+    Layer { name: "Sand", soil: :sand, thickness: 100, stiffness: 98.1, drainage: 1_000_000 },
+  ]
+  for (year, depth) in levels { study.set_depth(study.add_year(year), 0, depth) }
+  study
+}
+
+test "an earlier year doesn't change what a measurement means" {
+  var screen = Screen.new(the_sand([(2010, 10), (2020, 20)]))
+  screen.press("\t" + down + right + "100\r\t")
+  expect screen.shows("Scenario 1 0.0 0.0 best fit 100")
+
+  screen.press("\x1b[Za2000\r" + right + "0\r\t")
+  expect screen.shows("Scenario 1 0.0 0.0 best fit 200")
+}
+
 // Returns the surface's and the layers' figures on each of the account's rows that's in view.
 fn Screen.account_rows(self) -> List<List<Int>> {
   @text.lines().filter(line => line.contains(".") and line.starts_with("│")).map(line => {
