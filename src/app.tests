@@ -1,0 +1,50 @@
+import ./drawn { DrawnStudy }
+import ./study { Depth }
+
+// Drawn studies lie within these years, so an edit can land before, among or after their rows.
+type NearYear = Int where 1995 <= it <= 2022
+type YearEdit = add(NearYear, Depth) | retype(row: u8, year: NearYear) | delete(row: u8)
+type YearEdits = List<YearEdit> where it.size <= 6
+
+fn App.expect_fits_count_from(self, start: Int) {
+  for found in @book.forecasts.value {
+    sunk = found.account.entries.map(entry => entry.surface.total)
+    misses = @study().readings.filter_map(reading => {
+      sunk[reading.year - found.first_year] - sunk[start - found.first_year] - try reading.measured
+    })
+
+    fit = found.fit else panic("the study has a measurement")
+    expect fit.misses == misses.sum() and fit.squares == misses.sum(miss => i128(miss) * miss)
+  }
+}
+
+test "however the years are edited, measurements count from the row where they began" (
+  sample: DrawnStudy,
+  edits: YearEdits,
+) {
+  set_time_limit(120s)
+  var app = App.new(sample.study())
+  expect app.set(:measured(app.study().readings.size - 1), "100")
+
+  var start = Int(app.study().readings[0].year)
+  for change in edits {
+    years = app.study().readings.map(reading => Int(reading.year))
+    match change {
+      :add(year, depth) => if app.set(:new_year, "{year}") {
+        expect app.set(:depth(app.water_cursor.row, 0), depth.text())
+      }
+      :retype(row, year) => {
+        at = Size(row % years.size)
+        if app.set(:year(at), "{year}") and years[at] == start { start = year }
+      }
+      :delete(row) => {
+        app.water_cursor.row = row % years.size
+        app.remove_year()
+      }
+    }
+
+    if app.study().readings.all(reading => reading.measured is none) { return }
+    expect app.study().readings.any(reading => reading.year == start)
+    app.expect_fits_count_from(start)
+  }
+}
