@@ -1,7 +1,6 @@
 # Notes
 
 ## Open questions
-- **Is measured sinking a total, or one year's worth?** It's taken as the total since the table's first year, as a surveyed benchmark gives it. Adding or deleting a first year doesn't adjust the measurements, and there's no warning. In the example, adding 1950 with the water at 0 m moves the best fit from Keep pumping to Refill. The alternative is to count the measurements from a year that the student chooses.
 - **Does each aquifer have its own water level?** The spec has one level for each year, so a scenario's level applies to the whole borehole, and at its top and bottom.
 - **Should clay drain faster under a load that it has borne before?** It has one drainage speed. Real clay is stiffer then, and so quicker, which means that the rebound here has the right size but comes late.
 - **Should work that can't be saved go to a second file?** It's only printed on quitting, so it's lost if the window is closed while the screen says "Not saved".
@@ -15,10 +14,14 @@
 5. A year without a measurement has no say in how well a scenario fits.
 6. The results that I see are always those of the tables that I see.
 7. What I've typed isn't lost, and a file that can't be read isn't overwritten.
+8. The year that my measurements count from never changes unless I change it.
 
 ## Other rules
 - Sinking is positive, and so is a depth to water. A rise, or water above the ground, is negative.
 - The ground is at rest in the table's first year, at each scenario's own level for that year.
+- A measurement is a total since the zero year, which is one of the table's rows. It's set against its year's total less the zero year's, in each scenario's own account, even if it comes before the zero year. The account still counts from the first year.
+- If there's no zero year, the first row becomes it when a measurement is typed, or when an older study with measurements is opened. Opening alone doesn't rewrite the file.
+- Adding years or blanking measurements never moves the zero year, and retyping its row's year takes it along. Deleting its row is refused while the study has a measurement, and otherwise leaves no zero year.
 - A missing level lies on a straight line between its neighbors, and before the first or after the last it stays put. It's shown with a ~. A scenario with no levels doesn't move.
 - Sand has a drainage speed too, so a sand that's given a slow one lags. Switching a layer's soil keeps its numbers.
 - So that the layers add up, one that's nearly at rest can show an odd millimeter in either direction. Permanent compaction is rounded down, and the elastic part is the rest of the total.

@@ -192,7 +192,13 @@ pub fn App.switch_soil(edit self) {
 
 pub fn App.remove_year(edit self) {
   row = @water_cursor.row
-  @notice = :info("Removed {@study().readings[row].year}. Press u to undo.")
+  year = @study().readings[row].year
+  if not @study().can_remove_year(row) {
+    @notice = :problem("The measurements count from {year}. Press z on another year first.")
+    return
+  }
+
+  @notice = :info("Removed {year}. Press u to undo.")
   @change(study => study.remove_year(row))
 }
 

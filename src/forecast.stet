@@ -33,7 +33,7 @@ pub data Forecast {
 }
 
 // The forecast has the study's layers and years and this scenario's levels, and its fit is judged
-// on its own account, year for year.
+// on its own account, year for year, from the study's zero year.
 pub spec fn Forecast.is_for(self, study: Study, scenario: Int) -> Bool {
   sinking = @account.entries.map(entry => entry.surface.total)
   study.readings.first()?.year == @first_year
@@ -42,7 +42,7 @@ pub spec fn Forecast.is_for(self, study: Study, scenario: Int) -> Bool {
     and @account.entries.size == @depths.size
     and @account.is_for(study.layers)
     and @outlook.layers.size == study.layers.size
-    and fit.is_judged(@fit, study.readings, @first_year, sinking)
+    and fit.is_judged(@fit, study.readings, study.zero_year, @first_year, sinking)
 }
 
 // Returns none if the study has no years.
@@ -66,7 +66,11 @@ pub fn run(study: Study, scenario: Size) -> Forecast? {
     depths,
     account,
     outlook,
-    fit: fit.judge(study.readings, first_year, sinking),
+    fit: if study.zero_year is some(zero) {
+      fit.judge(study.readings, zero, first_year, sinking)
+    } else {
+      none
+    },
   }
 }
 

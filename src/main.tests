@@ -55,6 +55,59 @@ test "--example starts a study, and never replaces one" {
   expect main() == 1 and saved_layers().size == 5
 }
 
+// The example, as it was saved before studies had a zero year.
+const older_example = """
+  \{"layers": [
+    \{"name": "Marine clay", "soil": "clay", "thickness": 14.00, "stiffness": 4.00,
+      "drainage": 1.500, "rebound": 10, "preload": 2.00},
+    \{"name": "Upper sand", "soil": "sand", "thickness": 12.00, "stiffness": 80.00,
+      "drainage": 100000.000, "rebound": 10, "preload": 0.00},
+    \{"name": "Thin clay", "soil": "clay", "thickness": 4.00, "stiffness": 8.00,
+      "drainage": 3.000, "rebound": 10, "preload": 3.00},
+    \{"name": "Middle sand", "soil": "sand", "thickness": 20.00, "stiffness": 150.00,
+      "drainage": 100000.000, "rebound": 10, "preload": 0.00},
+    \{"name": "Deep clay", "soil": "clay", "thickness": 40.00, "stiffness": 14.00,
+      "drainage": 4.000, "rebound": 10, "preload": 5.00},
+    \{"name": "Deep sand", "soil": "sand", "thickness": 30.00, "stiffness": 250.00,
+      "drainage": 100000.000, "rebound": 10, "preload": 0.00}],
+  "scenarios": ["Keep pumping", "Hold at 2000", "Refill"],
+  "readings": [
+    \{"year": 1975, "depths": [3.00, 3.00, 3.00]},
+    \{"year": 1982, "measured": 80, "depths": [9.00, 9.00, 9.00]},
+    \{"year": 1991, "measured": 450, "depths": [21.00, 21.00, 21.00]},
+    \{"year": 1997, "measured": 810, "depths": [null, null, null]},
+    \{"year": 2000, "depths": [33.00, 33.00, 33.00]},
+    \{"year": 2007, "measured": 1390, "depths": [41.00, 33.00, 41.00]},
+    \{"year": 2015, "measured": 1930, "depths": [47.00, null, 47.00]},
+    \{"year": 2020, "measured": 2180, "depths": [50.00, null, 44.00]},
+    \{"year": 2025, "measured": 2470, "depths": [53.00, null, 36.00]},
+    \{"year": 2045, "depths": [null, null, 3.00]},
+    \{"year": 2070, "depths": [70.00, null, null]}]}
+  """
+
+fn saved_misses() -> List<Text> {
+  App.new(Store.open("site").saved).book.forecasts
+    .filter_map(found => { (try found.fit).typical_miss().to_fixed(1) })
+}
+
+test "an older study's measurements count from its first year, and opening it changes nothing" {
+  run_as_written()
+  Fs.files["site/study.json"] = copy older_example.bytes
+  Stdin.after(1s, "q")
+  expect main() == 0 and Fs.files["site/study.json"] == older_example
+  expect Store.open("site").saved == example.jakarta() and example.jakarta().zero_year == 1975
+  expect saved_misses() == ["30.3", "456.7", "138.7"]
+
+  Stdin.after(1s, "\ta1950\r\x1b[C" + "\x1b[C0\r".repeat(3) + "q")
+  expect main() == 0 and Store.open("site").saved.zero_year == 1975
+  expect saved_misses() == ["159.5", "354.8", "149.2"]
+}
+
+test "an older study with no measurements has no zero year" {
+  Fs.files["site/study.json"] = copy `{"readings": [{"year": 2000, "depths": [1]}]}`.bytes
+  expect Store.open("site").saved.zero_year is none
+}
+
 test "a file that isn't a study is left alone" {
   run_as_written()
   Fs.files["site/study.json"] = copy "shopping list".bytes

@@ -36,6 +36,8 @@ test "a file that breaks a rule of the tables is refused" {
     (`"Refill"`, `"Refill", "One too many"`),
     (`"Refill"`, `"Keep pumping"`),
     (`"preload"`, `"misspelled"`),
+    (`"zero_year": 1975`, `"zero_year": 1976`),
+    (`"zero_year": 1975`, `"zero_year": null`),
   )
   io.make_folders("site")
   io.save("site/study.json", to_json(example.jakarta()).replace(valid, broken))

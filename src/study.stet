@@ -9,7 +9,7 @@ pub type Year = Int where 0 <= it <= 9999
 // How far below the ground the water stands. It's negative in a well that overflows.
 pub type Depth = Meters where -1000 <= it <= 1000
 
-// How far the ground has sunk since the first year, in millimeters.
+// How far the ground has sunk since the zero year, in millimeters.
 pub type Sinking = Int where -1_000_000 <= it <= 1_000_000
 
 // A row of the second table. `depths` has a cell for each scenario.
@@ -20,6 +20,8 @@ pub type Study {
   pub layers: List<Layer> = [],
   pub readonly scenarios: List<Name> = ["Scenario 1"],
   pub readonly readings: List<Reading> = [],
+  // The year that the measurements count from.
+  pub readonly zero_year: Year? = none,
 }
   claim @scenarios.size > 0
   claim every reading in @readings { reading.depths.size == @scenarios.size }
@@ -31,18 +33,58 @@ pub type Study {
   // allow(slow-guard): a study has few scenarios, and each one's forecast costs far more than this.
   claim every at, name in @scenarios { not @scenarios[..at].has(name) }
 
-pub Study is Json { is_saved = true }
+  // The zero year is one of the rows, and there's no measurement without one.
+  claim if @zero_year is some(zero) {
+    any reading in @readings { reading.year == zero }
+  } else {
+    every reading in @readings { reading.measured is none }
+  }
+
+  // The year that a measurement counts from only changes if the student changes it.
+  claim every method except [change_year] {
+    if (old @readings).any(reading => reading.measured is not none) { @zero_year == old @zero_year }
+  }
+
+pub Study is Json {
+  is_saved = true
+  version = 2
+  fn upgrade(take old: StudyV1) -> Study {
+    StudyV1 { layers, scenarios, readings } = take old
+    is_measured = readings.any(reading => reading.measured is not none)
+    zero_year = if is_measured { readings.first()?.year } else { none }
+    Study { layers, scenarios, readings, zero_year }
+  }
+}
+
+// A study as it was saved when measurements always counted from the first row.
+type StudyV1 {
+  layers: List<Layer> = [],
+  scenarios: List<Name> = ["Scenario 1"],
+  readings: List<Reading> = [],
+}
+  claim @scenarios.size > 0
+  claim every reading in @readings { reading.depths.size == @scenarios.size }
+  claim every at in 1..@readings.size { @readings[at - 1].year < @readings[at].year }
+
+  // allow(slow-guard): as for a Study.
+  claim every at, name in @scenarios { not @scenarios[..at].has(name) }
+
+pub StudyV1 is Json
 
 pub data YearTaken { year: Year }
 pub data NameTaken {}
 
 pub fn Study.new() -> Study { Study {} }
 
+pub fn Study.has_measurement(self) -> Bool {
+  @readings.any(reading => reading.measured is not none)
+}
+
 // Adds a blank row for the year, and returns its position.
 pub fn Study.add_year(edit self, year: Year) -> Size {
   claim fails == (old @readings).any(reading => reading.year == year)
   claim if fails { identical(self, old self) }
-  claim @layers == old @layers and @scenarios == old @scenarios
+  claim @layers == old @layers and @scenarios == old @scenarios and @zero_year == old @zero_year
   claim if succeeds {
     result < @readings.size
       and @readings[result].year == year
@@ -57,10 +99,18 @@ pub fn Study.add_year(edit self, year: Year) -> Size {
   at
 }
 
+pub fn Study.can_remove_year(self, row: Size) -> Bool {
+  @readings[row].year != @zero_year or not @has_measurement()
+}
+
 pub fn Study.remove_year(edit self, row: Size) {
+  require @can_remove_year(row)
   claim @layers == old @layers and @scenarios == old @scenarios
   claim @readings == without(old @readings, row)
+  claim @zero_year
+    == if (old @readings)[row].year == old @zero_year { none } else { old @zero_year }
 
+  if @readings[row].year == @zero_year { @zero_year = none }
   _ = @readings.remove(row)
 }
 
@@ -77,17 +127,33 @@ pub fn Study.change_year(edit self, row: Size, year: Year) -> Size {
       and without(@readings, result) == without(old @readings, row)
   }
 
+  // The zero year goes along with its own row, and with no other.
+  claim if succeeds and (old @readings)[row].year == old @zero_year {
+    @zero_year == year
+  } else {
+    @zero_year == old @zero_year
+  }
+
   if @readings[row].year == year { return row }
 
   moved = Reading { ..@readings[row], year }
   at = @add_year(year)
   @readings[at] = moved
-  @remove_year(if at <= row { row + 1 } else { row })
+  left = @readings.remove(if at <= row { row + 1 } else { row })
+  if left.year == @zero_year { @zero_year = year }
   if at <= row { at } else { at - 1 }
 }
 
 pub fn Study.set_measured(edit self, row: Size, measured: Sinking?) {
+  claim @zero_year
+    == if old @zero_year is none and measured is not none {
+      @readings[0].year
+    } else {
+      old @zero_year
+    }
+
   @readings[row].measured = measured
+  if @zero_year is none and measured is not none { @zero_year = @readings[0].year }
 }
 
 pub fn Study.set_depth(edit self, row: Size, scenario: Size, depth: Depth?) {
@@ -141,6 +207,7 @@ spec fn without<T: Exact>(items: [T], at: Int) -> [T] {
 
 spec fn differs_in_scenarios_alone(study: Study, other: Study) -> Bool {
   study.layers == other.layers
+    and study.zero_year == other.zero_year
     and study.readings.size == other.readings.size
     and every row, reading in study.readings {
       reading.year == other.readings[row].year and reading.measured == other.readings[row].measured

@@ -26,6 +26,31 @@ test "a row takes its cells along to its new year" {
   expect study.readings.filter(reading => reading.year != year) == others
 }
 
+test "the first row becomes the zero year with the first measurement, and stays it" {
+  var study = with_levels([(1990, 1), (2000, 2)])
+  study.set_measured(1, none)
+  expect study.zero_year is none
+  study.set_measured(1, 0)
+  expect study.zero_year == 1990
+
+  study.set_measured(study.add_year(1980), -5)
+  _ = study.change_year(2, 1970)
+  expect study.zero_year == 1990
+  expect study.change_year(2, 1960) == 0 and study.zero_year == 1960
+}
+
+test "the zero year's row can only be removed once nothing is measured" {
+  var study = with_levels([(1990, 1), (2000, 2)])
+  row = Size(each(0, 1))
+  study.set_measured(row, 5)
+  expect not study.can_remove_year(0) and study.can_remove_year(1)
+
+  study.set_measured(row, none)
+  expect study.zero_year == 1990
+  study.remove_year(0)
+  expect study.zero_year is none
+}
+
 test "missing levels lie on a straight line, and stay put at the ends" {
   study = with_levels([(1, none), (2, 10), (3, none), (5, 11), (6, -2), (8, none)])
   expect study.yearly_depths(0) == [10, 10, 10.33, 10.67, 11, -2, -2, -2]

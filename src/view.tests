@@ -216,6 +216,9 @@ test "an earlier year doesn't change what a measurement means" {
 
   screen.press("\x1b[Za2000\r" + right + "0\r\t")
   expect screen.shows("Scenario 1 0.0 0.0 best fit 200")
+
+  screen.press("\x1b[Z" + down + "d")
+  expect screen.shows("The measurements count from 2010. Press z") and screen.shows("2010 – 10")
 }
 
 // Returns the surface's and the layers' figures on each of the account's rows that's in view.
