@@ -202,6 +202,12 @@ pub fn App.remove_year(edit self) {
   @change(study => study.remove_year(row))
 }
 
+pub fn App.choose_zero_year(edit self) {
+  row = @water_cursor.row
+  @notice = :info("The measurements count from {@study().readings[row].year}.")
+  @change(study => study.choose_zero_year(row))
+}
+
 pub fn App.remove_scenario(edit self) {
   if @study().scenarios.size == 1 {
     @notice = :problem("A study needs at least one scenario.")

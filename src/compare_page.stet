@@ -25,10 +25,12 @@ pub fn show(state: App) {
     Heading { top: "To come", bottom: "mm" },
   ]
 
-  title = match selected.fit {
+  var title = match selected.fit {
     some(fit) => "Fit to {fit.years.with_noun("measured year", "measured years")}"
     none => "No measurements to fit"
   }
+
+  if state.study().zero_year is some(zero) { title.add(" (zero year: {zero})") }
 
   height = frame_rows + min(forecasts.size, scenarios_in_view)
   ui.panel(title, height: :fixed(height), padding: (1, 0), () => {

@@ -33,7 +33,7 @@ type Rows = List<Row> where 1 <= it.size <= 6
 
 data Row { gap: Gap, measured: Sinking?, depths: [Depth?; 3] }
 
-pub data DrawnStudy { layers: Layers, rows: Rows }
+pub data DrawnStudy { layers: Layers, rows: Rows, zero_row: u8? }
 
 // Returns a study with a scenario for each of `names`. Its layers are called L0, L1 and so on.
 pub fn DrawnStudy.study(self) -> Study { @with_scenarios([0, 1, 2]) }
@@ -61,5 +61,6 @@ fn DrawnStudy.with_scenarios(self, scenarios: [Size]) -> Study {
     for column, scenario in scenarios { study.set_depth(at, column, row.depths[scenario]) }
   }
 
+  if @zero_row is some(row) { study.choose_zero_year(row % @rows.size) }
   study
 }

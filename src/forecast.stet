@@ -74,6 +74,16 @@ pub fn run(study: Study, scenario: Size) -> Forecast? {
   }
 }
 
+// Choosing a zero year changes no calculated sinking.
+pub proof fn only_the_fit_needs_the_zero_year(study: Study, other: Study, scenario: Size) {
+  require scenario < study.scenarios.size
+  require other.layers == study.layers and other.scenarios == study.scenarios
+  require other.readings == study.readings
+  claim if run(study, scenario) is some(one) and run(other, scenario) is some(two) {
+    identical(one, Forecast { ..two, fit: one.fit })
+  }
+}
+
 // Returns the account of the years that have these depths, and the column as they leave it.
 fn follow_water(layers: [Layer], depths: [Depth]) -> (Account, Column) {
   require depths.size > 0

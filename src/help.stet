@@ -18,6 +18,7 @@ const keys: List<(Text, Text)> = [
   ("        d", "delete the layer"),
   ("Water:  a d", "add or delete a year"),
   ("        Del", "blank a level or a measurement"),
+  ("        z", "make this row the measurements' zero year"),
   ("        n r x", "copy, rename or remove the scenario"),
   ("Account: v", "show yearly, total or permanent sinking"),
 ]

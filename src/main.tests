@@ -27,6 +27,15 @@ test "q quits, the terminal is put back, and the next run carries on" {
   expect main() == 0 and saved_layers() == ["Clay", "Sand"]
 }
 
+test "the zero year is saved like any edit" {
+  run_as_written()
+  Stdin.after(1s, "\ta2000\ra2010\rq")
+  expect main() == 0 and Store.open("site").saved.zero_year is none
+
+  Stdin.after(1s, "\t\x1b[Bzq")
+  expect main() == 0 and Store.open("site").saved.zero_year == 2010
+}
+
 test "Ctrl-C isn't a success, but it loses nothing" {
   run_as_written()
   Stdin.after(1s, "c\x03")

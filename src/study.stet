@@ -41,7 +41,7 @@ pub type Study {
   }
 
   // The year that a measurement counts from only changes if the student changes it.
-  claim every method except [change_year] {
+  claim every method except [choose_zero_year, change_year] {
     if (old @readings).any(reading => reading.measured is not none) { @zero_year == old @zero_year }
   }
 
@@ -154,6 +154,13 @@ pub fn Study.set_measured(edit self, row: Size, measured: Sinking?) {
 
   @readings[row].measured = measured
   if @zero_year is none and measured is not none { @zero_year = @readings[0].year }
+}
+
+pub fn Study.choose_zero_year(edit self, row: Size) {
+  claim @zero_year == @readings[row].year
+  claim @layers == old @layers and @scenarios == old @scenarios and @readings == old @readings
+
+  @zero_year = @readings[row].year
 }
 
 pub fn Study.set_depth(edit self, row: Size, scenario: Size, depth: Depth?) {

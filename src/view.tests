@@ -7,6 +7,7 @@ import ./layer { Layer, Name }
 import ./store
 import ./study { Depth, Sinking, Study, Year }
 
+const up = "\x1b[A"
 const down = "\x1b[B"
 const right = "\x1b[C"
 
@@ -221,6 +222,51 @@ test "an earlier year doesn't change what a measurement means" {
   expect screen.shows("The measurements count from 2010. Press z") and screen.shows("2010 – 10")
 }
 
+// Returns the Water page of two scenarios that differ in 2010, with 100 mm typed for 2020.
+fn two_ways_down() -> Screen {
+  var study = the_sand([(2000, 0), (2010, 10), (2020, 20)])
+  study.rename_scenario(0, "A")
+  study.copy_scenario(0, "B")
+  study.set_depth(1, 1, 15)
+
+  var screen = Screen.new(study)
+  screen.press("\t" + down + down + right + "100\r")
+  screen
+}
+
+test "z chooses the zero year, which both pages name, and u takes that back" {
+  var screen = two_ways_down()
+  expect screen.shows("Zero year: 2000")
+  screen.press(up + "z")
+  expect screen.shows("Zero year: 2010") and screen.shows("2020 100 20 20")
+
+  screen.press("\t")
+  expect screen.shows("Fit to 1 measured year (zero year: 2010)")
+  expect screen.shows("A 0.0 0.0 best fit 200") and screen.shows("B 50.0 -50.0 200")
+
+  screen.press("u")
+  expect screen.shows("(zero year: 2000)")
+  expect screen.shows("A 100.0 100.0 best fit") and screen.shows("B 100.0 100.0 best fit")
+}
+
+test "a measurement may come before the zero year, whose row can go once none is left" {
+  var screen = Screen.new(the_sand([(2000, 0), (2005, 5), (2010, 10), (2020, 20)]))
+  screen.press("\t" + down + down + "z" + right + up + "-48\r" + down + down + "96\r\t")
+  expect screen.shows("Fit to 2 measured years") and screen.shows("Scenario 1 3.2 1.0")
+
+  screen.press("\x1b[Z\x7f" + up + up + "\x7f" + down + "d")
+  expect screen.shows("Removed 2010") and not screen.shows("Zero year")
+  expect screen.state.study().zero_year is none
+}
+
+test "z does nothing in a table with no years, and it's listed with the keys" {
+  var screen = Screen.new(Study.new())
+  screen.press("\tz?")
+  expect screen.state.study() == Study.new()
+  expect screen.shows("z make this row the measurements' zero year")
+    and screen.shows("escape close")
+}
+
 // Returns the surface's and the layers' figures on each of the account's rows that's in view.
 fn Screen.account_rows(self) -> List<List<Int>> {
   @text.lines().filter(line => line.contains(".") and line.starts_with("│")).map(line => {
@@ -273,7 +319,7 @@ test "every page's keys fit in 80 columns" {
 
 // Each word is a whole action, so that a short random list of them gets somewhere.
 const actions =
-  "\t \x1b[Z \x1b[A \x1b[B \x1b[C \x1b[D \x1b[F \x1b[3~ \x1b \r [ ] c s d < > u U v x e"
+  "\t \x1b[Z \x1b[A \x1b[B \x1b[C \x1b[D \x1b[F \x1b[3~ \x1b \r [ ] c s d < > u U v x z e"
     + " 7\r -40\r 0.1\r 1000\r a1999\r a2009\r nB\r nC\r"
 
 test "whatever is pressed, on any size of screen, the study can be saved and all undone" (
@@ -379,7 +425,10 @@ test "any study's Compare page follows from its Account page and the measured ye
     first = study.readings[0].year
     years = study.readings[study.readings.size - 1].year - first + 1
     sunk = whole_numbers(List.filled_by(years, at => account.row("{first + at}")[1]))
-    misses = study.readings.filter_map(reading => sunk[reading.year - first] - try reading.measured)
+    misses = study.readings.filter_map(reading => {
+      sunk[reading.year - first] - sunk[(try study.zero_year) - first] - try reading.measured
+    })
+
     squares.push(misses.sum(miss => i128(miss) * miss))
 
     cells = compare.row(name)

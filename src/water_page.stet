@@ -31,6 +31,7 @@ pub fn show(state: App) {
     table_width: ui.Length = if has_charts { :fixed(Size(width)) } else { :fill }
     ui.panel("Depth to water, m", width: table_width, padding: (1, 0), () => {
       years.show(row => cells(state, row))
+      if study.zero_year is some(zero) { ui.label("Zero year: {zero}") }
     })
 
     if has_charts {
@@ -85,6 +86,7 @@ pub fn handle_keys(edit state: App) {
     state.remove_year()
   }
 
+  if state.water_target() is not none and ui.is_pressed(:char('z')) { state.choose_zero_year() }
   if ui.is_pressed(:char('r')) { state.ask(:scenario_name(state.scenario)) }
   if ui.is_pressed(:char('x')) { state.remove_scenario() }
 }
@@ -95,7 +97,7 @@ pub fn hint(state: App) -> Str {
     none => "Press a to add a year. The ground is taken to be at rest in the first."
     some(:year(_)) => "Skip any years you like. Add one in the future to see what's ahead."
     some(:measured(_)) =>
-      "Total sinking since the first year. Del blanks it, and the fit leaves it out."
+      "Total sinking since the zero year (z). Del blanks it, and the fit leaves it out."
     else => "Meters down to the water. Del blanks it, and ~ marks a level that's filled in."
   }
 }
