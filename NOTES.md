@@ -22,6 +22,7 @@
 - The ground is at rest in the table's first year, at each scenario's own level for that year.
 - A measurement is a total since the zero year, which is one of the table's rows. It's set against its year's total less the zero year's, in each scenario's own account, even if it comes before the zero year. The account still counts from the first year.
 - `z` on the Water page makes the cursor's row the zero year, and changes no number that was typed. It's saved and undone like any edit. The Water and Compare pages name the zero year.
+- The charts draw the measurements from the chosen scenario's total in the zero year. In account.csv they're as they were typed, under "Measured since 2010 (mm)", or "Measured total (mm)" if there's no zero year.
 - If there's no zero year, the first row becomes it when a measurement is typed, or when an older study with measurements is opened. Opening alone doesn't rewrite the file.
 - Adding years or blanking measurements never moves the zero year, and retyping its row's year takes it along. Deleting its row is refused while the study has a measurement, and otherwise leaves no zero year.
 - A missing level lies on a straight line between its neighbors, and before the first or after the last it stays put. It's shown with a ~. A scenario with no levels doesn't move.

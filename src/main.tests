@@ -34,6 +34,9 @@ test "the zero year is saved like any edit" {
 
   Stdin.after(1s, "\t\x1b[Bzq")
   expect main() == 0 and Store.open("site").saved.zero_year == 2010
+
+  Stdin.after(1s, "eq")
+  expect main() == 0 and io.read_text("site/account.csv").contains("Measured since 2010 (mm)")
 }
 
 test "Ctrl-C isn't a success, but it loses nothing" {

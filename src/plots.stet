@@ -11,12 +11,18 @@ pub fn water(state: App) {
 }
 
 pub fn sinking(state: App) {
-  marks = state.study().readings.filter_map(reading => {
-    Mark { year: reading.year, value: F64(try reading.measured) }
-  })
-
-  plot("Sinking, mm (● measured)", state, marks, found => {
+  plot("Sinking, mm (● measured)", state, measurements(state), found => {
     found.account.entries.map(entry => F64(entry.surface.total))
+  })
+}
+
+// The measurements are drawn from where the selected scenario is in the zero year.
+fn measurements(state: App) -> List<Mark> {
+  selected = state.forecast() else return []
+  zero = state.study().zero_year else return []
+  at_zero = selected.account.entries[zero - selected.first_year].surface.total
+  state.study().readings.filter_map(reading => {
+    Mark { year: reading.year, value: F64(at_zero + try reading.measured) }
   })
 }
 

@@ -24,7 +24,8 @@ pub fn to_csv(book: Workbook) -> Text {
 
 // Layers are numbered from the top, since several may have the same name.
 fn headings(study: Study) -> List<Text> {
-  var cells: List<Text> = ["Scenario", "Year", "Water depth (m)", "Measured total (mm)"]
+  measured = study.zero_year.map(zero => "Measured since {zero} (mm)") else "Measured total (mm)"
+  var cells: List<Text> = ["Scenario", "Year", "Water depth (m)", measured]
   for measure in Measure.all {
     cells.push("Surface {measure.name} (mm)")
     for index, layer in study.layers { cells.push("{index + 1}. {layer.name} {measure.name} (mm)") }

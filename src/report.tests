@@ -18,7 +18,7 @@ test "the account has every year of every scenario" {
   study.copy_scenario(0, "=Rise")
   study.set_depth(1, 1, -4)
   expect to_csv(Workbook.new(study)).trim_end().split_text("\r\n").list() == [
-    "\u{feff}Scenario,Year,Water depth (m),Measured total (mm),"
+    "\u{feff}Scenario,Year,Water depth (m),Measured since 2000 (mm),"
       + `Surface change (mm),"1. Sand, coarse change (mm)",`
       + `Surface total (mm),"1. Sand, coarse total (mm)",`
       + `Surface permanent (mm),"1. Sand, coarse permanent (mm)"`,
@@ -30,6 +30,13 @@ test "the account has every year of every scenario" {
     `"'=Rise","2001","-2.00","","-2","-2","-2","-2","0","0"`,
     `"'=Rise","2002","-4.00","18","-2","-2","-4","-4","0","0"`,
   ]
+}
+
+test "the measurements' heading names the zero year, if there is one" {
+  var study = study_of([], [0, 20])
+  expect csv.rows(to_csv(Workbook.new(study)), ',')[0][3] == "Measured total (mm)"
+  study.choose_zero_year(1)
+  expect csv.rows(to_csv(Workbook.new(study)), ',')[0][3] == "Measured since 2002 (mm)"
 }
 
 test "in any saved account the layers add up, and nothing permanent comes back" (

@@ -249,6 +249,23 @@ test "z chooses the zero year, which both pages name, and u takes that back" {
   expect screen.shows("A 100.0 100.0 best fit") and screen.shows("B 100.0 100.0 best fit")
 }
 
+// Returns the line of the screen that has the only measurement's dot.
+fn Screen.dotted_line(self) -> Text {
+  [line] = @text.lines().filter(line => line.contains("●") and not line.contains("measured"))
+    else panic("there's one dot")
+  line
+}
+
+test "a measurement is drawn from the chosen scenario's total in the zero year" {
+  var screen = two_ways_down()
+  screen.press("\t")
+  expect screen.dotted_line().contains("100┤")
+  screen.press("\x1b[Z" + up + "z\t")
+  expect screen.dotted_line().contains("200┤")
+  screen.press("]")
+  expect screen.dotted_line().contains("250┤")
+}
+
 test "a measurement may come before the zero year, whose row can go once none is left" {
   var screen = Screen.new(the_sand([(2000, 0), (2005, 5), (2010, 10), (2020, 20)]))
   screen.press("\t" + down + down + "z" + right + up + "-48\r" + down + down + "96\r\t")
