@@ -3,6 +3,7 @@ import sockets { FakeSignals }
 import system { FakeDisk, FakeEnv, FakeLog, FakeStdin, FakeStdout }
 import tasks
 import unix { FakeTerminal }
+import ./layer { Meters }
 
 with Env = FakeEnv { vars: Map(), arguments: ["site"] },
   Fs, Disk, FileInfo, FileControl = FakeDisk.new(),
@@ -200,6 +201,37 @@ test "if another program changes the file, both its work and the student's are k
 
   expect Fs.files["site/study.json"] == "someone else's" and Stdout.out.contains("Not saved")
   expect Stdout.out.contains(`"soil": "clay"`) and Stdout.out.contains(`"soil": "sand"`)
+}
+
+// Returns the study in a file of the folder, or none if it doesn't hold one.
+fn study_in(name: Str) -> Study? {
+  json.decode_saved<Study>(try Fs.files.get("site/{name}")) catch _ { return none }
+}
+
+fn marine_clay_in(name: Str) -> Meters? { (try study_in(name)).layers[0].thickness }
+
+test "closing the second of two windows loses the work of neither" {
+  run_as_written()
+  Fs.files["site/study.json"] = copy older_example.bytes
+  Fs.files["site/unsaved-1.json"] = copy "from another day".bytes
+  Stdin.after(2s, "\x1b[C\x1b[C16\r")
+  Stdin.after(3990ms, "17\r")
+  Signals.after(4s, :hup)
+  _ = main_beside(() => {
+    _ = tasks.sleep(1s)
+    var first = Store.open("site"), edited = example.jakarta()
+    edited.layers[0].thickness = 15
+    first.save("site", edited)
+  })
+
+  expect marine_clay_in("study.json") == 15 and marine_clay_in("unsaved-2.json") == 17
+  expect Stdout.out.contains("unsaved-2.json")
+  expect Fs.files["site/unsaved-1.json"] == "from another day"
+    and not io.exists("site/unsaved-3.json")
+
+  io.make_folders("fresh")
+  io.copy_file("site/unsaved-2.json", "fresh/study.json")
+  expect Store.open("fresh").saved.layers[0].thickness == 17
 }
 
 test "e saves the account beside the study" {
