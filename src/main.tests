@@ -234,6 +234,74 @@ test "closing the second of two windows loses the work of neither" {
   expect Store.open("fresh").saved.layers[0].thickness == 17
 }
 
+type Obstacle = replaced | deleted | denied | made_a_folder
+
+fn Obstacle.raise(self) {
+  if self is :deleted | :made_a_folder { io.remove("site/study.json") }
+  match self {
+    :replaced => io.save("site/study.json", "someone else's")
+    :deleted => {}
+    :denied => Fs.denied = ["site/study.json"]
+    :made_a_folder => io.make_folders("site/study.json")
+  }
+}
+
+type Exit = quit | interrupt | hangup | terminate
+
+fn Exit.after(self, delay: Duration) {
+  match self {
+    :quit => Stdin.after(delay, "q")
+    :interrupt => Stdin.after(delay, "\x03")
+    :hangup => Signals.after(delay, :hup)
+    :terminate => Signals.after(delay, :term)
+  }
+}
+
+// Each edit follows the last by up to half a second, which is either side of a save.
+data Edit { is_undo: Bool, pause: u8 }
+type Edits = List<Edit> where 1 <= it.size <= 5
+
+test "whatever stops the saving and however the run ends, the last study is in one new file" (
+  obstacle: Obstacle,
+  edits: Edits,
+  exit: Exit,
+  are_taken: [Bool; 3],
+) {
+  set_time_limit(120s)
+  run_as_written()
+  for at, is_taken in are_taken {
+    if is_taken {
+      Fs.files["site/unsaved-{at + 1}.json"] = copy "older work".bytes
+    }
+  }
+
+  // One clay is saved, and a second is added once that can't be done any more.
+  Stdin.after(1s, "c")
+  Stdin.after(3s, "c")
+  var now = 3500ms, layers = 2
+  for change in edits {
+    now += 2ms * (Int(change.pause) + 1)
+    Stdin.after(now, if change.is_undo { "u" } else { "c" })
+    layers = if change.is_undo { max(layers - 1, 0) } else { layers + 1 }
+  }
+
+  exit.after(now + 10ms)
+  code = main_beside(() => {
+    _ = tasks.sleep(2s)
+    obstacle.raise()
+  })
+
+  expect code == 1 and Stdout.out.contains(`"scenarios"`)
+  number = (are_taken.find(false) else 3) + 1
+  expect study_in("unsaved-{number}.json")?.layers.size == layers
+  for at in 0..5 {
+    if at + 1 != number {
+      kept = Fs.files.get("site/unsaved-{at + 1}.json")
+      expect if are_taken.get(at) == true { kept == "older work".bytes } else { kept is none }
+    }
+  }
+}
+
 test "e saves the account beside the study" {
   run_as_written()
   Env.arguments = ["site", "--example"]
