@@ -3,7 +3,7 @@
 ## Open questions
 - **Does each aquifer have its own water level?** The spec has one level for each year, so a scenario's level applies to the whole borehole, and at its top and bottom.
 - **Should clay drain faster under a load that it has borne before?** It has one drainage speed. Real clay is stiffer then, and so quicker, which means that the rebound here has the right size but comes late.
-- **Should work that can't be saved go to a second file?** It's only printed on quitting, so it's lost if the window is closed while the screen says "Not saved".
+- **If something else changes a run's unsaved-N.json, should the run start another?** It does, though a run otherwise uses one file. It mustn't replace that one (rule 10), and stopping would lose what's typed (rule 7).
 - **Should account.csv mark a scenario that can't be trusted?** Only the screen warns of one.
 
 ## Rules that must always hold
@@ -16,6 +16,7 @@
 7. What I've typed isn't lost, and a file that can't be read isn't overwritten.
 8. The year that my measurements count from never changes unless I change it.
 9. Choosing a zero year changes no calculated sinking.
+10. Keeping unsaved work never replaces a file that this run didn't write.
 
 ## Other rules
 - Sinking is positive, and so is a depth to water. A rise, or water above the ground, is negative.
@@ -36,5 +37,7 @@
 - A long name is cut in the tables, and the top line has more of the chosen scenario's. If two scenarios or two layers would look alike, all of them are numbered, with the layers counted from the surface.
 - Undo goes back as far as the start of this run.
 - If a save fails, or something else has changed study.json, the screen says so and the save is tried again. If it still fails on quitting, the study is printed and the exit code is 1.
+- While study.json can't be saved, the present study is kept beside it, in the same form, as unsaved-1.json or under the lowest number that's free. A run keeps its one file as up to date as it would study.json, writes it again if it's removed, and never deletes it. Once study.json can be saved, the file is left as it is until the next failure.
+- The screen, and the message on quitting, name that file only if its last write worked.
 - `--example` is refused if the folder has a study that isn't empty.
 - account.csv is replaced by each `e`, and doesn't follow later edits by itself.

@@ -14,6 +14,9 @@ pub data Prompt { target: Target, draft: Text }
 // A message that lasts until the next key.
 pub type Notice = info(Text) | problem(Text)
 
+// Why study.json isn't saved, and the file that has the study instead, if one could be written.
+pub data SaveProblem { reason: Text, kept_in: Text? = none }
+
 pub table Page | title: Str {
   layers       | "Layers"
   water        | "Water"
@@ -39,8 +42,8 @@ pub data App {
   prompt: Prompt? = none,
   notice: Notice? = none,
   shows_help: Bool = false,
-  // Why the study isn't saved. It's shown until a save succeeds.
-  save_problem: Text? = none,
+  // It's shown until a save succeeds.
+  save_problem: SaveProblem? = none,
   // Set when the student asks for the account's file, until main has written it.
   wants_export: Bool = false,
 }

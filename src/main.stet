@@ -8,9 +8,10 @@ import json
 import screen_io { ScreenIo }
 import terminal
 import extra/term_ui as ui
-import ./app { App }
+import ./app { App, SaveProblem }
 import ./example
 import ./report
+import ./spare { Spare }
 import ./store { Store }
 import ./study { Study }
 import ./view
@@ -34,13 +35,15 @@ claim never uses files except [
   file_changes.snapshot,
   Snapshot.replace_if_unchanged,
   io.make_folders,
+  io.save_new,
   export,
 ]
 
 claim before Snapshot.replace_if_unchanged(_, _, _, _) { Store.open returned _ }
+claim before io.save_new(_, _, _) { Store.open returned _ }
 
 type Failure { message: LogLine }
-type State { app: App, store: Store }
+type State { app: App, store: Store, spare: Spare = Spare.new() }
 
 fn load(folder: Path, is_example: Bool) -> State {
   opened = Store.open(folder) catch e {
@@ -68,9 +71,16 @@ fn autosave(folder: Path, edit state: State) {
 }
 
 fn save(folder: Path, edit state: State) {
+  // The screen only names a file that has the present study.
+  claim if state.app.save_problem?.kept_in is some(name) {
+    state.spare.name == name and state.spare.holds(state.app.study())
+  }
+
   state.app.save_problem = none
   state.store.save(folder, state.app.study()) catch e {
-    state.app.save_problem = "Not saved: {e}. If you quit now, the study will be printed."
+    state.app.save_problem = SaveProblem { reason: "{e}" }
+    state.spare.keep(folder, state.app.study()) catch _ { return }
+    state.app.save_problem = SaveProblem { reason: "{e}", kept_in: state.spare.name }
   }
 }
 
@@ -86,9 +96,11 @@ fn export(folder: Path, edit app: App) {
 }
 
 fn work_on_screen(folder: Path, edit state: State) -> ui.Ending {
-  // Once the screen is left, a signal ends the program at once. So by then every edit is saved,
-  // unless saving has failed.
-  claim state.store.holds(state.app.study()) or state.app.save_problem is not none
+  // Once the screen is left, a signal ends the program at once. So by then every edit is in
+  // one of the two files, unless both have failed.
+  claim state.store.holds(state.app.study())
+    or state.app.save_problem is some(problem)
+      and (state.spare.holds(state.app.study()) or problem.kept_in is none and Spare.keep failed _)
 
   ending = ui.run(edit state, (edit draft, edit provider) => with ui.View = edit provider {
     view.show(edit draft.app)
@@ -124,6 +136,12 @@ fn save_or_print(folder: Path, edit state: State) {
 
   state.store.save(folder, state.app.study()) catch e {
     Console.print(store.to_json(state.app.study()).trim_end())
+    if state.app.save_problem?.kept_in is some(name) {
+      fail Failure {
+        message: "can't save the study, so it's printed above, and kept in {name}: {e}",
+      }
+    }
+
     fail Failure { message: "can't save the study, so it's printed above: {e}" }
   }
 }

@@ -143,6 +143,7 @@ test "a study that can't be saved is warned of, and printed at the end" {
   Stdin.after(2s, "q")
   expect main() == 1
   expect Stdout.out.contains("Not saved") and Stdout.out.contains(`"soil": "clay"`)
+  expect not Stdout.out.contains("unsaved-") and not Log.lines.any(line => line.contains("kept"))
 }
 
 test "a file that can't be opened is left alone" {
@@ -294,12 +295,47 @@ test "whatever stops the saving and however the run ends, the last study is in o
   expect code == 1 and Stdout.out.contains(`"scenarios"`)
   number = (are_taken.find(false) else 3) + 1
   expect study_in("unsaved-{number}.json")?.layers.size == layers
+  expect Log.lines.any(line => line.contains("unsaved-{number}.json"))
   for at in 0..5 {
     if at + 1 != number {
       kept = Fs.files.get("site/unsaved-{at + 1}.json")
       expect if are_taken.get(at) == true { kept == "older work".bytes } else { kept is none }
     }
   }
+}
+
+test "one file is kept up to date while saves fail, and is left when they work again" {
+  run_as_written()
+  Stdin.after(2s, "c")
+  Stdin.after(3s, "c")
+  Stdin.after(6s, "c")
+  Stdin.after(8s, "q")
+  expect main_beside(() => {
+    _ = tasks.sleep(1s)
+    for (pause, layers) in [(2510ms, 2), (2s, 3)] {
+      Fs.denied = ["site/study.json"]
+      _ = tasks.sleep(pause)
+      expect study_in("unsaved-1.json")?.layers.size == layers
+      Fs.denied = []
+      _ = tasks.sleep(1s)
+      expect saved_layers().size == layers
+    }
+  }) == 0
+
+  expect io.list_names("site") == ["study.json", "unsaved-1.json"]
+}
+
+test "the screen stops naming the file once that has fallen behind" {
+  var state = load("site", true)
+  Fs.denied = ["site/study.json"]
+  save("site", edit state)
+  expect state.app.save_problem?.kept_in == "unsaved-1.json"
+
+  Fs.free_bytes = 0
+  state.app.add_layer(:clay)
+  save("site", edit state)
+  expect state.app.save_problem is some(problem) and problem.kept_in is none
+  expect study_in("unsaved-1.json") == example.jakarta()
 }
 
 test "e saves the account beside the study" {

@@ -36,7 +36,14 @@ pub fn show(edit state: App) {
 
 // These stay for as long as they're true.
 fn warnings(state: App) {
-  if state.save_problem is some(problem) { ui.text(problem, style: palette.alarm) }
+  if state.save_problem is some(problem) {
+    warning = "Not saved: {problem.reason}. If you quit now, the study will be printed."
+    ui.text(warning, style: palette.alarm)
+    if problem.kept_in is some(name) {
+      ui.text("Your work is kept in {name}, beside study.json.", style: palette.alarm)
+    }
+  }
+
   if state.forecast() is some(found) and found.overstrained_layer() is some(index) {
     name = state.layer_labels()[index].short()
     warning = "{name} changes by over a quarter of its thickness: too much to trust."

@@ -1,0 +1,79 @@
+// Keeps a study beside study.json while that can't be saved.
+import file_changes { Snapshot }
+import io
+import ./store
+import ./study { Study }
+
+// What this run knows about its own file, such as unsaved-1.json.
+pub type Spare {
+  // It's none until this run has had to write one.
+  pub readonly name: Text? = none,
+  // The bytes that were last written there.
+  contents: List<u8>? = none,
+  // What a failed write was writing. It may have reached the file all the same.
+  attempted: List<u8>? = none,
+}
+
+pub fn Spare.new() -> Spare { Spare {} }
+
+// Brings this run's file up to date. If there's none yet, or something else has removed or changed
+// it, this starts one under the lowest number that's free.
+pub fn Spare.keep(edit self, folder: Path, study: Study) {
+  spec wanted = store.to_json(study).bytes
+  claim if succeeds { @holds(study) }
+
+  // It only succeeds if it has written the study, or has just found it there.
+  claim if succeeds {
+    io.save_new returned _
+      or Snapshot.replace_if_unchanged returned _
+      or any file_changes.snapshot(_, _) returned found { found.bytes == wanted }
+  }
+
+  // It writes this study, and only under a free name or over what this run wrote itself.
+  claim before io.save_new(_, bytes, _) { bytes == wanted }
+  claim before Snapshot.replace_if_unchanged(expected, _, bytes, _) {
+    bytes == wanted and (old self).wrote(expected.bytes)
+  }
+
+  // Nor does it let the next call replace anything else.
+  claim [@contents, @attempted].all(known => {
+    known is none or known == wanted or (old self).wrote(known)
+  })
+
+  bytes = store.to_json(study).into_bytes()
+  name = @name else return @start(folder, bytes)
+  path: Path = "{folder}/{name}"
+  found = file_changes.snapshot(path)
+  if not @wrote(found.bytes) { return @start(folder, bytes) }
+  if found.bytes == bytes and @attempted is none { return }
+
+  (@contents, @attempted) = (found.bytes, bytes)
+  found.replace_if_unchanged(path, bytes)
+  (@contents, @attempted) = (bytes, none)
+}
+
+fn Spare.start(edit self, folder: Path, bytes: [u8]) {
+  var number = 0
+  loop {
+    number += 1
+    name = "unsaved-{number}.json"
+    io.save_new("{folder}/{name}", bytes) catch e {
+      if e.reason is :exists { continue }
+
+      // Only this kind of failure can come after the file has got its name.
+      if e.reason is :other { self = Spare { name, attempted: copy bytes } }
+      fail e
+    }
+
+    self = Spare { name, contents: copy bytes }
+    return
+  }
+}
+
+fn Spare.wrote(self, bytes: List<u8>?) -> Bool {
+  bytes is not none and (bytes == @contents or bytes == @attempted)
+}
+
+pub spec fn Spare.holds(self, study: Study) -> Bool {
+  @name is not none and @attempted is none and @contents == store.to_json(study).bytes
+}
