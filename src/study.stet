@@ -104,7 +104,7 @@ pub fn Study.can_remove_year(self, row: Size) -> Bool {
 }
 
 pub fn Study.remove_year(edit self, row: Size) {
-  require @can_remove_year(row)
+  proved require @can_remove_year(row)
   claim @layers == old @layers and @scenarios == old @scenarios
   claim @readings == without(old @readings, row)
   claim @zero_year
