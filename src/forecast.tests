@@ -35,6 +35,18 @@ test "a thick clay takes the textbook's time to do nine tenths of its sinking" {
   expect (forecast.outlook.layers[0].years / textbook - 1).abs() < 0.1
 }
 
+test "\"90% in\" is what a student gets by hand" {
+  cases: [(Thickness, Drainage, F64, F64, Int, Int); 2] = [
+    (40, 4, 85, 90, 120, 1450),
+    (100, 0.5, 4134, 4389, 42, 3882),
+  ]
+  (thickness, drainage, least, most, total, to_come) = cases[each(0, 1)]
+  forecast = forecast_of([Layer { ..clay, thickness, drainage }], [(2000, 0), (2001, 20)])
+  expect forecast.account.latest().surface.total == total
+  expect forecast.outlook.surface.millimeters == to_come
+  expect least <= forecast.outlook.surface.years.round() <= most
+}
+
 test "a thick clay sinks as far as the textbook says in its first years" {
   thick = Layer { ..clay, thickness: 100, stiffness: 4, drainage: 0.5 }
   sunk = forecast_of([thick], [(2000, 0), (2010, 20)]).account.latest().surface.total
