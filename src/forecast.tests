@@ -229,6 +229,48 @@ test "so is that of any layer with no preload" (layer: Layer, drop: Drop) {
   expect_as_in_textbook(Layer { ..layer, preload: 0 }, drop, 30)
 }
 
+// The water falls in one year, and the table goes on until `years`.
+fn expect_settles_as_in_textbook(layer: Layer, drop: Depth, years: Year) {
+  var levels: List<(Year, Depth)> = [(0, 0), (1, drop)]
+  if years > 1 { levels.push((years, drop)) }
+  outlook = forecast_of([layer], levels).outlook
+
+  // With nothing to come, no time is shown. And loads are in whole micrometers of water, so a
+  // thousand have to be left for a tenth of them to be known well.
+  meters_left = F64(drop) * (1 - textbook.share_done(layer, F64(years)))
+  if outlook.surface.millimeters == 0 or meters_left < 0.001 { return }
+
+  exact = textbook.years_to_nine_tenths(layer, F64(years))
+  for remainder in [outlook.surface, outlook.layers[0]] {
+    expect (remainder.years.round() - exact).abs() <= max(0.03 * exact, 1)
+  }
+}
+
+test "from the quickest layer to the slowest, \"90% in\" is within 3% or a year of the textbook's" {
+  thickness = Thickness.units(each(1, 100, 400, 1000, 4000, 10_000, 25_000, 100_000))
+  drainage = Drainage.units(each(1, 10, 100, 500, 3000, 10_000, 1_000_000, 1_000_000_000))
+  layer = Layer { ..clay, thickness, drainage, stiffness: each(0.1, 5, 2000) }
+  expect_settles_as_in_textbook(layer, 20, each(1, 40))
+}
+
+test "so it is where whole years leave the least room, and however little is to come" {
+  layer = Layer { ..clay, thickness: Thickness.units(1500 + 10 * each(0..50)) }
+  expect_settles_as_in_textbook(layer, 20, each(1, 30, 90, 120))
+}
+
+type Span = Year where 1 <= it <= 100
+
+test "so it is for any layer with no preload" (
+  unusual: Layer,
+  ordinary: OrdinaryLayer,
+  drop: Drop,
+  years: Span,
+) {
+  for layer in [unusual, ordinary.layer()] {
+    expect_settles_as_in_textbook(Layer { ..layer, preload: 0 }, drop, years)
+  }
+}
+
 type Parts = Int where 2 <= it <= 5
 
 test "a clay sinks about as far whether it's entered as one layer or as several" (
