@@ -29,7 +29,7 @@
 - A missing level lies on a straight line between its neighbors, and before the first or after the last it stays put. It's shown with a ~. A scenario with no levels doesn't move.
 - Sand has a drainage speed too, so a sand that's given a slow one lags. Switching a layer's soil keeps its numbers.
 - So that the layers add up, one that's nearly at rest can show an odd millimeter in either direction. Permanent compaction is rounded down, and the elastic part is the rest of the total.
-- "To come" supposes that the water stays at its last level. "90% in" is how long until nine tenths of that has happened, or less than half a millimeter is left.
+- "To come" supposes that the water stays at its last level. "90% in" is how long until nine tenths of that has happened, however little it is. It isn't shown if nothing is to come. For a single layer with no preload after a fall, it's within 3% of theory, or a year if that's more.
 - "Rebounded" is how far the surface has risen from its lowest by the last year.
 - The best fit has the least root mean square miss, and all that tie are marked. A measurement of 0 counts. With no measurements there's no fit.
 - A value that's out of range or has too many decimals is refused, and never rounded. Thickness is 0.01 to 1,000 m, stiffness 0.1 to 100,000 MPa, drainage 0.001 to 1,000,000 m²/yr, preload 0 to 1,000 m, a depth within 1,000 m of the ground, a measurement whole millimeters within 1,000 m, and a year 0 to 9999. The decimal mark is a point.

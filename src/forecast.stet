@@ -12,10 +12,15 @@ const steps_per_year = 12
 // take millennia to settle.
 const step_growth = 1.05
 
+// Implicit steps drain a little late. Where a share of exp(-x) should be left, a step leaves
+// 1 / (1 + x). Summed over the growing steps, that makes it take this many times too long for a
+// tenth to be left, whatever the layer's speed.
+const step_lateness = 1 + F64(10).ln() / 2 * (step_growth - 1) / (step_growth + 1)
+
 // What's still to come after the last year, if the water stays where it is.
 pub data Remainder {
   millimeters: Int,
-  // How long until nine tenths of it has happened, or less than half a millimeter is left.
+  // How long until nine tenths of it has happened.
   years: F64,
 }
 
@@ -115,10 +120,10 @@ spec fn drop_by(year: Int, depths: [Depth]) -> Int? {
 }
 
 // Each layer's squeeze in micrometers, some years after the last.
-data Sample { years: F64, totals: List<Int> }
+data Sample { years: F64, totals: List<F64> }
 
 fn Sample.of(years: F64, strata: [Stratum]) -> Sample {
-  Sample { years, totals: strata.map(stratum => stratum.total()) }
+  Sample { years, totals: strata.map(stratum => stratum.unrounded_total()) }
 }
 
 fn look_ahead(take column: Column, so_far: Account) -> Outlook {
@@ -147,14 +152,18 @@ fn look_ahead(take column: Column, so_far: Account) -> Outlook {
   }
 }
 
-fn years_to_settle(samples: [Sample], squeeze: fn(Sample) -> Int) -> F64 {
+fn years_to_settle(samples: [Sample], squeeze: fn(Sample) -> F64) -> F64 {
   end = squeeze(samples[samples.size - 1])
-  tolerance = max((end - squeeze(samples[0])).abs() / 10, 500)
+  tolerance = (end - squeeze(samples[0])).abs() / 10
 
   // A clay can swell at its faces before it goes on sinking, so look for the last time it's off.
   last_off =
     samples.find_last_where(sample => (squeeze(sample) - end).abs() > tolerance) else return 0
-  samples[last_off + 1].years
+
+  // It comes within the tolerance partway through the next step.
+  (before, after) = (samples[last_off], samples[last_off + 1])
+  part = ((squeeze(before) - end).abs() - tolerance) / (squeeze(before) - squeeze(after)).abs()
+  (before.years + part * (after.years - before.years)) / step_lateness
 }
 
 // Returns the first layer that ever loses or gains over a quarter of its thickness. Real soil

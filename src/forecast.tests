@@ -32,7 +32,7 @@ test "clay keeps sinking for years after the water stops falling, and sand doesn
 test "a thick clay takes the textbook's time to do nine tenths of its sinking" {
   forecast = forecast_of([Layer { ..clay, thickness: 100 }], [(0, 0), (1, 10)])
   textbook = 0.848 * 50 * 50 / 2
-  expect (forecast.outlook.layers[0].years / textbook - 1).abs() < 0.1
+  expect (forecast.outlook.layers[0].years / textbook - 1).abs() < 0.03
 }
 
 test "\"90% in\" is what a student gets by hand" {
@@ -161,13 +161,22 @@ fn expect_outlook_as_modeled(forecast: Forecast, layers: [Layer], take ground: G
   }
 }
 
-// Little is left from `years` on, and that wasn't yet so one step earlier.
+// A tenth is left after `years`, and never more from then on. The model's steps are 2.808% late.
 fn expect_nine_tenths_in(years: F64, times: [F64], totals: [F64], error: F64) {
-  left = totals.map(total => (totals[totals.size - 1] - total).abs())
-  little = max(left[0] / 10, 0.5)
-  first = times.count(time => time < years * 0.999)
-  expect left[first..].all(amount => amount <= little + 3 * error)
-  expect first == 0 or left[first - 1] > little - 3 * error
+  left = totals.map(total => totals[totals.size - 1] - total)
+  tenth = left[0].abs() / 10
+  stepped = years * 1.028080306012123
+  next = times.count(time => time <= stepped)
+  expect left[next..].all(amount => amount.abs() <= tenth + 3 * error)
+
+  left_then = if next == times.size {
+    0.0
+  } else {
+    part = (stepped - times[next - 1]) / (times[next] - times[next - 1])
+    left[next - 1] + part * (left[next] - left[next - 1])
+  }
+
+  expect (left_then.abs() - tenth).abs() <= 3 * error
 }
 
 test "a forecast agrees with a plain model as the water falls and rises" {

@@ -97,6 +97,13 @@ pub fn Stratum.total(self) -> Int {
   @permanent() + squeeze(@layer, @load, @layer.elastic_percent())
 }
 
+// Returns the total with its fraction of a micrometer, for timing a movement that's very small.
+pub fn Stratum.unrounded_total(self) -> F64 {
+  elastic = F64(@layer.elastic_percent()) / 100
+  load = (F64(@new_load) * (1 - elastic) + F64(@load) * elastic) / F64(part_count)
+  load * 0.00981 * F64(@layer.thickness) / F64(@layer.stiffness)
+}
+
 // Returns a percentage of load × one part's thickness / stiffness, in micrometers.
 fn squeeze(layer: Layer, load: Int, percent: Int) -> Int {
   // A meter of water presses with 9.81 kPa, so it squeezes a meter of soil that has a stiffness of

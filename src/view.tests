@@ -36,12 +36,12 @@ test "the layers are shown with what each contributes" {
 
   // The water falls 67 m, which is 657 kPa, on 12 m of sand at 80 MPa.
   expect screen.shows("Upper sand 99 0 99 0 – ░")
-  expect screen.shows("Deep clay 1309 1165 144 443 98 ███████░")
-  expect screen.shows("Surface 3980 3321 659 591 85")
+  expect screen.shows("Deep clay 1309 1165 144 443 94 ███████░")
+  expect screen.shows("Surface 3980 3321 659 591 82")
 
   screen.press("[")
   expect screen.shows("[ Refill ]") and screen.shows("Upper sand 0 0 0 0 –")
-  expect screen.shows("Surface 1858 1825 33 -31 89")
+  expect screen.shows("Surface 1858 1825 33 -31 83")
 }
 
 test "the line at the bottom explains the cell" {
@@ -80,7 +80,7 @@ test "letters in a name aren't commands" {
 test "a long name leaves room for the bars" {
   var screen = Screen.new(example.jakarta())
   screen.press("\r\x15Upper marine clay\r")
-  expect screen.shows("Upper marine cl… 2091 1875 216 147 32 █")
+  expect screen.shows("Upper marine cl… 2091 1875 216 147 31 █")
 }
 
 test "layers are added, moved, switched and deleted" {
