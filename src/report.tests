@@ -86,3 +86,17 @@ test "names that a spreadsheet needs marked stay apart" {
 
   expect Set.of(saved_rows(study).map(cells => cells[0])).size == study.scenarios.size
 }
+
+test "a scenario that can't be trusted is marked in every row" {
+  soft = Layer { ..Layer.typical(:clay), thickness: 2, stiffness: 1, drainage: 100 }
+  var study = study_of([soft], [0])
+  study.rename_scenario(0, "A")
+  study.set_depth(study.add_year(2010), 0, 10)
+  study.copy_scenario(0, "B")
+  study.set_depth(1, 1, 40)
+
+  last_cells = csv.rows(to_csv(Workbook.new(study)), ',').map(cells => cells[cells.size - 1])
+  expect last_cells[0] == "Warning" and last_cells.size == 1 + 2 * 11
+  expect last_cells[1..12].all(cell => cell == "")
+  expect last_cells[12..].all(cell => cell == "too much to trust")
+}
