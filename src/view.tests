@@ -1,9 +1,11 @@
 // A Session runs the view with no terminal.
+import csv
 import json
 import ./drawn { DrawnStudy, OrdinaryLayer }
 import ./example
 import ./forecast
 import ./layer { Layer, Name }
+import ./report
 import ./store
 import ./study { Depth, Sinking, Study, Year }
 
@@ -510,6 +512,23 @@ test "on any page, every scenario that can't be trusted is warned of, and no oth
     for scenario, name in drawn.names {
       mention: Str = if scenario == chosen { "Clay changes" } else { name }
       expect warnings.any(line => line.contains(mention)) == (drops[scenario] > 127)
+    }
+
+    screen.press("]")
+  }
+}
+
+test "any study's account.csv warns of just the scenarios that the screen does" (
+  sample: DrawnStudy,
+) {
+  set_time_limit(120s)
+  var screen = Screen.roomy(sample.study())
+  rows = csv.rows(report.to_csv(screen.state.book), ',')
+  column = rows[0].find("Warning") else panic("there's no column for warnings")
+  for name in drawn.names {
+    is_warned = screen.shows("a quarter of its thickness: too much to trust")
+    for cells in rows.filter(cells => cells[0] == name) {
+      expect cells[column] == if is_warned { "too much to trust" } else { "" }
     }
 
     screen.press("]")
