@@ -4,7 +4,6 @@
 - **Does each aquifer have its own water level?** The spec has one level for each year, so a scenario's level applies to the whole borehole, and at its top and bottom.
 - **Should clay drain faster under a load that it has borne before?** It has one drainage speed. Real clay is stiffer then, and so quicker, which means that the rebound here has the right size but comes late.
 - **If something else changes a run's unsaved-N.json, should the run start another?** It does, though a run otherwise uses one file. It mustn't replace that one (rule 10), and stopping would lose what's typed (rule 7).
-- **Should account.csv mark a scenario that can't be trusted?** Only the screen warns of one.
 
 ## Rules that must always hold
 1. The layers' millimeters add up exactly to the surface's, on the screen and in the saved account, and so does what's still to come.
@@ -41,3 +40,4 @@
 - The screen, and the message on quitting, name that file only if its last write worked.
 - `--example` is refused if the folder has a study that isn't empty.
 - account.csv is replaced by each `e`, and doesn't follow later edits by itself.
+- Its last column, "Warning", has "too much to trust" in every row of each scenario that the screen warns of, and is empty in the others.

@@ -12,9 +12,10 @@ pub fn to_csv(book: Workbook) -> Text {
 
   measured = Map.of(study.readings, reading => (Int(reading.year), reading.measured))
   for scenario, found in book.forecasts.value {
+    warning: Text = if found.overstrained_layer() is none { "" } else { "too much to trust" }
     for index in 0..found.depths.size {
       sinking = measured.get(found.first_year + index) else none
-      out.write_row(row(study.scenarios[scenario], found, index, sinking))
+      out.write_row(row(study.scenarios[scenario], found, index, sinking) + [warning])
     }
   }
 
@@ -31,7 +32,7 @@ fn headings(study: Study) -> List<Text> {
     for index, layer in study.layers { cells.push("{index + 1}. {layer.name} {measure.name} (mm)") }
   }
 
-  cells
+  cells + ["Warning"]
 }
 
 fn row(scenario: Str, found: Forecast, index: Size, measured: Sinking?) -> List<Text> {

@@ -21,14 +21,14 @@ test "the account has every year of every scenario" {
     "\u{feff}Scenario,Year,Water depth (m),Measured since 2000 (mm),"
       + `Surface change (mm),"1. Sand, coarse change (mm)",`
       + `Surface total (mm),"1. Sand, coarse total (mm)",`
-      + `Surface permanent (mm),"1. Sand, coarse permanent (mm)"`,
-    "Scenario 1,2000,0.00,,0,0,0,0,0,0",
-    "Scenario 1,2001,10.00,,10,10,10,10,0,0",
-    "Scenario 1,2002,20.00,18,10,10,20,20,0,0",
+      + `Surface permanent (mm),"1. Sand, coarse permanent (mm)",Warning`,
+    "Scenario 1,2000,0.00,,0,0,0,0,0,0,",
+    "Scenario 1,2001,10.00,,10,10,10,10,0,0,",
+    "Scenario 1,2002,20.00,18,10,10,20,20,0,0,",
     // A name that a spreadsheet would run as a formula is marked, and its row is quoted.
-    `"'=Rise","2000","0.00","","0","0","0","0","0","0"`,
-    `"'=Rise","2001","-2.00","","-2","-2","-2","-2","0","0"`,
-    `"'=Rise","2002","-4.00","18","-2","-2","-4","-4","0","0"`,
+    `"'=Rise","2000","0.00","","0","0","0","0","0","0",""`,
+    `"'=Rise","2001","-2.00","","-2","-2","-2","-2","0","0",""`,
+    `"'=Rise","2002","-4.00","18","-2","-2","-4","-4","0","0",""`,
   ]
 }
 
@@ -46,7 +46,8 @@ test "in any saved account the layers add up, and nothing permanent comes back" 
   width = layers.size + 1
   var before = List.filled(3 * width, 0)
   for cells in csv.rows(to_csv(Workbook.new(study_of(layers, depths))), ',')[1..] {
-    numbers = cells[4..].map(cell => cell.to_int() else panic("{cell} isn't a whole number"))
+    numbers =
+      cells[4..cells.size - 1].map(cell => cell.to_int() else panic("{cell} isn't a whole number"))
     for group in numbers.chunks(width) { expect group[1..].sum() == group[0] }
     for at in 0..width {
       expect before[width + at] + numbers[at] == numbers[width + at]

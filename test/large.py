@@ -61,9 +61,10 @@ assert [(row[0], int(row[1])) for row in rows] == [(s, y) for s in SCENARIOS for
 
 width = 1 + LAYERS + 1
 for row in rows:
-    numbers = [int(cell) for cell in row[4:]]
+    numbers = [int(cell) for cell in row[4:-1]]
     change, total, permanent = (numbers[at : at + width] for at in range(0, 3 * width, width))
     assert all(group[0] == sum(group[1:]) for group in (change, total, permanent)), row
+    assert row[-1] == "too much to trust", row
     if row[1] != "0":
         assert [before + step for before, step in zip(last_total, change)] == total, row
         assert all(now >= before for now, before in zip(permanent, last_permanent)), row
