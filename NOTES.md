@@ -1,8 +1,6 @@
 # Notes
 
 ## Open questions
-- **Does each aquifer have its own water level?** The spec has one level for each year, so a scenario's level applies to the whole borehole, and at its top and bottom.
-- **Should clay drain faster under a load that it has borne before?** It has one drainage speed. Real clay is stiffer then, and so quicker, which means that the rebound here has the right size but comes late.
 - **If something else changes a run's unsaved-N.json, should the run start another?** It does, though a run otherwise uses one file. It mustn't replace that one (rule 10), and stopping would lose what's typed (rule 7).
 
 ## Rules that must always hold
