@@ -20,6 +20,7 @@ pub fn Spare.new() -> Spare { Spare {} }
 // it, this starts one under the lowest number that's free.
 pub fn Spare.keep(edit self, folder: Path, study: Study) {
   spec wanted = store.to_json(study).bytes
+  spec known_before = [old @contents, old @attempted]
   claim if succeeds { @holds(study) }
 
   // It only succeeds if it has written the study, or has just found it there.
@@ -32,12 +33,12 @@ pub fn Spare.keep(edit self, folder: Path, study: Study) {
   // It writes this study, and only under a free name or over what this run wrote itself.
   claim before io.save_new(_, bytes, _) { bytes == wanted }
   claim before Snapshot.replace_if_unchanged(expected, _, bytes, _) {
-    bytes == wanted and (old self).wrote(expected.bytes)
+    bytes == wanted and expected.bytes is not none and known_before.has(expected.bytes)
   }
 
   // Nor does it let the next call replace anything else.
   claim [@contents, @attempted].all(known => {
-    known is none or known == wanted or (old self).wrote(known)
+    known is none or known == wanted or known_before.has(known)
   })
 
   bytes = store.to_json(study).into_bytes()
