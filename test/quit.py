@@ -1,6 +1,6 @@
 #!/usr/bin/env python3
 """Quits the built program, $PROGRAM, just after an edit, and ends it for good as soon as it has
-left the screen. The edit has to be on the disk."""
+left the screen. The edit has to be on the disk, even if study.json can't be saved."""
 import fcntl
 import json
 import os
@@ -33,3 +33,22 @@ for folder, key, then in [("twice", b"\x03", signal.SIGINT), ("closed", b"q", si
 
     with open(f"{folder}/study.json") as file:
         assert len(json.load(file)["layers"]) == 1, folder
+
+# Something else writes study.json, and the window is closed before the next save is due.
+keyboard, terminal = pty.openpty()
+fcntl.ioctl(terminal, termios.TIOCSWINSZ, struct.pack("4H", 24, 80, 0, 0))
+program = subprocess.Popen([os.environ["PROGRAM"], "closed"], stdin=terminal, stdout=terminal)
+
+wait_for(keyboard, b"Borehole")
+with open("closed/study.json", "w") as file:
+    file.write("someone else's")
+os.write(keyboard, b"s")
+wait_for(keyboard, b"100000")
+os.close(keyboard)
+program.send_signal(signal.SIGHUP)
+program.wait()
+
+with open("closed/study.json") as file:
+    assert file.read() == "someone else's"
+with open("closed/unsaved-1.json") as file:
+    assert [layer["soil"] for layer in json.load(file)["layers"]] == ["clay", "sand"]
