@@ -76,9 +76,7 @@ pub data NameTaken {}
 
 pub fn Study.new() -> Study { Study {} }
 
-pub fn Study.has_measurement(self) -> Bool {
-  @readings.any(reading => reading.measured is not none)
-}
+fn Study.has_measurement(self) -> Bool { @readings.any(reading => reading.measured is not none) }
 
 // Adds a blank row for the year, and returns its position.
 pub fn Study.add_year(edit self, year: Year) -> Size {
