@@ -36,6 +36,7 @@
 - If a save fails, or something else has changed study.json, the screen says so and the save is tried again. If it still fails on quitting, the study is printed and the exit code is 1.
 - While study.json can't be saved, the present study is kept beside it, in the same form, as unsaved-1.json or under the lowest number that's free. A run keeps its one file as up to date as it would study.json, writes it again if it's removed, and never deletes it. Once study.json can be saved, the file is left as it is until the next failure.
 - The screen, and the message on quitting, name that file only if its last write worked.
+- Closing the window, or any other signal, drops keys that are still waiting to be handled. Every edit that the screen has shown is saved.
 - `--example` is refused if the folder has a study that isn't empty.
 - account.csv is replaced by each `e`, and doesn't follow later edits by itself.
 - Its last column, "Warning", has "too much to trust" in every row of each scenario that the screen warns of, and is empty in the others.

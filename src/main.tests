@@ -249,12 +249,15 @@ fn Obstacle.raise(self) {
 
 type Exit = quit | interrupt | hangup | terminate
 
-fn Exit.after(self, delay: Duration) {
+// A key waits its turn, but a signal overtakes any key that's waiting for a save to end. So it
+// comes late enough for the last key to have become an edit, and well before that's due to be
+// saved.
+fn Exit.follow(self, last_key: Duration) {
   match self {
-    :quit => Stdin.after(delay, "q")
-    :interrupt => Stdin.after(delay, "\x03")
-    :hangup => Signals.after(delay, :hup)
-    :terminate => Signals.after(delay, :term)
+    :quit => Stdin.after(last_key + 10ms, "q")
+    :interrupt => Stdin.after(last_key + 10ms, "\x03")
+    :hangup => Signals.after(last_key + 30ms, :hup)
+    :terminate => Signals.after(last_key + 30ms, :term)
   }
 }
 
@@ -286,7 +289,7 @@ test "whatever stops the saving and however the run ends, the last study is in o
     layers = if change.is_undo { max(layers - 1, 0) } else { layers + 1 }
   }
 
-  exit.after(now + 10ms)
+  exit.follow(now)
   code = main_beside(() => {
     _ = tasks.sleep(2s)
     obstacle.raise()
