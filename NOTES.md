@@ -1,7 +1,7 @@
 # Notes
 
 ## Open questions
-- **If something else changes a run's unsaved-N.json, should the run start another?** It does, though a run otherwise uses one file. It mustn't replace that one (rule 10), and stopping would lose what's typed (rule 7).
+None.
 
 ## Rules that must always hold
 1. The layers' millimeters add up exactly to the surface's, on the screen and in the saved account, and so does what's still to come.
@@ -14,29 +14,40 @@
 8. The year that my measurements count from never changes unless I change it.
 9. Choosing a zero year changes no calculated sinking.
 10. Keeping unsaved work never replaces a file that this run didn't write.
+11. A well that a layer doesn't drain to has no effect on its squeeze, rounding aside.
+12. Wells that all fall alike give the figures of one well.
+13. No sand changes its well, and no level its well, unless I change it.
 
 ## Other rules
 - Sinking is positive, and so is a depth to water. A rise, or water above the ground, is negative.
-- The ground is at rest in the table's first year, at each scenario's own level for that year.
+- A study has one or more named wells, numbered from 1, and each scenario has levels for all of them. The years, the measurements and the zero year are shared. A new study, or one from before there were wells, has just "Well 1".
+- The ground is at rest in the table's first year. Each well's fall counts from its own level in that year, in each scenario.
+- A sand drains to its one well at both faces, and keeps it when it's moved. A new sand, or a clay that's switched to sand, takes the well of the nearest sand above, or else well 1.
+- A bed of clays that touch drains at its top to the well of the sand above, or to well 1 at the surface. Its bottom drains to the well of the sand below, or at the borehole's base to the same well as its top.
+- A sand's well is typed as a number in the "Well" column, and one that no well has is refused. A clay shows its bed's top and bottom wells there, as "1–2", and can't be edited. The hint names them.
+- The Water page's table and water chart, and the Account page's water column, show one well and give its number and name. `w` goes to the next on both pages. The Water page says so if no layer drains to it.
+- On the Water page, `N` adds a copy of the shown well at the end and shows it, `R` renames it, and `X` removes it and renumbers the later ones. `X` is refused for the only well, and for one that a layer drains to, when it names the highest such layer.
+- Copying or removing a scenario covers all of its wells, and copying or removing a well covers all of the scenarios.
 - A measurement is a total since the zero year, which is one of the table's rows. It's set against its year's total less the zero year's, in each scenario's own account, even if it comes before the zero year. The account still counts from the first year.
 - `z` on the Water page makes the cursor's row the zero year, and changes no number that was typed. It's saved and undone like any edit. The Water and Compare pages name the zero year.
 - The charts draw the measurements from the chosen scenario's total in the zero year. In account.csv they're as they were typed, under "Measured since 2010 (mm)", or "Measured total (mm)" if there's no zero year.
 - If there's no zero year, the first row becomes it when a measurement is typed, or when an older study with measurements is opened. Opening alone doesn't rewrite the file.
 - Adding years or blanking measurements never moves the zero year, and retyping its row's year takes it along. Deleting its row is refused while the study has a measurement, and otherwise leaves no zero year.
-- A missing level lies on a straight line between its neighbors, and before the first or after the last it stays put. It's shown with a ~. A scenario with no levels doesn't move.
+- A missing level lies on a straight line between its neighbors, and before the first or after the last it stays put. Each well is filled in alone. Such a level is shown with a ~. A well with no levels in a scenario doesn't move there.
 - Sand has a drainage speed too, so a sand that's given a slow one lags. Switching a layer's soil keeps its numbers.
 - So that the layers add up, one that's nearly at rest can show an odd millimeter in either direction. Permanent compaction is rounded down, and the elastic part is the rest of the total.
-- "To come" supposes that the water stays at its last level. "90% in" is how long until nine tenths of that has happened, however little it is. It isn't shown if nothing is to come. For a single layer with no preload after a fall, it's within 3% of theory, or a year if that's more.
+- "To come" supposes that every well stays at its last level. "90% in" is how long until nine tenths of that has happened, however little it is. It isn't shown if nothing is to come. For a single layer with no preload after a fall, it's within 3% of theory, or a year if that's more.
 - "Rebounded" is how far the surface has risen from its lowest by the last year.
 - The best fit has the least root mean square miss, and all that tie are marked. A measurement of 0 counts. With no measurements there's no fit.
 - A value that's out of range or has too many decimals is refused, and never rounded. Thickness is 0.01 to 1,000 m, stiffness 0.1 to 100,000 MPa, drainage 0.001 to 1,000,000 m²/yr, preload 0 to 1,000 m, a depth within 1,000 m of the ground, a measurement whole millimeters within 1,000 m, and a year 0 to 9999. The decimal mark is a point.
-- A study keeps at least one scenario, and a name that another scenario has is refused. Names are compared exactly, so "A" and "a" differ. A study.json that has a name twice isn't opened, and is left as it is.
+- A study keeps at least one scenario. A blank name is refused, and so is a scenario's that another scenario has, or a well's that another well has. Names are compared exactly, so "A" and "a" differ. A study.json that has such a name twice, or a sand whose well doesn't exist, isn't opened, and is left as it is.
 - A long name is cut in the tables, and the top line has more of the chosen scenario's. If two scenarios or two layers would look alike, all of them are numbered, with the layers counted from the surface.
 - Undo goes back as far as the start of this run.
 - If a save fails, or something else has changed study.json, the screen says so and the save is tried again. If it still fails on quitting, the study is printed and the exit code is 1.
-- While study.json can't be saved, the present study is kept beside it, in the same form, as unsaved-1.json or under the lowest number that's free. A run keeps its one file as up to date as it would study.json, writes it again if it's removed, and never deletes it. Once study.json can be saved, the file is left as it is until the next failure.
+- While study.json can't be saved, the present study is kept beside it, in the same form, as unsaved-1.json or under the lowest number that's free. A run keeps its one file as up to date as it would study.json, writes it again if it's removed, and never deletes it. If something else changes that file, the run leaves it and starts another. Once study.json can be saved, the file is left as it is until the next failure.
 - The screen, and the message on quitting, name that file only if its last write worked.
 - Closing the window, or any other signal, drops keys that are still waiting to be handled. Every edit that the screen has shown is saved.
 - `--example` is refused if the folder has a study that isn't empty.
 - account.csv is replaced by each `e`, and doesn't follow later edits by itself.
+- With several wells it has a column for each, in order, such as "Water depth in Deep (m)". With one, that column is "Water depth (m)".
 - Its last column, "Warning", has "too much to trust" in every row of each scenario that the screen warns of, and is empty in the others.
