@@ -1,9 +1,12 @@
 // These tests run the real main on a fake terminal. Time is simulated, so waiting takes no time.
+import codec
+import sha256
 import sockets { FakeSignals }
 import system { FakeDisk, FakeEnv, FakeLog, FakeStdin, FakeStdout }
 import tasks
 import unix { FakeTerminal }
 import ./layer { Meters }
+import ./older
 
 with Env = FakeEnv { vars: Map(), arguments: ["site"] },
   Fs, Disk, FileInfo, FileControl = FakeDisk.new(),
@@ -68,36 +71,6 @@ test "--example starts a study, and never replaces one" {
   expect main() == 1 and saved_layers().size == 5
 }
 
-// The example, as it was saved before studies had a zero year.
-const older_example = """
-  \{"layers": [
-    \{"name": "Marine clay", "soil": "clay", "thickness": 14.00, "stiffness": 4.00,
-      "drainage": 1.500, "rebound": 10, "preload": 2.00},
-    \{"name": "Upper sand", "soil": "sand", "thickness": 12.00, "stiffness": 80.00,
-      "drainage": 100000.000, "rebound": 10, "preload": 0.00},
-    \{"name": "Thin clay", "soil": "clay", "thickness": 4.00, "stiffness": 8.00,
-      "drainage": 3.000, "rebound": 10, "preload": 3.00},
-    \{"name": "Middle sand", "soil": "sand", "thickness": 20.00, "stiffness": 150.00,
-      "drainage": 100000.000, "rebound": 10, "preload": 0.00},
-    \{"name": "Deep clay", "soil": "clay", "thickness": 40.00, "stiffness": 14.00,
-      "drainage": 4.000, "rebound": 10, "preload": 5.00},
-    \{"name": "Deep sand", "soil": "sand", "thickness": 30.00, "stiffness": 250.00,
-      "drainage": 100000.000, "rebound": 10, "preload": 0.00}],
-  "scenarios": ["Keep pumping", "Hold at 2000", "Refill"],
-  "readings": [
-    \{"year": 1975, "depths": [3.00, 3.00, 3.00]},
-    \{"year": 1982, "measured": 80, "depths": [9.00, 9.00, 9.00]},
-    \{"year": 1991, "measured": 450, "depths": [21.00, 21.00, 21.00]},
-    \{"year": 1997, "measured": 810, "depths": [null, null, null]},
-    \{"year": 2000, "depths": [33.00, 33.00, 33.00]},
-    \{"year": 2007, "measured": 1390, "depths": [41.00, 33.00, 41.00]},
-    \{"year": 2015, "measured": 1930, "depths": [47.00, null, 47.00]},
-    \{"year": 2020, "measured": 2180, "depths": [50.00, null, 44.00]},
-    \{"year": 2025, "measured": 2470, "depths": [53.00, null, 36.00]},
-    \{"year": 2045, "depths": [null, null, 3.00]},
-    \{"year": 2070, "depths": [70.00, null, null]}]}
-  """
-
 fn saved_misses() -> List<Text> {
   App.new(Store.open("site").saved).book.forecasts
     .filter_map(found => { (try found.fit).typical_miss().to_fixed(1) })
@@ -105,15 +78,31 @@ fn saved_misses() -> List<Text> {
 
 test "an older study's measurements count from its first year, and opening it changes nothing" {
   run_as_written()
-  Fs.files["site/study.json"] = copy older_example.bytes
+  Fs.files["site/study.json"] = copy older.first_file.bytes
   Stdin.after(1s, "q")
-  expect main() == 0 and Fs.files["site/study.json"] == older_example
-  expect Store.open("site").saved == example.jakarta() and example.jakarta().zero_year == 1975
+  expect main() == 0 and Fs.files["site/study.json"] == older.first_file
+  expect Store.open("site").saved == older.example() and older.example().zero_year == 1975
   expect saved_misses() == ["30.3", "456.7", "138.7"]
 
   Stdin.after(1s, "\ta1950\r\x1b[C" + "\x1b[C0\r".repeat(3) + "q")
   expect main() == 0 and Store.open("site").saved.zero_year == 1975
   expect saved_misses() == ["159.5", "354.8", "149.2"]
+}
+
+test "a study from before there were wells has the same account, and opening it changes nothing" {
+  run_as_written()
+  Fs.files["site/study.json"] = copy older.second_file().bytes
+  Stdin.after(1s, "e")
+  Stdin.after(2s, "q")
+  expect main() == 0 and Fs.files["site/study.json"] == older.second_file()
+  expect saved_misses() == ["30.3", "456.7", "138.7"]
+
+  forecasts = App.new(Store.open("site").saved).book.forecasts
+  expect forecasts.map(found => found.account.latest().surface.total) == [3980, 1839, 1858]
+
+  // This is the digest of what that version of the program exported.
+  expect codec.hex(sha256.sha256(io.read("site/account.csv")))
+    == "92f182085344a85fb85db0a67899cb73411559150b481e822ec5f99bb69db12e"
 }
 
 test "an older study with no measurements has no zero year" {
@@ -213,14 +202,14 @@ fn marine_clay_in(name: Str) -> Meters? { (try study_in(name)).layers[0].thickne
 
 test "closing the second of two windows loses the work of neither" {
   run_as_written()
-  Fs.files["site/study.json"] = copy older_example.bytes
+  Fs.files["site/study.json"] = copy older.first_file.bytes
   Fs.files["site/unsaved-1.json"] = copy "from another day".bytes
   Stdin.after(2s, "\x1b[C\x1b[C16\r")
   Stdin.after(3990ms, "17\r")
   Signals.after(4s, :hup)
   _ = main_beside(() => {
     _ = tasks.sleep(1s)
-    var first = Store.open("site"), edited = example.jakarta()
+    var first = Store.open("site"), edited = older.example()
     edited.layers[0].thickness = 15
     first.save("site", edited)
   })

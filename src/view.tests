@@ -5,6 +5,7 @@ import ./drawn { DrawnStudy, OrdinaryLayer }
 import ./example
 import ./forecast
 import ./layer { Layer, Name }
+import ./older
 import ./report
 import ./store
 import ./study { Depth, Sinking, Study, Year }
@@ -33,7 +34,7 @@ fn Screen.shows(self, text: Str) -> Bool {
 }
 
 test "the layers are shown with what each contributes" {
-  var screen = Screen.new(example.jakarta())
+  var screen = Screen.new(older.example())
   expect screen.shows("Marine clay clay 14 4 1.5 10 2") and screen.shows("sand 12 80 100000 – –")
 
   // The water falls 67 m, which is 657 kPa, on 12 m of sand at 80 MPa.
@@ -47,13 +48,13 @@ test "the layers are shown with what each contributes" {
 }
 
 test "the line at the bottom explains the cell" {
-  var screen = Screen.new(example.jakarta())
+  var screen = Screen.new(older.example())
   screen.press(down + right.repeat(3))
   expect screen.shows("Stiffness under a new load.")
 }
 
 test "typing a number replaces a cell, and the results follow" {
-  var screen = Screen.new(example.jakarta())
+  var screen = Screen.new(older.example())
   screen.press(down + right.repeat(2) + "24")
   expect screen.shows("Thickness (m): 24") and screen.shows("Upper sand 99 0 99")
 
@@ -66,21 +67,21 @@ test "typing a number replaces a cell, and the results follow" {
 }
 
 test "a value that's refused stays to be corrected, and Esc leaves the cell as it was" {
-  var screen = Screen.new(example.jakarta())
+  var screen = Screen.new(older.example())
   screen.press(right.repeat(2) + "-3\r")
   expect screen.shows("Type a number from 0.01 to 1000") and screen.shows("Thickness (m): -3")
   screen.press("\x1b")
-  expect screen.state.prompt is none and screen.state.study() == example.jakarta()
+  expect screen.state.prompt is none and screen.state.study() == older.example()
 }
 
 test "letters in a name aren't commands" {
-  var screen = Screen.new(example.jakarta())
+  var screen = Screen.new(older.example())
   screen.press("\r\x15quicksand\r")
   expect screen.shows("quicksand clay 14") and not screen.session.has_quit()
 }
 
 test "a long name leaves room for the bars" {
-  var screen = Screen.new(example.jakarta())
+  var screen = Screen.new(older.example())
   screen.press("\r\x15Upper marine clay\r")
   expect screen.shows("Upper marine cl… 2091 1875 216 147 31 █")
 }
@@ -97,13 +98,13 @@ test "layers are added, moved, switched and deleted" {
 }
 
 test "sand has no rebound to edit" {
-  var screen = Screen.new(example.jakarta())
+  var screen = Screen.new(older.example())
   screen.press(down + right.repeat(5) + "5")
   expect screen.state.prompt is none and screen.shows("only clay has this")
 }
 
 test "a squeeze that no soil could take gets a warning" {
-  var screen = Screen.new(example.jakarta())
+  var screen = Screen.new(older.example())
   screen.press(right.repeat(3) + "0.5\r")
   expect screen.shows("Marine clay changes by over a quarter of its thickness")
   expect screen.shows("Soft clay is 2 to 5")
@@ -127,7 +128,7 @@ test "a study is entered from nothing" {
 }
 
 test "a cell is blanked, and a year is changed or deleted" {
-  var screen = Screen.new(example.jakarta())
+  var screen = Screen.new(older.example())
   screen.press("\t" + down + right + "\x1b[3~" + right + "\x7f")
   expect screen.shows("1982 – ~10.88 9 9")
 
@@ -138,7 +139,7 @@ test "a cell is blanked, and a year is changed or deleted" {
 }
 
 test "scenarios are copied, renamed and removed" {
-  var screen = Screen.new(example.jakarta())
+  var screen = Screen.new(older.example())
   screen.press("\t]nPiped\r4\r")
   expect screen.shows("[ Piped ]") and screen.shows("1975 – 3 3 3 4")
   screen.press("r water\r")
@@ -150,14 +151,14 @@ test "scenarios are copied, renamed and removed" {
 }
 
 test "scenarios whose names differ at the end can be told apart" {
-  var screen = Screen.new(example.jakarta())
+  var screen = Screen.new(older.example())
   screen.press("\tnStop pumping in 2030\rnStop pumping in 2040\r\t")
   expect screen.shows("4. Stop pumping…") and screen.shows("5. Stop pumping…")
   expect screen.shows("[ 5. Stop pumping in 2040 ]")
 }
 
 test "the charts give way when the table needs their room" {
-  var screen = Screen.new(example.jakarta())
+  var screen = Screen.new(older.example())
   screen.press("\t")
   expect screen.shows("Water, m below ground") and screen.shows("●")
   screen.press("nA\rnB\r")
@@ -294,7 +295,7 @@ fn Screen.account_rows(self) -> List<List<Int>> {
 }
 
 test "on every row of the account, the layers on the screen add up to the surface" {
-  var screen = Screen.new(example.jakarta())
+  var screen = Screen.new(older.example())
   screen.press("\t\t\t" + "]".repeat(each(0..3)) + "v".repeat(each(0..3)))
   for _ in 0..10 {
     rows = screen.account_rows()
@@ -323,15 +324,15 @@ test "the example's measurements favor the scenario that keeps pumping" {
 }
 
 test "? lists the keys, and nothing is edited behind the list" {
-  var screen = Screen.new(example.jakarta())
+  var screen = Screen.new(older.example())
   screen.press("?d")
-  expect screen.shows("move the layer up or down") and screen.state.study() == example.jakarta()
+  expect screen.shows("move the layer up or down") and screen.state.study() == older.example()
   screen.press("\x1b")
   expect not screen.shows("move the layer up or down")
 }
 
 test "every page's keys fit in 80 columns" {
-  var screen = Screen.new(example.jakarta())
+  var screen = Screen.new(older.example())
   screen.press("\t".repeat(each(0..4)))
   expect screen.shows("? keys q quit")
 }
@@ -358,7 +359,7 @@ test "whatever is pressed, on any size of screen, the study can be saved and all
 }
 
 test "a narrow screen keeps the pages and the scenario in its top line" {
-  var screen = Screen.new(example.jakarta())
+  var screen = Screen.new(older.example())
   screen.session.resize((60, 16))
   screen.press("")
   expect screen.shows("Layers Water Compare Account [ Keep pumping ]")
