@@ -21,7 +21,7 @@ pub fn show(state: App) {
 
     years = Sheet {
       headings,
-      rows: found.depths.size,
+      rows: found.year_count(),
       cursor: state.account_cursor,
       pinned_columns: account_lead_columns,
     }
@@ -34,7 +34,7 @@ fn cells(state: App, found: Forecast, row: Size) -> List<Cell> {
   entry = found.account.entries[row]
   [
     Cell { text: "{found.first_year + row}" },
-    Cell { text: found.depths[row].text(), style: palette.muted },
+    Cell { text: found.depths[state.well][row].text(), style: palette.muted },
     Cell { text: "{state.measure.of(entry.surface)}", style: palette.strong },
   ] + entry.layers.map(share => Cell { text: "{state.measure.of(share)}" })
 }

@@ -35,6 +35,8 @@ pub data App {
   page: Page = :layers,
   // The scenario whose results are shown.
   scenario: Size = 0,
+  // The well whose levels are shown.
+  well: Size = 0,
   layer_cursor: Cursor = Cursor {},
   water_cursor: Cursor = Cursor {},
   account_cursor: Cursor = Cursor {},
@@ -77,13 +79,13 @@ pub fn App.water_target(self) -> Target? {
   match @water_cursor.column {
     0 => :year(row)
     1 => :measured(row)
-    else => :depth(row, @water_cursor.column - first_scenario_column)
+    else => :depth(row, @water_cursor.column - first_scenario_column, @well)
   }
 }
 
 // Returns the account's rows and columns.
 pub fn App.account_size(self) -> (Size, Size) {
-  (@forecast()?.depths.size else 0, account_lead_columns + @study().layers.size)
+  (@forecast()?.year_count() else 0, account_lead_columns + @study().layers.size)
 }
 
 pub fn App.next_measure(edit self) {

@@ -37,7 +37,7 @@ test "however the years are edited, measurements count from the row that was cho
     years = app.study().readings.map(reading => Int(reading.year))
     match change {
       :add(year, depth) => if app.set(:new_year, "{year}") {
-        expect app.set(:depth(app.water_cursor.row, 0), depth.text())
+        expect app.set(:depth(app.water_cursor.row, 0, 0), depth.text())
       }
       :retype(row, year) => {
         at = Size(row % years.size)

@@ -58,7 +58,7 @@ fn DrawnStudy.with_scenarios(self, scenarios: [Size]) -> Study {
     year += row.gap
     at = study.add_year(Year(year))
     study.set_measured(at, row.measured)
-    for column, scenario in scenarios { study.set_depth(at, column, row.depths[scenario]) }
+    for column, scenario in scenarios { study.set_depth(at, column, 0, row.depths[scenario]) }
   }
 
   if @zero_row is some(row) { study.choose_zero_year(row % @rows.size) }

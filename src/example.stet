@@ -47,7 +47,7 @@ pub fn jakarta() -> Study {
   for (year, measured, depths) in rows {
     row = study.add_year(year) catch _ { panic("the example's years differ") }
     study.set_measured(row, measured)
-    for scenario, depth in depths { study.set_depth(row, scenario, depth) }
+    for scenario, depth in depths { study.set_depth(row, scenario, 0, depth) }
   }
 
   study

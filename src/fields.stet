@@ -40,7 +40,7 @@ pub type Target =
   | layer(row: Size, field: LayerField)
   | year(row: Size)
   | measured(row: Size)
-  | depth(row: Size, scenario: Size)
+  | depth(row: Size, scenario: Size, well: Size)
   | scenario_name(scenario: Size)
   | new_year
   | new_scenario(original: Size)
@@ -51,7 +51,7 @@ pub fn Target.question(self) -> Text {
     :layer(_, field) => "{field.title} ({field.unit})"
     :year(_) => "Year"
     :measured(_) => "Measured sinking (mm)"
-    :depth(_, _) => "Water depth (m)"
+    :depth(_, _, _) => "Water depth (m)"
     :scenario_name(_) => "Scenario"
     :new_year => "New year"
     :new_scenario(_) => "New scenario"
@@ -64,8 +64,8 @@ pub fn Target.text(self, study: Study) -> Text {
     :layer(row, field) => field.text(study.layers[row])
     :year(row) => "{study.readings[row].year}"
     :measured(row) => study.readings[row].measured.map(sinking => "{sinking}") else ""
-    :depth(row, scenario) => {
-      depth = study.readings[row].depths[scenario] else return ""
+    :depth(row, scenario, well) => {
+      depth = study.readings[row].depths[scenario][well] else return ""
       depth.text().without_trailing_zeros()
     }
     :scenario_name(scenario) => study.scenarios[scenario]
@@ -82,7 +82,7 @@ pub fn Target.set(self, edit study: Study, typed: Str) -> Size? {
     :year(row) => return place_year(edit study, row, text)
     :new_year => return place_year(edit study, none, text)
     :measured(row) => study.set_measured(row, read_sinking(text))
-    :depth(row, scenario) => study.set_depth(row, scenario, read_depth(text))
+    :depth(row, scenario, well) => study.set_depth(row, scenario, well, read_depth(text))
     :scenario_name(scenario) => {
       study.rename_scenario(scenario, read_name(text)) catch NameTaken(_) { fail name_taken() }
     }

@@ -46,14 +46,14 @@ test "the second table's numbers have their ranges too" {
     (Target.year(1), "9999", "10000"),
     (Target.measured(0), "-1000000", "-1000001"),
     (Target.measured(0), "1000000", "1000001"),
-    (Target.depth(0, 1), "-1000", "-1000.01"),
-    (Target.depth(0, 1), "1000", "1000.01"),
+    (Target.depth(0, 1, 0), "-1000", "-1000.01"),
+    (Target.depth(0, 1, 0), "1000", "1000.01"),
   )
   expect after_typing(target, inside) == inside and after_typing(target, outside) is none
 }
 
 test "a measurement or a level can be blank, and a year can't" {
-  expect after_typing(:measured(0), "") == "" and after_typing(:depth(0, 0), " ") == ""
+  expect after_typing(:measured(0), "") == "" and after_typing(:depth(0, 0, 0), " ") == ""
   expect after_typing(:year(0), "") is none
 }
 

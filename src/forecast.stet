@@ -28,10 +28,11 @@ pub type Outlook { pub readonly surface: Remainder, pub readonly layers: List<Re
   // What's to come adds up too.
   claim @layers.sum(remainder => remainder.millimeters) == @surface.millimeters
 
-// `depths` and the account have an item for each year from the table's first to its last.
+// The account, and each well's `depths`, have an item for each year from the table's first to its
+// last.
 pub data Forecast {
   first_year: Year,
-  depths: List<Depth>,
+  depths: List<List<Depth>>,
   account: Account,
   outlook: Outlook,
   fit: Fit?,
@@ -42,9 +43,11 @@ pub data Forecast {
 pub spec fn Forecast.is_for(self, study: Study, scenario: Int) -> Bool {
   sinking = @account.entries.map(entry => entry.surface.total)
   study.readings.first()?.year == @first_year
-    and @depths.size == study.year_count()
-    and study.are_depths_of(scenario, @depths)
-    and @account.entries.size == @depths.size
+    and @depths.size == study.wells.size
+    and every well, own in @depths {
+      own.size == study.year_count() and study.are_depths_of(scenario, well, own)
+    }
+    and @account.entries.size == study.year_count()
     and @account.is_for(study.layers)
     and @outlook.layers.size == study.layers.size
     and fit.is_judged(@fit, study.readings, study.zero_year, @first_year, sinking)
@@ -58,12 +61,12 @@ pub fn run(study: Study, scenario: Size) -> Forecast? {
 
   // The depths that are shown are those that the ground was put through.
   claim if result is some(found) {
-    identical(found.account, follow_water(study.layers, found.depths).0)
+    identical(found.account, follow_water(study.layers, found.depths[0]).0)
   }
 
   first_year = try study.readings.first()?.year
-  depths = study.yearly_depths(scenario)
-  (account, column) = follow_water(study.layers, depths)
+  depths = List.filled_by(study.wells.size, well => study.yearly_depths(scenario, well))
+  (account, column) = follow_water(study.layers, depths[0])
   outlook = look_ahead(column, account)
   sinking = account.entries.map(entry => entry.surface.total)
   Forecast {
@@ -83,7 +86,7 @@ pub fn run(study: Study, scenario: Size) -> Forecast? {
 pub proof fn only_the_fit_needs_the_zero_year(study: Study, other: Study, scenario: Size) {
   require scenario < study.scenarios.size
   require other.layers == study.layers and other.scenarios == study.scenarios
-  require other.readings == study.readings
+  require other.wells == study.wells and other.readings == study.readings
   claim if run(study, scenario) is some(one) and run(other, scenario) is some(two) {
     identical(one, Forecast { ..two, fit: one.fit })
   }
@@ -181,7 +184,8 @@ pub fn Forecast.overstrained_layer(self) -> Size? {
   none
 }
 
-pub fn Forecast.last_year(self) -> Int { @first_year + @depths.size - 1 }
+pub fn Forecast.year_count(self) -> Size { @account.entries.size }
+pub fn Forecast.last_year(self) -> Int { @first_year + @year_count() - 1 }
 
 // Returns how far the surface has come back up from its lowest, in millimeters.
 pub fn Forecast.rebound(self) -> Int {

@@ -9,7 +9,7 @@ const sand = Layer.typical(:sand)
 fn forecast_of(layers: [Layer], levels: [(Year, Depth)]) -> Forecast {
   var study = Study.new()
   study.layers = copy layers
-  for (year, depth) in levels { study.set_depth(study.add_year(year), 0, depth) }
+  for (year, depth) in levels { study.set_depth(study.add_year(year), 0, 0, depth) }
   run(study, 0) else panic("there's a year")
 }
 
@@ -77,8 +77,8 @@ test "a load that peaks inside a year leaves its compaction" {
 test "a scenario is judged by the years that were measured" {
   var study = Study.new()
   study.layers = [sand]
-  study.set_depth(study.add_year(1990), 0, 0)
-  study.set_depth(study.add_year(2010), 0, 100)
+  study.set_depth(study.add_year(1990), 0, 0, 0)
+  study.set_depth(study.add_year(2010), 0, 0, 100)
   study.set_measured(study.add_year(2000), 45)
 
   // By 2000 the water is down 50 m, and the sand has lost 49 mm.

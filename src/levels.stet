@@ -1,29 +1,29 @@
 // Fills in the years that have no water level.
 part of study
 
-// Returns the water's depth in each year from the table's first to its last. Between two levels
-// that were entered it follows a straight line, and beyond them it stays where it was. A scenario
+// Returns a well's depth in each year from the table's first to its last. Between two levels
+// that were entered it follows a straight line, and beyond them it stays where it was. A well
 // with no levels stays at the surface.
-pub fn Study.yearly_depths(self, scenario: Size) -> List<Depth> {
-  require scenario < @scenarios.size
-  claim result.size == @year_count() and @are_depths_of(scenario, result)
+pub fn Study.yearly_depths(self, scenario: Size, well: Size) -> List<Depth> {
+  require scenario < @scenarios.size and well < @wells.size
+  claim result.size == @year_count() and @are_depths_of(scenario, well, result)
 
   first = @readings.first() else return []
   var depths = List<Depth>()
   spec var latest = -1  // The last row so far that has a level.
   for row, reading in @readings {
-    invariant -1 <= latest < row and @is_blank(scenario, latest + 1, row)
+    invariant -1 <= latest < row and @is_blank(scenario, well, latest + 1, row)
     invariant if latest < 0 {
       depths.size == 0
     } else {
-      @level(latest, scenario) is not none and depths.size == @offset(latest) + 1
+      @level(latest, scenario, well) is not none and depths.size == @offset(latest) + 1
     }
 
-    invariant @uses_levels(scenario, depths, row)
-    invariant @joins_levels(scenario, depths, row)
-    invariant @starts_level(scenario, depths, row)
+    invariant @uses_levels(scenario, well, depths, row)
+    invariant @joins_levels(scenario, well, depths, row)
+    invariant @starts_level(scenario, well, depths, row)
 
-    depth = reading.depths[scenario] else continue
+    depth = reading.depths[scenario][well] else continue
     extend_line(edit depths, reading.year - first.year, depth)
     spec latest = row
   }
@@ -77,33 +77,33 @@ pub spec fn Study.year_count(self) -> Int {
   if @readings.is_empty() { 0 } else { @offset(@readings.size - 1) + 1 }
 }
 
-// Whether `depths` follows a scenario's column of the table. One with no levels stays at 0.
-pub spec fn Study.are_depths_of(self, scenario: Int, depths: [Depth]) -> Bool {
-  @uses_levels(scenario, depths, @readings.size)
-    and @joins_levels(scenario, depths, @readings.size)
-    and @starts_level(scenario, depths, @readings.size)
-    and @ends_level(scenario, depths)
-    and if @is_blank(scenario, 0, @readings.size) {
+// Whether `depths` follows one well's cells in a scenario. One with no levels stays at 0.
+pub spec fn Study.are_depths_of(self, scenario: Int, well: Int, depths: [Depth]) -> Bool {
+  @uses_levels(scenario, well, depths, @readings.size)
+    and @joins_levels(scenario, well, depths, @readings.size)
+    and @starts_level(scenario, well, depths, @readings.size)
+    and @ends_level(scenario, well, depths)
+    and if @is_blank(scenario, well, 0, @readings.size) {
       every depth in depths { depth == 0 }
     }
 }
 
 // A level that was typed is the one that's used.
-spec fn Study.uses_levels(self, scenario: Int, depths: [Depth], rows: Int) -> Bool {
+spec fn Study.uses_levels(self, scenario: Int, well: Int, depths: [Depth], rows: Int) -> Bool {
   every row in 0..rows {
-    if @level(row, scenario) is some(typed) {
+    if @level(row, scenario, well) is some(typed) {
       0 <= @offset(row) < depths.size and depths[@offset(row)] == typed
     }
   }
 }
 
 // The depths between one typed level and the next lie on a straight line.
-spec fn Study.joins_levels(self, scenario: Int, depths: [Depth], rows: Int) -> Bool {
+spec fn Study.joins_levels(self, scenario: Int, well: Int, depths: [Depth], rows: Int) -> Bool {
   every next in 0..rows {
     every row in 0..next {
-      if @level(row, scenario) is not none
-          and @level(next, scenario) is not none
-          and @is_blank(scenario, row + 1, next) {
+      if @level(row, scenario, well) is not none
+          and @level(next, scenario, well) is not none
+          and @is_blank(scenario, well, row + 1, next) {
         is_straight(depths, @offset(row), @offset(next))
       }
     }
@@ -111,18 +111,19 @@ spec fn Study.joins_levels(self, scenario: Int, depths: [Depth], rows: Int) -> B
 }
 
 // Until the first typed level, the water stays put.
-spec fn Study.starts_level(self, scenario: Int, depths: [Depth], rows: Int) -> Bool {
+spec fn Study.starts_level(self, scenario: Int, well: Int, depths: [Depth], rows: Int) -> Bool {
   every row in 0..rows {
-    if @level(row, scenario) is some(typed) and @is_blank(scenario, 0, row) {
+    if @level(row, scenario, well) is some(typed) and @is_blank(scenario, well, 0, row) {
       every at in 0..@offset(row) { at < depths.size and depths[at] == typed }
     }
   }
 }
 
 // After the last typed level, the water stays put.
-spec fn Study.ends_level(self, scenario: Int, depths: [Depth]) -> Bool {
+spec fn Study.ends_level(self, scenario: Int, well: Int, depths: [Depth]) -> Bool {
   every row in 0..@readings.size {
-    if @level(row, scenario) is some(typed) and @is_blank(scenario, row + 1, @readings.size) {
+    if @level(row, scenario, well) is some(typed)
+        and @is_blank(scenario, well, row + 1, @readings.size) {
       every at in 0..depths.size {
         if at >= @offset(row) { depths[at] == typed }
       }
@@ -146,12 +147,13 @@ spec fn is_near_line(part: Int, step: Int, whole: Int, steps: Int) -> Bool {
   -steps <= 2 * (part * steps - whole * step) <= steps
 }
 
-spec fn Study.is_blank(self, scenario: Int, from: Int, to: Int) -> Bool {
-  every row in from..to { @level(row, scenario) is none }
+spec fn Study.is_blank(self, scenario: Int, well: Int, from: Int, to: Int) -> Bool {
+  every row in from..to { @level(row, scenario, well) is none }
 }
 
-spec fn Study.level(self, row: Int, scenario: Int) -> Depth? {
-  try (try @readings.get(row)).depths.get(scenario)
+spec fn Study.level(self, row: Int, scenario: Int, well: Int) -> Depth? {
+  cells = try (try @readings.get(row)).depths.get(scenario)
+  try cells.get(well)
 }
 
 // Returns how many years after the first a row is.

@@ -97,7 +97,9 @@ test "a study from before there were wells has the same account, and opening it 
   expect main() == 0 and Fs.files["site/study.json"] == older.second_file()
   expect saved_misses() == ["30.3", "456.7", "138.7"]
 
-  forecasts = App.new(Store.open("site").saved).book.forecasts
+  opened = Store.open("site").saved
+  forecasts = App.new(opened).book.forecasts
+  expect opened.wells == ["Well 1"]
   expect forecasts.map(found => found.account.latest().surface.total) == [3980, 1839, 1858]
 
   // This is the digest of what that version of the program exported.

@@ -7,7 +7,12 @@ import ./forecast { Forecast }
 import ./palette
 
 pub fn water(state: App) {
-  plot("Water, m below ground", state, [], found => found.depths.map(depth => F64(depth)))
+  plot(
+    "Water, m below ground",
+    state,
+    [],
+    found => found.depths[state.well].map(depth => F64(depth)),
+  )
 }
 
 pub fn sinking(state: App) {

@@ -13,7 +13,7 @@ pub fn to_csv(book: Workbook) -> Text {
   measured = Map.of(study.readings, reading => (Int(reading.year), reading.measured))
   for scenario, found in book.forecasts.value {
     warning: Text = if found.overstrained_layer() is none { "" } else { "too much to trust" }
-    for index in 0..found.depths.size {
+    for index in 0..found.year_count() {
       sinking = measured.get(found.first_year + index) else none
       out.write_row(row(study.scenarios[scenario], found, index, sinking) + [warning])
     }
@@ -26,7 +26,13 @@ pub fn to_csv(book: Workbook) -> Text {
 // Layers are numbered from the top, since several may have the same name.
 fn headings(study: Study) -> List<Text> {
   measured = study.zero_year.map(zero => "Measured since {zero} (mm)") else "Measured total (mm)"
-  var cells: List<Text> = ["Scenario", "Year", "Water depth (m)", measured]
+  depths: List<Text> = if study.wells.size == 1 {
+    ["Water depth (m)"]
+  } else {
+    study.wells.map(name => "Water depth in {name} (m)")
+  }
+
+  var cells: List<Text> = ["Scenario", "Year"] + depths + [measured]
   for measure in Measure.all {
     cells.push("Surface {measure.name} (mm)")
     for index, layer in study.layers { cells.push("{index + 1}. {layer.name} {measure.name} (mm)") }
@@ -36,12 +42,9 @@ fn headings(study: Study) -> List<Text> {
 }
 
 fn row(scenario: Str, found: Forecast, index: Size, measured: Sinking?) -> List<Text> {
-  var cells: List<Text> = [
-    scenario,
-    "{found.first_year + index}",
-    found.depths[index].text(),
-    measured.map(sinking => "{sinking}") else "",
-  ]
+  var cells: List<Text> = [scenario, "{found.first_year + index}"]
+  for depths in found.depths { cells.push(depths[index].text()) }
+  cells.push(measured.map(sinking => "{sinking}") else "")
 
   entry = found.account.entries[index]
   for measure in Measure.all {

@@ -6,7 +6,7 @@ fn study_of(layers: [Layer], depths: [Depth]) -> Study {
   var study = Study.new()
   study.layers = copy layers
   for index, depth in depths {
-    study.set_depth(study.add_year(Year(2000 + 2 * index)), 0, depth)
+    study.set_depth(study.add_year(Year(2000 + 2 * index)), 0, 0, depth)
   }
 
   study
@@ -16,7 +16,7 @@ test "the account has every year of every scenario" {
   var study = study_of([Layer { ..Layer.typical(:sand), name: "Sand, coarse" }], [0, 20])
   study.set_measured(1, 18)
   study.copy_scenario(0, "=Rise")
-  study.set_depth(1, 1, -4)
+  study.set_depth(1, 1, 0, -4)
   expect to_csv(Workbook.new(study)).trim_end().split_text("\r\n").list() == [
     "\u{feff}Scenario,Year,Water depth (m),Measured since 2000 (mm),"
       + `Surface change (mm),"1. Sand, coarse change (mm)",`
@@ -30,6 +30,16 @@ test "the account has every year of every scenario" {
     `"'=Rise","2001","-2.00","","-2","-2","-2","-2","0","0",""`,
     `"'=Rise","2002","-4.00","18","-2","-2","-4","-4","0","0",""`,
   ]
+}
+
+test "with several wells, each has a column" {
+  var study = study_of([], [0, 20])
+  study.copy_well(0, "Deep, north")
+  study.set_depth(1, 0, 1, 7)
+  rows = csv.rows(to_csv(Workbook.new(study)), ',')
+  expect rows[0][2..5]
+    == ["Water depth in Well 1 (m)", "Water depth in Deep, north (m)", "Measured total (mm)"]
+  expect rows[2][..5] == ["Scenario 1", "2001", "10.00", "3.50", ""]
 }
 
 test "the measurements' heading names the zero year, if there is one" {
@@ -74,7 +84,7 @@ test "each scenario is saved as it would be alone, beside what was typed" (sampl
     for reading in study.readings {
       [cells] = own.filter(cells => cells[1] == "{reading.year}") else panic("a year has one row")
       expect cells[3].to_int() == reading.measured
-      if reading.depths[scenario] is some(typed) { expect cells[2].to_float() == F64(typed) }
+      if reading.depths[scenario][0] is some(typed) { expect cells[2].to_float() == F64(typed) }
     }
   }
 }
@@ -92,9 +102,9 @@ test "a scenario that can't be trusted is marked in every row" {
   soft = Layer { ..Layer.typical(:clay), thickness: 2, stiffness: 1, drainage: 100 }
   var study = study_of([soft], [0])
   study.rename_scenario(0, "A")
-  study.set_depth(study.add_year(2010), 0, 10)
+  study.set_depth(study.add_year(2010), 0, 0, 10)
   study.copy_scenario(0, "B")
-  study.set_depth(1, 1, 40)
+  study.set_depth(1, 1, 0, 40)
 
   last_cells = csv.rows(to_csv(Workbook.new(study)), ',').map(cells => cells[cells.size - 1])
   expect last_cells[0] == "Warning" and last_cells.size == 1 + 2 * 11

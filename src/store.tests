@@ -35,6 +35,7 @@ test "a file that breaks a rule of the tables is refused" {
     (`"year": 1982`, `"year": 1999`),
     (`"Refill"`, `"Refill", "One too many"`),
     (`"Refill"`, `"Keep pumping"`),
+    (`"Well 1"`, `"Well 1", "One too many"`),
     (`"preload"`, `"misspelled"`),
     (`"zero_year": 1975`, `"zero_year": 1976`),
     (`"zero_year": 1975`, `"zero_year": null`),

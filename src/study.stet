@@ -1,5 +1,5 @@
 // The two tables that a student fills in: the layers, and the water levels of each scenario.
-part levels
+part levels, versions, wells
 
 import json { Json }
 import ./layer { Layer, Meters, Name }
@@ -12,19 +12,23 @@ pub type Depth = Meters where -1000 <= it <= 1000
 // How far the ground has sunk since the zero year, in millimeters.
 pub type Sinking = Int where -1_000_000 <= it <= 1_000_000
 
-// A row of the second table. `depths` has a cell for each scenario.
-pub data Reading { year: Year, measured: Sinking? = none, depths: List<Depth?> }
+// A row of the second table. For each scenario, `depths` has a cell for each well.
+pub data Reading { year: Year, measured: Sinking? = none, depths: List<List<Depth?>> }
 
 pub type Study {
   // From the surface down.
   pub layers: List<Layer> = [],
   pub readonly scenarios: List<Name> = ["Scenario 1"],
+  pub readonly wells: List<Name> = ["Well 1"],
   pub readonly readings: List<Reading> = [],
   // The year that the measurements count from.
   pub readonly zero_year: Year? = none,
 }
-  claim @scenarios.size > 0
+  claim @scenarios.size > 0 and @wells.size > 0
   claim every reading in @readings { reading.depths.size == @scenarios.size }
+  claim every reading in @readings {
+    every cells in reading.depths { cells.size == @wells.size }
+  }
 
   // The years are in order, and none is there twice.
   claim every at in 1..@readings.size { @readings[at - 1].year < @readings[at].year }
@@ -32,6 +36,10 @@ pub type Study {
   // The saved account tells scenarios apart by their names.
   // allow(slow-guard): a study has few scenarios, and each one's forecast costs far more than this.
   claim every at, name in @scenarios { not @scenarios[..at].has(name) }
+
+  // It tells wells apart in the same way.
+  // allow(slow-guard): a study has few wells too.
+  claim every at, name in @wells { not @wells[..at].has(name) }
 
   // The zero year is one of the rows, and there's no measurement without one.
   claim if @zero_year is some(zero) {
@@ -45,31 +53,7 @@ pub type Study {
     if (old @readings).any(reading => reading.measured is not none) { @zero_year == old @zero_year }
   }
 
-pub Study is Json {
-  is_saved = true
-  version = 2
-  fn upgrade(take old: StudyV1) -> Study {
-    StudyV1 { layers, scenarios, readings } = take old
-    is_measured = readings.any(reading => reading.measured is not none)
-    zero_year = if is_measured { readings.first()?.year } else { none }
-    Study { layers, scenarios, readings, zero_year }
-  }
-}
-
-// A study as it was saved when measurements always counted from the first row.
-type StudyV1 {
-  layers: List<Layer> = [],
-  scenarios: List<Name> = ["Scenario 1"],
-  readings: List<Reading> = [],
-}
-  claim @scenarios.size > 0
-  claim every reading in @readings { reading.depths.size == @scenarios.size }
-  claim every at in 1..@readings.size { @readings[at - 1].year < @readings[at].year }
-
-  // allow(slow-guard): as for a Study.
-  claim every at, name in @scenarios { not @scenarios[..at].has(name) }
-
-pub StudyV1 is Json
+  claim every method except [copy_well, rename_well] { @wells == old @wells }
 
 pub data YearTaken { year: Year }
 pub data NameTaken {}
@@ -87,13 +71,14 @@ pub fn Study.add_year(edit self, year: Year) -> Size {
     result < @readings.size
       and @readings[result].year == year
       and @readings[result].measured is none
-      and @readings[result].depths.all(depth => depth is none)
+      and @readings[result].depths.all(cells => cells.all(depth => depth is none))
       and without(@readings, result) == old @readings
   }
 
   at = @readings.find_where(reading => reading.year >= year) else @readings.size
   if at < @readings.size and @readings[at].year == year { fail YearTaken { year } }
-  @readings.insert(at, Reading { year, depths: List.filled(@scenarios.size, none) })
+  blank: List<Depth?> = List.filled(@wells.size, none)
+  @readings.insert(at, Reading { year, depths: List.filled(@scenarios.size, blank) })
   at
 }
 
@@ -161,11 +146,11 @@ pub fn Study.choose_zero_year(edit self, row: Size) {
   @zero_year = @readings[row].year
 }
 
-pub fn Study.set_depth(edit self, row: Size, scenario: Size, depth: Depth?) {
-  @readings[row].depths[scenario] = depth
+pub fn Study.set_depth(edit self, row: Size, scenario: Size, well: Size, depth: Depth?) {
+  @readings[row].depths[scenario][well] = depth
 }
 
-// Adds a scenario at the end, with the same levels as `original`.
+// Adds a scenario at the end, with the same levels as `original` in every well.
 pub fn Study.copy_scenario(edit self, original: Size, take name: Name) {
   claim fails == (old @scenarios).has(name)
   claim if fails { identical(self, old self) }
@@ -212,7 +197,12 @@ spec fn without<T: Exact>(items: [T], at: Int) -> [T] {
 
 spec fn differs_in_scenarios_alone(study: Study, other: Study) -> Bool {
   study.layers == other.layers
-    and study.zero_year == other.zero_year
+    and study.wells == other.wells
+    and has_same_measurements(study, other)
+}
+
+spec fn has_same_measurements(study: Study, other: Study) -> Bool {
+  study.zero_year == other.zero_year
     and study.readings.size == other.readings.size
     and every row, reading in study.readings {
       reading.year == other.readings[row].year and reading.measured == other.readings[row].measured

@@ -1,6 +1,6 @@
 fn with_levels(levels: [(Year, Depth?)]) -> Study {
   var study = Study.new()
-  for (year, depth) in levels { study.set_depth(study.add_year(year), 0, depth) }
+  for (year, depth) in levels { study.set_depth(study.add_year(year), 0, 0, depth) }
   study
 }
 
@@ -53,17 +53,38 @@ test "the zero year's row can only be removed once nothing is measured" {
 
 test "missing levels lie on a straight line, and stay put at the ends" {
   study = with_levels([(1, none), (2, 10), (3, none), (5, 11), (6, -2), (8, none)])
-  expect study.yearly_depths(0) == [10, 10, 10.33, 10.67, 11, -2, -2, -2]
-  expect with_levels([(1, none), (3, none)]).yearly_depths(0) == [0, 0, 0]
-  expect Study.new().yearly_depths(0).is_empty()
+  expect study.yearly_depths(0, 0) == [10, 10, 10.33, 10.67, 11, -2, -2, -2]
+  expect with_levels([(1, none), (3, none)]).yearly_depths(0, 0) == [0, 0, 0]
+  expect Study.new().yearly_depths(0, 0).is_empty()
 }
 
 test "a scenario starts as a copy, and then goes its own way" {
   var study = with_levels([(1, 5), (2, 6)])
   study.copy_scenario(0, "Less pumping")
-  study.set_depth(1, 1, 4)
-  expect study.yearly_depths(0) == [5, 6] and study.yearly_depths(1) == [5, 4]
+  study.set_depth(1, 1, 0, 4)
+  expect study.yearly_depths(0, 0) == [5, 6] and study.yearly_depths(1, 0) == [5, 4]
 
   study.remove_scenario(0)
-  expect study.scenarios == ["Less pumping"] and study.yearly_depths(0) == [5, 4]
+  expect study.scenarios == ["Less pumping"] and study.yearly_depths(0, 0) == [5, 4]
+}
+
+test "a well starts as a copy in every scenario, and then is filled in alone" {
+  var study = with_levels([(1, 5), (2, none), (3, 7)])
+  study.copy_scenario(0, "Less pumping")
+  study.set_depth(2, 1, 0, 6)
+  study.copy_well(0, "Deep")
+  expect study.yearly_depths(0, 1) == [5, 6, 7] and study.yearly_depths(1, 1) == [5, 5.5, 6]
+
+  study.set_depth(0, 0, 1, none)
+  study.set_depth(1, 0, 1, 30)
+  expect study.yearly_depths(0, 0) == [5, 6, 7] and study.yearly_depths(0, 1) == [30, 30, 7]
+}
+
+test "no two wells have the same name" {
+  var study = Study.new()
+  expect study.copy_well(0, "Well 1") fails NameTaken {}
+  study.copy_well(0, "well 1")
+  expect study.rename_well(1, "Well 1") fails NameTaken {}
+  study.rename_well(0, "Well 1")
+  expect study.wells == ["Well 1", "well 1"]
 }

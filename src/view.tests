@@ -188,8 +188,8 @@ test "misses that cancel out don't make the best fit" {
   for (year, measured, swinging, close) in rows {
     row = study.add_year(year)
     study.set_measured(row, measured)
-    study.set_depth(row, 0, swinging)
-    study.set_depth(row, 1, close)
+    study.set_depth(row, 0, 0, swinging)
+    study.set_depth(row, 1, 0, close)
   }
 
   var screen = Screen.new(study)
@@ -209,7 +209,7 @@ fn the_sand(levels: [(Year, Depth)]) -> Study {
   study.layers = [
     Layer { name: "Sand", soil: :sand, thickness: 100, stiffness: 98.1, drainage: 1_000_000 },
   ]
-  for (year, depth) in levels { study.set_depth(study.add_year(year), 0, depth) }
+  for (year, depth) in levels { study.set_depth(study.add_year(year), 0, 0, depth) }
   study
 }
 
@@ -230,7 +230,7 @@ fn two_ways_down() -> Screen {
   var study = the_sand([(2000, 0), (2010, 10), (2020, 20)])
   study.rename_scenario(0, "A")
   study.copy_scenario(0, "B")
-  study.set_depth(1, 1, 15)
+  study.set_depth(1, 1, 0, 15)
 
   var screen = Screen.new(study)
   screen.press("\t" + down + down + right + "100\r")
@@ -419,7 +419,7 @@ test "any study's Account page has its scenario's figures, and every row adds up
       for index, entry in own.account.entries {
         cells = screen.row("{own.first_year + index}")
         shown = whole_numbers(cells[1..])
-        expect cells[0].to_float() == F64(own.depths[index]) and shown[0] == shown[1..].sum()
+        expect cells[0].to_float() == F64(own.depths[0][index]) and shown[0] == shown[1..].sum()
         expect shown[1..]
           == entry.layers.map(share => [share.change, share.total, share.permanent][turn])
       }
@@ -485,8 +485,9 @@ test "any study's Water page has what was typed, and marks what was filled in" (
   for reading in study.readings {
     cells = screen.row("{reading.year}")
     expect cells[0].to_int() == reading.measured
-    for scenario, typed in reading.depths {
-      used = sample.alone(scenario).yearly_depths(0)[reading.year - study.readings[0].year]
+    for scenario, own in reading.depths {
+      typed = own[0]
+      used = sample.alone(scenario).yearly_depths(0, 0)[reading.year - study.readings[0].year]
       expect cells[1 + scenario].starts_with("~") == (typed is none)
       expect cells[1 + scenario].trim_prefix("~").to_float() == F64(typed else used)
     }
@@ -502,8 +503,8 @@ test "on any page, every scenario that can't be trusted is warned of, and no oth
   drops: [Depth; 3] = [each(125, 130), each(125, 130), each(125, 130)]
   (first, last) = (study.add_year(2000), study.add_year(2010))
   for scenario, drop in drops {
-    study.set_depth(first, scenario, 0)
-    study.set_depth(last, scenario, drop)
+    study.set_depth(first, scenario, 0, 0)
+    study.set_depth(last, scenario, 0, drop)
   }
 
   var screen = Screen.new(study)
@@ -583,8 +584,8 @@ test "no two layers' results are shown under one name, even if they have the sam
   screen.press("\t\t\t")
   expect rows[2] != rows[3] and not have_one_heading(screen.table_lines("Sinking in"), [3, 3])
 
-  study.set_depth(0, 0, 0)
-  study.set_depth(study.add_year(2001), 0, 10)
+  study.set_depth(0, 0, 0, 0)
+  study.set_depth(study.add_year(2001), 0, 0, 10)
   warnings = [0, 1].map(soft => {
     var strained = copy study
     strained.layers[soft].stiffness = 0.1
@@ -604,8 +605,8 @@ test "at 80 columns, the tables that can't scroll sideways have all of theirs" (
   study.layers[0] = Layer { ..ordinary.layer(), name: study.layers[0].name }
   row = study.add_year(2100)
   study.set_measured(row, Sinking(measured))
-  study.set_depth(0, 0, 0)
-  study.set_depth(row, 0, Depth(Int(depth)))
+  study.set_depth(0, 0, 0, 0)
+  study.set_depth(row, 0, 0, Depth(Int(depth)))
 
   var screen = Screen.new(study)
   expect screen.table_lines("Sinking by")[0].contains("90% in  █ permanent")

@@ -55,9 +55,10 @@ fn cells(state: App, row: Size) -> List<Cell> {
   )
 
   for scenario, forecast in state.book.forecasts.value {
-    depth = forecast.depths[reading.year - forecast.first_year].text().without_trailing_zeros()
+    depth = forecast.depths[state.well][reading.year - forecast.first_year].text()
+      .without_trailing_zeros()
     line.push(
-      if reading.depths[scenario] is none {
+      if reading.depths[scenario][state.well] is none {
         Cell { text: "~{depth}", style: palette.muted }
       } else {
         Cell { text: depth }
