@@ -168,14 +168,14 @@ pub fn App.redo(edit self) {
 // Adds a layer below the cursor.
 pub fn App.add_layer(edit self, soil: Soil) {
   row = min(@layer_cursor.row + 1, @study().layers.size)
-  @change(study => study.layers.insert(row, Layer.typical(soil)))
+  @change(study => study.add_layer(row, Layer.typical(soil)))
   @layer_cursor.row = row
 }
 
 pub fn App.remove_layer(edit self) {
   row = @layer_cursor.row
   @notice = :info("Removed {@study().layers[row].name}. Press u to undo.")
-  @change(study => { _ = study.layers.remove(row) })
+  @change(study => study.remove_layer(row))
 }
 
 // Moves the cursor's layer up by -1 or down by 1.
@@ -184,14 +184,14 @@ pub fn App.move_layer(edit self, step: Int) {
   to = from + step
   if not 0 <= to < @study().layers.size { return }
 
-  @change(study => study.layers.swap(from, to))
+  @change(study => study.swap_layers(from, to))
   @layer_cursor.row = to
 }
 
 pub fn App.switch_soil(edit self) {
   row = @layer_cursor.row
   soil: Soil = if @study().layers[row].soil is :sand { :clay } else { :sand }
-  @change(study => study.layers[row].soil = soil)
+  @change(study => study.set_layer(row, Layer { ..study.layers[row], soil }))
   @notice = :info("It's {soil.name} now. Check that its stiffness and drainage suit that.")
 }
 

@@ -4,6 +4,13 @@ import ./study { Depth, Sinking, Study, Year }
 
 pub const names: List<Text> = ["First", "Second", "Third"]
 
+// Returns a study that has these layers, all on its one well.
+pub fn borehole(layers: [Layer]) -> Study {
+  var study = Study.new()
+  for row, layer in layers { study.add_layer(row, layer) }
+  study
+}
+
 // Ground that takes months or years to drain, which few layers drawn from the whole ranges do.
 pub data OrdinaryLayer {
   soil: Soil,
@@ -49,7 +56,7 @@ fn DrawnStudy.with_scenarios(self, scenarios: [Size]) -> Study {
       :unusual(unusual) => unusual
     }
 
-    study.layers.push(Layer { ..layer, name: "L{index}" })
+    study.add_layer(index, Layer { ..layer, name: "L{index}" })
   }
 
   study.rename_scenario(0, names[scenarios[0]])

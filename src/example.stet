@@ -35,7 +35,7 @@ const rows: List<(Year, Sinking?, [Depth?; 3])> = [
 
 pub fn jakarta() -> Study {
   var study = Study.new()
-  study.layers = layers
+  for row, layer in layers { study.add_layer(row, layer) }
   {
     study.rename_scenario(0, "Keep pumping")
     study.copy_scenario(0, "Hold at 2000")

@@ -78,7 +78,11 @@ pub fn Target.text(self, study: Study) -> Text {
 pub fn Target.set(self, edit study: Study, typed: Str) -> Size? {
   text = unicode.trim(typed)
   match self {
-    :layer(row, field) => set_in_layer(edit study.layers[row], field, text)
+    :layer(row, field) => {
+      var layer = copy study.layers[row]
+      set_in_layer(edit layer, field, text)
+      study.set_layer(row, layer)
+    }
     :year(row) => return place_year(edit study, row, text)
     :new_year => return place_year(edit study, none, text)
     :measured(row) => study.set_measured(row, read_sinking(text))

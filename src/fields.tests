@@ -1,6 +1,6 @@
 fn small_study() -> Study {
   var study = Study.new()
-  study.layers.push(Layer.typical(:clay))
+  study.add_layer(0, Layer.typical(:clay))
   for year in [1990, 2000] { _ = study.add_year(Year(year)) }
   study.copy_scenario(0, "Refill")
   study

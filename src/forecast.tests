@@ -7,8 +7,7 @@ const clay = Layer.typical(:clay)
 const sand = Layer.typical(:sand)
 
 fn forecast_of(layers: [Layer], levels: [(Year, Depth)]) -> Forecast {
-  var study = Study.new()
-  study.layers = copy layers
+  var study = drawn.borehole(layers)
   for (year, depth) in levels { study.set_depth(study.add_year(year), 0, 0, depth) }
   run(study, 0) else panic("there's a year")
 }
@@ -75,8 +74,7 @@ test "a load that peaks inside a year leaves its compaction" {
 }
 
 test "a scenario is judged by the years that were measured" {
-  var study = Study.new()
-  study.layers = [sand]
+  var study = drawn.borehole([sand])
   study.set_depth(study.add_year(1990), 0, 0, 0)
   study.set_depth(study.add_year(2010), 0, 0, 100)
   study.set_measured(study.add_year(2000), 45)

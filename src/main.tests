@@ -5,7 +5,7 @@ import sockets { FakeSignals }
 import system { FakeDisk, FakeEnv, FakeLog, FakeStdin, FakeStdout }
 import tasks
 import unix { FakeTerminal }
-import ./layer { Meters }
+import ./layer { Layer, Meters }
 import ./older
 
 with Env = FakeEnv { vars: Map(), arguments: ["site"] },
@@ -127,6 +127,19 @@ test "a file with two scenarios of one name is refused, and left alone" {
   expect Log.lines.any(line => line.contains(`breaks a rule on "scenarios"`))
 }
 
+test "a file whose sand has a well that doesn't exist is refused, and left alone" {
+  run_as_written()
+  version = each("", `"stet_version": 2, `, `"stet_version": 3, `)
+  sand =
+    `{"name": "Sand", "soil": "sand", "thickness": 1, "stiffness": 1, "drainage": 1, "well": 1}`
+  file = "\{{version}\"layers\": [{sand}]}"
+  expect json.decode_saved<Study>(file.replace(`"well": 1`, `"well": 0`)).layers.size == 1
+
+  Fs.files["site/study.json"] = copy file.bytes
+  expect main() == 1 and Fs.files["site/study.json"] == file
+  expect Log.lines.any(line => line.contains("isn't a valid study"))
+}
+
 test "a study that can't be saved is warned of, and printed at the end" {
   run_as_written()
   Fs.free_bytes = 0
@@ -212,7 +225,7 @@ test "closing the second of two windows loses the work of neither" {
   _ = main_beside(() => {
     _ = tasks.sleep(1s)
     var first = Store.open("site"), edited = older.example()
-    edited.layers[0].thickness = 15
+    edited.set_layer(0, Layer { ..edited.layers[0], thickness: 15 })
     first.save("site", edited)
   })
 

@@ -3,8 +3,7 @@ import ./layer { Layer, Name }
 import ./study { Depth, Year }
 
 fn study_of(layers: [Layer], depths: [Depth]) -> Study {
-  var study = Study.new()
-  study.layers = copy layers
+  var study = drawn.borehole(layers)
   for index, depth in depths {
     study.set_depth(study.add_year(Year(2000 + 2 * index)), 0, 0, depth)
   }

@@ -1,14 +1,11 @@
 import system { FakeDisk }
 import tasks
+import ./drawn
 import ./layer { Layer }
 
 with Fs, Disk, FileInfo, FileControl = FakeDisk.new()
 
-fn with_layers(count: Size) -> Study {
-  var study = Study.new()
-  study.layers = List.filled(count, Layer.typical(:clay))
-  study
-}
+fn with_layers(count: Size) -> Study { drawn.borehole(List.filled(count, Layer.typical(:clay))) }
 
 fn Spare.has_on_disk(self, study: Study) -> Bool {
   name = @name else return false

@@ -7,11 +7,7 @@ import ./layer { Layer, Name }
 
 with Fs, Disk, FileInfo, FileControl = FakeDisk.new()
 
-fn with_layers(count: Size) -> Study {
-  var study = Study.new()
-  study.layers = List.filled(count, Layer.typical(:clay))
-  study
-}
+fn with_layers(count: Size) -> Study { drawn.borehole(List.filled(count, Layer.typical(:clay))) }
 
 test "a study reads back as it was saved" {
   var opened = Store.open("site")
@@ -21,7 +17,7 @@ test "a study reads back as it was saved" {
 
 test "so does any other study, with any names" (sample: DrawnStudy, layer: Layer, name: Name) {
   var study = sample.study(), opened = Store.open("site")
-  study.layers.push(layer)
+  study.add_layer(0, layer)
   if not study.scenarios.has(name) { study.rename_scenario(0, name) }
   opened.save("site", study)
   expect Store.open("site").saved == study
@@ -36,6 +32,7 @@ test "a file that breaks a rule of the tables is refused" {
     (`"Refill"`, `"Refill", "One too many"`),
     (`"Refill"`, `"Keep pumping"`),
     (`"Well 1"`, `"Well 1", "One too many"`),
+    (`"well": 0`, `"well": 1`),
     (`"preload"`, `"misspelled"`),
     (`"zero_year": 1975`, `"zero_year": 1976`),
     (`"zero_year": 1975`, `"zero_year": null`),

@@ -1,7 +1,8 @@
 // The two tables that a student fills in: the layers, and the water levels of each scenario.
-part levels, versions, wells
+part borehole, levels, versions, wells
 
 import json { Json }
+import ./faces
 import ./layer { Layer, Meters, Name }
 
 pub type Year = Int where 0 <= it <= 9999
@@ -17,7 +18,7 @@ pub data Reading { year: Year, measured: Sinking? = none, depths: List<List<Dept
 
 pub type Study {
   // From the surface down.
-  pub layers: List<Layer> = [],
+  pub readonly layers: List<Layer> = [],
   pub readonly scenarios: List<Name> = ["Scenario 1"],
   pub readonly wells: List<Name> = ["Well 1"],
   pub readonly readings: List<Reading> = [],
@@ -28,6 +29,10 @@ pub type Study {
   claim every reading in @readings { reading.depths.size == @scenarios.size }
   claim every reading in @readings {
     every cells in reading.depths { cells.size == @wells.size }
+  }
+
+  claim every layer in @layers {
+    if layer.soil is :sand { layer.well < @wells.size }
   }
 
   // The years are in order, and none is there twice.
@@ -53,6 +58,10 @@ pub type Study {
     if (old @readings).any(reading => reading.measured is not none) { @zero_year == old @zero_year }
   }
 
+  // Nor does a sand or a level change its well, but by the edits whose own claims say how.
+  claim every method except [add_layer, remove_layer, swap_layers, set_layer] {
+    @layers == old @layers
+  }
   claim every method except [copy_well, rename_well] { @wells == old @wells }
 
 pub data YearTaken { year: Year }

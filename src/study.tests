@@ -88,3 +88,25 @@ test "no two wells have the same name" {
   study.rename_well(0, "Well 1")
   expect study.wells == ["Well 1", "well 1"]
 }
+
+fn Study.sand_wells(self) -> List<Size> {
+  @layers.filter(layer => layer.soil is :sand).map(layer => layer.well)
+}
+
+test "a sand starts with the well of the nearest sand above, and keeps its own when it's moved" {
+  var study = Study.new()
+  study.copy_well(0, "Deep")
+  study.add_layer(0, Layer.typical(:sand))
+  study.set_layer(0, Layer { ..study.layers[0], well: 1 })
+  study.add_layer(1, Layer.typical(:clay))
+  study.add_layer(2, Layer.typical(:sand))
+  study.add_layer(0, Layer.typical(:sand))
+  expect study.sand_wells() == [0, 1, 1]
+
+  study.swap_layers(0, 1)
+  expect study.sand_wells() == [1, 0, 1]
+
+  // The clay was added under the other well.
+  study.set_layer(2, Layer { ..study.layers[2], soil: :sand })
+  expect study.sand_wells() == [1, 0, 0, 1]
+}

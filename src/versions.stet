@@ -25,6 +25,7 @@ type StudyV2 {
   zero_year: Year? = none,
 }
   claim @scenarios.size > 0
+  claim every layer in @layers { layer.well == 0 }
   claim every reading in @readings { reading.depths.size == @scenarios.size }
   claim every at in 1..@readings.size { @readings[at - 1].year < @readings[at].year }
 
@@ -54,6 +55,7 @@ type StudyV1 {
   readings: List<ReadingV1> = [],
 }
   claim @scenarios.size > 0
+  claim every layer in @layers { layer.well == 0 }
   claim every reading in @readings { reading.depths.size == @scenarios.size }
   claim every at in 1..@readings.size { @readings[at - 1].year < @readings[at].year }
 

@@ -181,8 +181,7 @@ test "scenarios are judged by the measured years alone" {
 }
 
 test "misses that cancel out don't make the best fit" {
-  var study = Study.new()
-  study.layers = [Layer.typical(:sand)]
+  var study = drawn.borehole([Layer.typical(:sand)])
   study.copy_scenario(0, "Close")
   rows: List<(Year, Sinking?, Depth, Depth)> = [(0, none, 0, 0), (1, 10, 20, 13), (2, 10, 0, 13)]
   for (year, measured, swinging, close) in rows {
@@ -205,10 +204,9 @@ test "scenarios that fit equally well are both the best" {
 
 // Returns a sand that sinks 10 mm for each meter that the water falls, under these levels.
 fn the_sand(levels: [(Year, Depth)]) -> Study {
-  var study = Study.new()
-  study.layers = [
+  var study = drawn.borehole([
     Layer { name: "Sand", soil: :sand, thickness: 100, stiffness: 98.1, drainage: 1_000_000 },
-  ]
+  ])
   for (year, depth) in levels { study.set_depth(study.add_year(year), 0, 0, depth) }
   study
 }
@@ -496,8 +494,7 @@ test "any study's Water page has what was typed, and marks what was filled in" (
 
 test "on any page, every scenario that can't be trusted is warned of, and no other" {
   // This clay loses a quarter of its thickness when the water falls by 127 m.
-  var study = Study.new()
-  study.layers = [Layer.typical(:clay)]
+  var study = drawn.borehole([Layer.typical(:clay)])
   study.rename_scenario(0, drawn.names[0])
   for name in drawn.names[1..] { study.copy_scenario(0, name) }
   drops: [Depth; 3] = [each(125, 130), each(125, 130), each(125, 130)]
@@ -543,8 +540,8 @@ type Words = List<Word> where 1 <= it.size <= 5
 // Returns two layers and two scenarios that differ in nothing but the ends of their names.
 fn twins(words: Words, layer_ends: [Str]) -> Study {
   start = words.map(word => word.name).join(" ")
-  var study = Study.new()
-  study.layers = layer_ends.map(end => Layer { ..Layer.typical(:sand), name: Name(start + end) })
+  var study =
+    drawn.borehole(layer_ends.map(end => Layer { ..Layer.typical(:sand), name: Name(start + end) }))
   study.rename_scenario(0, Name("{start} A"))
   study.copy_scenario(0, Name("{start} B"))
   _ = study.add_year(2000)
@@ -588,7 +585,7 @@ test "no two layers' results are shown under one name, even if they have the sam
   study.set_depth(study.add_year(2001), 0, 0, 10)
   warnings = [0, 1].map(soft => {
     var strained = copy study
-    strained.layers[soft].stiffness = 0.1
+    strained.set_layer(soft, Layer { ..study.layers[soft], stiffness: 0.1 })
     Screen.new(strained).text.lines().filter(line => line.contains("quarter")).join("")
   })
 
@@ -602,7 +599,7 @@ test "at 80 columns, the tables that can't scroll sideways have all of theirs" (
   measured: i16,
 ) {
   var study = twins(words, [""])
-  study.layers[0] = Layer { ..ordinary.layer(), name: study.layers[0].name }
+  study.set_layer(0, Layer { ..ordinary.layer(), name: study.layers[0].name })
   row = study.add_year(2100)
   study.set_measured(row, Sinking(measured))
   study.set_depth(0, 0, 0, 0)

@@ -6,7 +6,7 @@ fn Workbook.sinking(self) -> List<Int> {
 
 fn Workbook.remove_top_layer(edit self) {
   var edited: Study = @study
-  _ = edited.layers.remove(0)
+  edited.remove_layer(0)
   @commit(edited)
 }
 
