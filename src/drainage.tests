@@ -15,7 +15,7 @@ fn share_carried(column: Column, layer_index: Size) -> F64 {
 // Returns the column after the water has fallen steadily for a year, and then stayed for `years`.
 fn after_drop(layers: [Layer], years: Int) -> Column {
   var column = Column.new(layers)
-  for _ in 0..=years { column.advance(1, 12, drop) }
+  for _ in 0..=years { column.advance(1, 12, [drop]) }
   column
 }
 
@@ -56,39 +56,52 @@ test "a slow clay holds back the fast clay that it encloses" {
   expect share_carried(after_drop([slow, fast, slow], 100), 1) == 0
 }
 
-test "no slice carries more or less than the water has ever put on it" (
-  layers: List<Layer>,
-  history: List<Load>,
+fn on_two_wells(layers: [Layer]) -> List<Layer> {
+  layers.map(layer => Layer { ..layer, well: layer.well % 2 })
+}
+
+test "no slice carries more or less than its wells have ever put on it" (
+  drawn: List<Layer>,
+  history: List<[Load; 2]>,
 ) {
-  var column = Column.new(layers), least = 0, most = 0
-  for load in history {
-    column.advance(1, 12, load)
-    (least, most) = (min(least, load), max(most, load))
+  layers = on_two_wells(drawn)
+  var column = Column.new(layers), least = [0; 2], most = [0; 2]
+  for loads in history {
+    column.advance(1, 12, loads)
+    for well, load in loads {
+      (least[well], most[well]) = (min(least[well], load), max(most[well], load))
+    }
+
     for index in 0..layers.size {
+      Faces { top, bottom } = Faces.of(layers, index)
+      (low, high) = (min(least[top], least[bottom]), max(most[top], most[bottom]))
       loading = column.loading(index)
-      expect loading.now.all(carried => least <= carried <= most)
-      expect loading.peak.all(carried => 0 <= carried <= most)
+      expect loading.now.all(carried => low <= carried <= high)
+      expect loading.peak.all(carried => 0 <= carried <= high)
     }
   }
 }
 
 test "a slice's peak is the most that it carried after any step" (
-  layers: List<Layer>,
-  history: List<Load>,
+  drawn: List<Layer>,
+  history: List<[Load; 2]>,
 ) {
+  layers = on_two_wells(drawn)
   var by_years = Column.new(layers), by_steps = Column.new(layers)
-  var most = List.filled(layers.size, [0; slice_count])
-  for drawn in history {
+  var most = List.filled(layers.size, [0; slice_count]), from: List<Load> = [0, 0]
+  for next in history {
     // Each step's load is then a whole number.
-    load = Load(drawn / 12 * 12)
+    loads = next.map(load => Load(load / 12 * 12))
     for month in 1..=12 {
-      by_steps.advance(1.0 / 12, 1, Load(by_years.load + (load - by_years.load) / 12 * month))
+      by_now = [0, 1].map(well => Load(from[well] + (loads[well] - from[well]) / 12 * month))
+      by_steps.advance(1.0 / 12, 1, by_now)
       for index in 0..layers.size {
         for at, now in by_steps.loading(index).now { most[index][at] = max(most[index][at], now) }
       }
     }
 
-    by_years.advance(1, 12, load)
+    by_years.advance(1, 12, loads)
+    from = loads
     for index in 0..layers.size {
       for at, peak in by_years.loading(index).peak { expect (peak - most[index][at]).abs() <= 1 }
     }

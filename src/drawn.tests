@@ -1,5 +1,5 @@
 // Builds whole studies and ordinary layers from generated values, for other tests.
-import ./layer { Drainage, Layer, Percent, Preload, Soil, Stiffness, Thickness }
+import ./layer { Drainage, Layer, Name, Percent, Preload, Soil, Stiffness, Thickness }
 import ./study { Depth, Sinking, Study, Year }
 
 pub const names: List<Text> = ["First", "Second", "Third"]
@@ -11,6 +11,19 @@ pub fn borehole(layers: [Layer]) -> Study {
   study
 }
 
+// Returns a study with `count` wells, called W1, W2 and so on. A sand whose well would be past the
+// last counts round from the first.
+pub fn with_wells(count: Size, layers: [Layer]) -> Study {
+  var study = borehole(layers)
+  study.rename_well(0, "W1")
+  for well in 1..count { study.copy_well(0, Name("W{well + 1}")) }
+  for row, layer in layers {
+    study.set_layer(row, Layer { ..layer, well: layer.well % count })
+  }
+
+  study
+}
+
 // Ground that takes months or years to drain, which few layers drawn from the whole ranges do.
 pub data OrdinaryLayer {
   soil: Soil,
@@ -19,6 +32,7 @@ pub data OrdinaryLayer {
   drainage: u8,
   rebound: Percent,
   preload: u8,
+  well: u8,
 }
 
 pub fn OrdinaryLayer.layer(self) -> Layer {
@@ -30,6 +44,7 @@ pub fn OrdinaryLayer.layer(self) -> Layer {
     drainage: Drainage.units(500 + 100 * Int(@drainage)),
     rebound: @rebound,
     preload: Preload.units(10 * Int(@preload)),
+    well: @well,
   }
 }
 

@@ -17,7 +17,7 @@ const step_growth = 1.05
 // tenth to be left, whatever the layer's speed.
 const step_lateness = 1 + F64(10).ln() / 2 * (step_growth - 1) / (step_growth + 1)
 
-// What's still to come after the last year, if the water stays where it is.
+// What's still to come after the last year, if every well stays where it is.
 pub data Remainder {
   millimeters: Int,
   // How long until nine tenths of it has happened.
@@ -61,13 +61,13 @@ pub fn run(study: Study, scenario: Size) -> Forecast? {
 
   // The depths that are shown are those that the ground was put through.
   claim if result is some(found) {
-    identical(found.account, follow_water(study.layers, found.depths[0]).0)
+    identical(found.account, follow_water(study.layers, found.depths).0)
   }
 
   first_year = try study.readings.first()?.year
   depths = List.filled_by(study.wells.size, well => study.yearly_depths(scenario, well))
-  (account, column) = follow_water(study.layers, depths[0])
-  outlook = look_ahead(column, account)
+  (account, column) = follow_water(study.layers, depths)
+  outlook = look_ahead(column, account, loads_in(account.entries.size - 1, depths))
   sinking = account.entries.map(entry => entry.surface.total)
   Forecast {
     first_year,
@@ -92,14 +92,15 @@ pub proof fn only_the_fit_needs_the_zero_year(study: Study, other: Study, scenar
   }
 }
 
-// Returns the account of the years that have these depths, and the column as they leave it.
-fn follow_water(layers: [Layer], depths: [Depth]) -> (Account, Column) {
-  require depths.size > 0
-  claim result.0.entries.size == depths.size and result.0.is_for(layers)
+// Returns the account of the years in which the wells have these depths, and the column as they
+// leave it.
+fn follow_water(layers: [Layer], depths: [List<Depth>]) -> (Account, Column) {
+  require depths.size > 0 and depths[0].size > 0
+  claim result.0.entries.size == depths[0].size and result.0.is_for(layers)
 
-  // Each entry follows one year of drainage, toward that year's drop from the first level.
-  claim before Column.advance(_, years, _, load) {
-    years == 1 and load == drop_by(Account.add_year.calls.size + 1, depths)
+  // Each entry follows one year of drainage, toward each well's drop from its own first level.
+  claim before Column.advance(_, years, _, loads) {
+    years == 1 and are_drops_by(Account.add_year.calls.size + 1, loads, depths)
   }
 
   claim before Account.add_year(_, _) {
@@ -107,17 +108,26 @@ fn follow_water(layers: [Layer], depths: [Depth]) -> (Account, Column) {
   }
 
   var column = Column.new(layers), account = Account.new(layers)
-  for done, depth in depths[1..] {
-    invariant Account.add_year.calls.size == done
+  for year in 1..depths[0].size {
+    invariant Account.add_year.calls.size == year - 1
 
-    column.advance(1, steps_per_year, Load((depth - depths[0]).units * load_per_centimeter))
+    column.advance(1, steps_per_year, loads_in(year, depths))
     account.add_year(List.filled_by(layers.size, index => column.loading(index)))
   }
 
   (account, column)
 }
 
-// Returns how far the water has fallen by a year, in micrometers.
+// Returns each well's load, some years after the first.
+fn loads_in(year: Size, depths: [List<Depth>]) -> List<Load> {
+  depths.map(own => Load((own[year] - own[0]).units * load_per_centimeter))
+}
+
+spec fn are_drops_by(year: Int, loads: [Load], depths: [List<Depth>]) -> Bool {
+  loads.size == depths.size and every well, load in loads { load == drop_by(year, depths[well]) }
+}
+
+// Returns how far a well has fallen by a year, in micrometers.
 spec fn drop_by(year: Int, depths: [Depth]) -> Int? {
   ((try depths.get(year)).units - depths[0].units) * 1_000_000 / 100
 }
@@ -129,13 +139,13 @@ fn Sample.of(years: F64, strata: [Stratum]) -> Sample {
   Sample { years, totals: strata.map(stratum => stratum.unrounded_total()) }
 }
 
-fn look_ahead(take column: Column, so_far: Account) -> Outlook {
+fn look_ahead(take column: Column, so_far: Account, loads: [Load]) -> Outlook {
   claim result.layers.size == so_far.strata.size
 
   var strata = copy so_far.strata, years = 0.0, step = 0.01
   var samples: List<Sample> = [Sample.of(years, strata)]
   while not column.is_at_rest() {
-    column.advance(step, 1, column.load)
+    column.advance(step, 1, loads)
     for index, edit stratum in strata { stratum.bear(column.loading(index)) }
     years += step
     step *= step_growth

@@ -1,3 +1,4 @@
+import arrays
 import ./drawn { OrdinaryLayer }
 import ./layer { Drainage, Thickness }
 import ./model { Ground }
@@ -9,6 +10,17 @@ const sand = Layer.typical(:sand)
 fn forecast_of(layers: [Layer], levels: [(Year, Depth)]) -> Forecast {
   var study = drawn.borehole(layers)
   for (year, depth) in levels { study.set_depth(study.add_year(year), 0, 0, depth) }
+  run(study, 0) else panic("there's a year")
+}
+
+// `years` has each well's level for one year after another.
+fn forecast_with_wells<n>(layers: [Layer], years: [[Depth; n]]) -> Forecast {
+  var study = drawn.with_wells(n, layers)
+  for year, depths in years {
+    row = study.add_year(Year(year))
+    for well, depth in depths { study.set_depth(row, 0, well, depth) }
+  }
+
   run(study, 0) else panic("there's a year")
 }
 
@@ -112,16 +124,18 @@ fn slack(layer: Layer) -> F64 {
   0.002 + 9.81e-6 * F64(layer.thickness) / F64(layer.stiffness)
 }
 
-// `depths` has a level for each year.
-fn expect_as_modeled(layers: [Layer], depths: [Depth]) {
+fn expect_as_modeled<n>(layers: [Layer], depths: [[Depth; n]]) {
   if depths.is_empty() { return }
 
-  forecast = forecast_of(layers, List.filled_by(depths.size, at => (Year(at), depths[at])))
+  forecast = forecast_with_wells(layers, depths)
   expect forecast.account.entries.size == depths.size
 
-  var ground = Ground.new(layers)
+  var ground = Ground.new(drawn.with_wells(n, layers).layers, n)
   for year, entry in forecast.account.entries {
-    if year > 0 { ground.pass_year(F64(depths[year]) - F64(depths[0])) }
+    if year > 0 {
+      ground.pass_year(List.filled_by(n, well => F64(depths[year][well]) - F64(depths[0][well])))
+    }
+
     modeled = ground.squeezes()
     expect (F64(entry.surface.total) - modeled.total.sum()).abs() <= 0.5 + layers.sum(slack)
     for index, share in entry.layers {
@@ -136,7 +150,8 @@ fn expect_as_modeled(layers: [Layer], depths: [Depth]) {
 
 fn expect_outlook_as_modeled(forecast: Forecast, layers: [Layer], take ground: Ground) {
   var times: List<F64> = [0], totals: List<List<F64>> = [ground.squeezes().total]
-  while not ground.is_drained() {
+  steady = ground.steady_loads()
+  while not ground.has_reached(steady) {
     years = 0.01 * 1.05.powi(times.size - 1)
     ground.step(years)
     times.push(times[times.size - 1] + years)
@@ -182,33 +197,44 @@ test "a forecast agrees with a plain model as the water falls and rises" {
   firm = Layer { ..clay, stiffness: 12, drainage: 9, rebound: 25, preload: 6 }
   layers: List<Layer> = each([thin], [sand, thin, firm], [firm, sand, thin])
   depths: List<Depth> = each([0, 20, 0, 0, 0, 0], [8, 30, 2, 2, 45, -5, 12.34], [40, 10, 60, 59])
-  expect_as_modeled(layers, depths)
+  expect_as_modeled(layers, depths.map(depth => [depth]))
 }
 
 test "a forecast agrees with a plain model where a soft, fast clay is sealed in" {
   seal = Layer { ..clay, thickness: 0.01, stiffness: 26_694.28, drainage: 0.001, rebound: 0 }
   soft = Layer { ..seal, stiffness: 0.1, drainage: 175_126.286 }
   depths: List<Depth> = each([0, 0, 0, 0.01], [-1000, 1000, -1000, 1000])
-  expect_as_modeled([seal, soft, Layer { ..seal, stiffness: 44_530.44 }], depths)
+  expect_as_modeled([seal, soft, Layer { ..seal, stiffness: 44_530.44 }], depths.map(depth => [
+    depth,
+  ]))
 }
 
-type OrdinaryLayers = List<OrdinaryLayer> where it.size <= 3
-type FewLayers = List<Layer> where it.size <= 3
+test "so it does where a bed of unlike clays lies between wells that go opposite ways" {
+  thin = Layer { ..clay, thickness: 4, stiffness: 3 }
+  firm = Layer { ..clay, stiffness: 12, drainage: 9, rebound: 25, preload: 6 }
+  (middle, deep) = (Layer { ..sand, well: 1 }, Layer { ..sand, well: 2, drainage: 20 })
+  layers: List<Layer> =
+    each([thin, firm, deep], [deep, firm, thin, firm, middle, thin], [middle, deep, thin, sand])
+  expect_as_modeled<3>(layers, [[2, 8, 40], [5, 30, 10], [-3, 2, 60], [4, 45, 12.34]])
+}
+
+type OrdinaryLayers = List<OrdinaryLayer> where it.size <= 4
+type FewLayers = List<Layer> where it.size <= 4
 
 test "a forecast agrees with a plain model in any ordinary ground" (
   layers: OrdinaryLayers,
-  depths: [i8; 6],
+  depths: [[i8; 3]; 6],
 ) {
   set_time_limit(120s)
   expect_as_modeled(
     layers.map(ordinary => ordinary.layer()),
-    depths.map(depth => Depth(Int(depth))),
+    depths.map(wells => arrays.map(wells, depth => Depth(Int(depth)))),
   )
 }
 
 test "a forecast agrees with a plain model over the whole of every range" (
   layers: FewLayers,
-  depths: [Depth; 4],
+  depths: [[Depth; 3]; 4],
 ) {
   set_time_limit(120s)
   expect_as_modeled(layers, depths)

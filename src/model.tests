@@ -17,23 +17,45 @@ const all_widths = 2 * widths.sum()
 // How far each layer is squeezed, in millimeters.
 pub data Squeezes { total: List<F64>, permanent: List<F64> }
 
-pub type Ground { layers: List<Layer>, loads: List<F64>, greatest: List<F64>, drop: F64 = 0 }
+// `drops` has how far each well is below its first level, in meters.
+pub type Ground { layers: List<Layer>, loads: List<F64>, greatest: List<F64>, drops: List<F64> }
 
-pub fn Ground.new(layers: [Layer]) -> Ground {
+pub fn Ground.new(layers: [Layer], wells: Size) -> Ground {
   Ground {
     layers,
     loads: List.filled(layers.size * slices, 0.0),
     greatest: layers.flat_map(layer => List.filled(slices, F64(layer.preload))),
+    drops: List.filled(wells, 0.0),
   }
 }
 
-// Takes a year, in which the water moves steadily to `drop` meters below its first level.
-pub fn Ground.pass_year(edit self, drop: F64) {
-  from = @drop
+// Takes a year, in which the wells move steadily to these drops.
+pub fn Ground.pass_year(edit self, drops: [F64]) {
+  from = @drops
   for month in 1..=12 {
-    @drop = from + (drop - from) * F64(month) / 12
+    for well, drop in drops {
+      @drops[well] = from[well] + (drop - from[well]) * F64(month) / 12
+    }
+
     @step(1.0 / 12)
   }
+}
+
+// Returns the first and the last layer of those that drain as one with this layer.
+fn Ground.bed(self, index: Int) -> (Int, Int) {
+  var first = index, last = index
+  while @are_joined(first * slices, first * slices - 1) { first -= 1 }
+  while @are_joined(last * slices, (last + 1) * slices) { last += 1 }
+  (first, last)
+}
+
+// Returns the drop at the top of a layer's bed if `side` is -1, or at its bottom if it's 1.
+fn Ground.drop_at(self, index: Int, side: Int) -> F64 {
+  if @layers[index].soil is :sand { return @drops[@layers[index].well] }
+
+  (first, last) = @bed(index)
+  if side > 0 and last + 1 < @layers.size { return @drops[@layers[last + 1].well] }
+  if first > 0 { @drops[@layers[first - 1].well] } else { @drops[0] }
 }
 
 // Something that draws a slice's load toward its own, through a path of this conductance.
@@ -69,14 +91,37 @@ fn Ground.pulls_from(self, side: Int, own: [Pull]) -> List<Pull> {
       resistance = @resistance_to_face(at) + @resistance_to_face(next) + 1 / beyond.conductance
       Pull { conductance: 1 / resistance, load: beyond.load }
     } else {
-      Pull { conductance: 1 / @resistance_to_face(at), load: @drop }
+      Pull { conductance: 1 / @resistance_to_face(at), load: @drop_at(at / slices, side) }
     }
   }
 
   pulls
 }
 
-pub fn Ground.is_drained(self) -> Bool { @loads.all(load => (load - @drop).abs() < 1e-8) }
+// Returns each slice's load in steady seepage. That's straight through each clay, and shared
+// between clays by thickness × stiffness ÷ drainage. The steps never use it.
+pub fn Ground.steady_loads(self) -> List<F64> {
+  weights = @layers.map(layer => F64(layer.thickness) * F64(layer.stiffness) / F64(layer.drainage))
+  var loads = List<F64>()
+  for index, layer in @layers {
+    (first, last) = @bed(index)
+    (top, bottom) = (@drop_at(index, -1), @drop_at(index, 1))
+    var depth = 0.0
+    for at in index * slices..(index + 1) * slices {
+      inside = (depth + @height(at) / 2) / F64(layer.thickness)
+      share =
+        (weights[first..index].sum() + inside * weights[index]) / weights[first..last + 1].sum()
+      loads.push(top + (bottom - top) * share)
+      depth += @height(at)
+    }
+  }
+
+  loads
+}
+
+pub fn Ground.has_reached(self, loads: [F64]) -> Bool {
+  List.filled_by(loads.size, at => @loads[at] - loads[at]).all(gap => gap.abs() < 1e-8)
+}
 
 pub fn Ground.squeezes(self) -> Squeezes {
   var total = List.filled(@layers.size, 0.0), permanent = List.filled(@layers.size, 0.0)

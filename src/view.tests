@@ -599,7 +599,7 @@ test "at 80 columns, the tables that can't scroll sideways have all of theirs" (
   measured: i16,
 ) {
   var study = twins(words, [""])
-  study.set_layer(0, Layer { ..ordinary.layer(), name: study.layers[0].name })
+  study.set_layer(0, Layer { ..ordinary.layer(), name: study.layers[0].name, well: 0 })
   row = study.add_year(2100)
   study.set_measured(row, Sinking(measured))
   study.set_depth(0, 0, 0, 0)
