@@ -3,6 +3,12 @@ import ./layer { Drainage, Layer, Name, Percent, Preload, Soil, Stiffness, Thick
 import ./study { Depth, Sinking, Study, Year }
 
 pub const names: List<Text> = ["First", "Second", "Third"]
+pub const well_count = 3
+
+// Returns a sand that sinks 10 mm for each meter that the water falls.
+pub fn quick_sand(well: Size) -> Layer {
+  Layer { name: "Sand", soil: :sand, thickness: 100, stiffness: 98.1, drainage: 1_000_000, well }
+}
 
 // Returns a study that has these layers, all on its one well.
 pub fn borehole(layers: [Layer]) -> Study {
@@ -48,12 +54,20 @@ pub fn OrdinaryLayer.layer(self) -> Layer {
   }
 }
 
-type DrawnLayer = ordinary(OrdinaryLayer) | unusual(Layer)
+pub type DrawnLayer = ordinary(OrdinaryLayer) | unusual(Layer)
+
+pub fn DrawnLayer.layer(self) -> Layer {
+  match self {
+    :ordinary(ordinary) => ordinary.layer()
+    :unusual(unusual) => unusual
+  }
+}
+
 type Gap = Int where 1 <= it <= 3
-type Layers = List<DrawnLayer> where it.size <= 4
+pub type Layers = List<DrawnLayer> where it.size <= 4
 type Rows = List<Row> where 1 <= it.size <= 6
 
-data Row { gap: Gap, measured: Sinking?, depths: [Depth?; 3] }
+data Row { gap: Gap, measured: Sinking?, depths: [[Depth?; well_count]; 3] }
 
 pub data DrawnStudy { layers: Layers, rows: Rows, zero_row: u8? }
 
@@ -64,23 +78,18 @@ pub fn DrawnStudy.study(self) -> Study { @with_scenarios([0, 1, 2]) }
 pub fn DrawnStudy.alone(self, scenario: Size) -> Study { @with_scenarios([scenario]) }
 
 fn DrawnStudy.with_scenarios(self, scenarios: [Size]) -> Study {
-  var study = Study.new(), year = 2000
-  for index, choice in @layers {
-    layer = match choice {
-      :ordinary(ordinary) => ordinary.layer()
-      :unusual(unusual) => unusual
-    }
-
-    study.add_layer(index, Layer { ..layer, name: "L{index}" })
-  }
-
+  layers =
+    List.filled_by(@layers.size, index => Layer { ..@layers[index].layer(), name: "L{index}" })
+  var study = with_wells(well_count, layers), year = 2000
   study.rename_scenario(0, names[scenarios[0]])
   for scenario in scenarios[1..] { study.copy_scenario(0, names[scenario]) }
   for row in @rows {
     year += row.gap
     at = study.add_year(Year(year))
     study.set_measured(at, row.measured)
-    for column, scenario in scenarios { study.set_depth(at, column, 0, row.depths[scenario]) }
+    for column, scenario in scenarios {
+      for well, depth in row.depths[scenario] { study.set_depth(at, column, well, depth) }
+    }
   }
 
   if @zero_row is some(row) { study.choose_zero_year(row % @rows.size) }

@@ -1,5 +1,6 @@
 import arrays
 import ./drawn { OrdinaryLayer }
+import ./faces { Faces }
 import ./layer { Drainage, Thickness }
 import ./model { Ground }
 import ./textbook
@@ -326,4 +327,86 @@ test "a clay sinks about as far whether it's entered as one layer or as several"
     expect F64(share.total - several[year].total).abs() <= allowed
     expect F64(share.permanent - several[year].permanent).abs() <= allowed
   }
+}
+
+fn Forecast.figures_of(self, index: Size) -> List<Int> {
+  settled = @account.latest().layers[index].total + @outlook.layers[index].millimeters
+  @account.entries.map(entry => entry.layers[index].total) + [settled]
+}
+
+test "a well that a layer doesn't drain to has no effect on its squeeze" (
+  sample: drawn.Layers,
+  depths: [[Depth; 3]; 4],
+  other_depths: [Depth; 4],
+) {
+  set_time_limit(120s)
+  layers = drawn.with_wells(3, sample.map(layer => layer.layer())).layers
+  before = forecast_with_wells(layers, depths)
+  for well in 0..3 {
+    var changed = copy depths
+    for year, depth in other_depths { changed[year][well] = depth }
+    after = forecast_with_wells(layers, changed)
+    for index, stratum in before.account.strata {
+      Faces { top, bottom } = Faces.of(layers, index)
+      if well == top or well == bottom { continue }
+
+      expect after.account.strata[index] == stratum
+      expect after.outlook.layers[index].years == before.outlook.layers[index].years
+
+      // Another layer can change which way this one is rounded.
+      was = before.figures_of(index)
+      for at, figure in after.figures_of(index) { expect (figure - was[at]).abs() <= 1 }
+    }
+  }
+}
+
+type HalfDepth = Depth where -500 <= it <= 500
+
+test "wells that all fall alike give the very figures of one well" (
+  sample: drawn.Layers,
+  starts: [HalfDepth; 3],
+  falls: [HalfDepth?; 4],
+) {
+  set_time_limit(120s)
+  layers = sample.map(layer => layer.layer())
+  var one = drawn.borehole(layers), three = drawn.with_wells(3, layers)
+  for row, fall in falls {
+    year = Year(3 * row)
+    one.set_depth(one.add_year(year), 0, 0, fall.map(depth => Depth(depth)))
+    _ = three.add_year(year)
+    for well, start in starts {
+      three.set_depth(row, 0, well, fall.map(depth => Depth(start + depth)))
+    }
+  }
+
+  (alone, alike) = (run(one, 0), run(three, 0))
+  expect alike?.account.entries == alone?.account.entries and alike?.outlook == alone?.outlook
+}
+
+test "a clay between two falls sinks within 5% of the textbook's figure for their mean" (
+  unusual: Layer,
+  ordinary: OrdinaryLayer,
+  top: Drop,
+  bottom: Drop,
+) {
+  for any_soil in [unusual, ordinary.layer()] {
+    layer = Layer { ..any_soil, soil: :clay, preload: 0 }
+    depths: List<[Depth; 2]> =
+      List.filled_by(20, year => if year == 0 { [0, 0] } else { [top, bottom] })
+    entries = forecast_with_wells([layer, Layer { ..sand, well: 1 }], depths).account.entries
+    for year in 1..entries.size {
+      exact = (F64(top) + F64(bottom)) / 2 * textbook.sinking_per_meter(layer, year)
+      expect (F64(entries[year].layers[0].total) - exact).abs() <= 0.05 * exact + 1 + slack(layer)
+    }
+  }
+}
+
+test "a clay with a fall of 40 m at one face is as slow as with 20 m at both" {
+  thick = Layer { ..clay, thickness: 40, drainage: 4 }
+  layers = [drawn.quick_sand(0), thick, drawn.quick_sand(1)]
+  fallen: [Depth; 2] = each([0, 40], [20, 20])
+  forecast = forecast_with_wells<2>(layers, [[0, 0], fallen])
+  expect (forecast.account.latest().layers[1].total - 120).abs() <= 1
+  expect (forecast.outlook.layers[1].millimeters - 1450).abs() <= 1
+  expect 85 <= forecast.outlook.layers[1].years.round() <= 90
 }

@@ -78,12 +78,14 @@ test "each scenario is saved as it would be alone, beside what was typed" (sampl
 
   for scenario, name in drawn.names {
     own = rows.filter(cells => cells[0] == name)
-    expect own.count(cells => cells[3] != "")
+    expect own.count(cells => cells[2 + drawn.well_count] != "")
       == study.readings.count(reading => reading.measured is not none)
     for reading in study.readings {
       [cells] = own.filter(cells => cells[1] == "{reading.year}") else panic("a year has one row")
-      expect cells[3].to_int() == reading.measured
-      if reading.depths[scenario][0] is some(typed) { expect cells[2].to_float() == F64(typed) }
+      expect cells[2 + drawn.well_count].to_int() == reading.measured
+      for well, depth in reading.depths[scenario] {
+        if depth is some(typed) { expect cells[2 + well].to_float() == F64(typed) }
+      }
     }
   }
 }

@@ -204,9 +204,7 @@ test "scenarios that fit equally well are both the best" {
 
 // Returns a sand that sinks 10 mm for each meter that the water falls, under these levels.
 fn the_sand(levels: [(Year, Depth)]) -> Study {
-  var study = drawn.borehole([
-    Layer { name: "Sand", soil: :sand, thickness: 100, stiffness: 98.1, drainage: 1_000_000 },
-  ])
+  var study = drawn.borehole([drawn.quick_sand(0)])
   for (year, depth) in levels { study.set_depth(study.add_year(year), 0, 0, depth) }
   study
 }
