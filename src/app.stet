@@ -116,7 +116,14 @@ pub fn App.move_water_cursor(edit self, cursor: Cursor) {
 // Asks for a value. The prompt starts with `typed`, or else with the present value.
 pub fn App.ask(edit self, target: Target, typed: Str? = none) {
   if target is :layer(row, field) and not field.applies_to(@study().layers[row]) {
-    @notice = :problem("Sand springs all the way back, so only clay has this.")
+    @notice = :problem(
+      if field is :well {
+        "A clay drains to the wells of the sands around it, so change those."
+      } else {
+        "Sand springs all the way back, so only clay has this."
+      }
+    )
+
     return
   }
 

@@ -1,5 +1,6 @@
 // The cells that a student can edit, and how each is written.
 import unicode
+import ./faces { Faces }
 import ./layer {
   Drainage, Layer, Meters, Name, Percent, Preload, Soil, Stiffness, Thickness, Megapascals,
   SquareMetersPerYear,
@@ -14,13 +15,19 @@ pub table LayerField | title: Str  | unit: Str | meaning: Str {
   drainage           | "Drainage"  | "m²/yr"   | "How fast water gets out (cv). Clay is 0.5 to 10, and sand 100000."
   rebound            | "Rebound"   | "%"       | "How much of a clay's squeeze can spring back. It's often 5 to 20."
   preload            | "Preload"   | "m"       | "The drop in water level that this clay had borne before the first year."
+  well               | "Well"      | ""        | "The well that the layer drains to."
 }
 
 pub fn LayerField.applies_to(self, layer: Layer) -> Bool {
-  layer.soil is :clay or self is not :rebound | :preload
+  match self {
+    :rebound | :preload => layer.soil is :clay
+    :well => layer.soil is :sand
+    else => true
+  }
 }
 
-pub fn LayerField.text(self, layer: Layer) -> Text {
+pub fn LayerField.text(self, layers: [Layer], row: Size) -> Text {
+  layer = layers[row]
   match self {
     :label => layer.name
     :soil => layer.soil.name
@@ -29,6 +36,10 @@ pub fn LayerField.text(self, layer: Layer) -> Text {
     :drainage => layer.drainage.text().without_trailing_zeros()
     :rebound => "{layer.rebound}"
     :preload => layer.preload.text().without_trailing_zeros()
+    :well => {
+      Faces { top, bottom } = Faces.of(layers, row)
+      if layer.soil is :sand { "{top + 1}" } else { "{top + 1}–{bottom + 1}" }
+    }
   }
 }
 
@@ -61,7 +72,7 @@ pub fn Target.question(self) -> Text {
 // Returns the present value, as it would be typed.
 pub fn Target.text(self, study: Study) -> Text {
   match self {
-    :layer(row, field) => field.text(study.layers[row])
+    :layer(row, field) => field.text(study.layers, row)
     :year(row) => "{study.readings[row].year}"
     :measured(row) => study.readings[row].measured.map(sinking => "{sinking}") else ""
     :depth(row, scenario, well) => {
@@ -76,11 +87,18 @@ pub fn Target.text(self, study: Study) -> Text {
 // Puts what was typed in the study, or fails with a Refusal. For a year, it returns the row that
 // the year is now in.
 pub fn Target.set(self, edit study: Study, typed: Str) -> Size? {
+  // No layer's well changes unless that, or its soil, is what's typed.
+  claim study.layers.size == (old study.layers).size and every row, before in old study.layers {
+    self == :layer(row, :well)
+      or self == :layer(row, :soil)
+      or study.layers[row].well == before.well and study.layers[row].soil == before.soil
+  }
+
   text = unicode.trim(typed)
   match self {
     :layer(row, field) => {
       var layer = copy study.layers[row]
-      set_in_layer(edit layer, field, text)
+      set_in_layer(edit layer, field, text, study.wells.size)
       study.set_layer(row, layer)
     }
     :year(row) => return place_year(edit study, row, text)
@@ -115,7 +133,7 @@ fn read_depth(text: Str) -> Depth? {
 
 fn name_taken() -> Refusal { Refusal { message: "A scenario already has that name." } }
 
-fn set_in_layer(edit layer: Layer, field: LayerField, text: Str) {
+fn set_in_layer(edit layer: Layer, field: LayerField, text: Str, well_count: Size) {
   match field {
     :label => layer.name = read_name(text)
     :soil => layer.soil = Soil.from_name(text) else fail Refusal { message: "Type sand or clay." }
@@ -125,6 +143,14 @@ fn set_in_layer(edit layer: Layer, field: LayerField, text: Str) {
       layer.drainage = Drainage(read_decimal<SquareMetersPerYear>(text, 0.001, 1_000_000))
     :rebound => layer.rebound = Percent(read_whole(text, 0, 100))
     :preload => layer.preload = Preload(read_decimal<Meters>(text, 0, 1000))
+    :well => layer.well = read_well(text, well_count)
+  }
+}
+
+fn read_well(text: Str, well_count: Size) -> Size {
+  if text.to_int() is some(number) and 1 <= number <= well_count { return number - 1 }
+  fail Refusal {
+    message: "No well has that number. The study has {well_count.with_noun("well", "wells")}.",
   }
 }
 

@@ -63,3 +63,13 @@ test "no year or scenario is there twice" {
   expect after_typing(:new_scenario(0), "Refill") is none
   expect after_typing(:scenario_name(1), "Refill") == "Refill"
 }
+
+test "a sand's well is the number of one that exists" {
+  var study = small_study()
+  study.add_layer(0, Layer.typical(:sand))
+  study.copy_well(0, "Deep")
+  target: Target = :layer(0, :well)
+  expect target.set(edit study, each("0", "3", "-1", "1.5", "", "Deep")) fails Refusal { .. }
+  _ = target.set(edit study, "2")
+  expect study.layers[0].well == 1 and target.text(study) == "2"
+}

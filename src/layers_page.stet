@@ -1,7 +1,9 @@
 // The table of layers, above what each of them contributes.
 import extra/term_ui as ui
+import extra/tui
 import ./account { Share }
 import ./app { App }
+import ./faces { Faces }
 import ./fields { LayerField }
 import ./forecast { Forecast, Remainder }
 import ./labels { Label }
@@ -13,6 +15,9 @@ import ./sheet { Cell, Cursor, Heading, Sheet }
 // In 80 columns, this is what's left beside the longest name and a total of six digits.
 const bar_width = 12
 
+// Two wells' names fit in a hint at this width.
+const hinted_name_width = 23
+
 pub fn show(state: App) {
   layers = state.study().layers
   ui.panel("Borehole", height: :fill, padding: (1, 0), () => {
@@ -20,9 +25,9 @@ pub fn show(state: App) {
       Heading { top: field.title, bottom: field.unit, is_text: field is :label | :soil }
     })
 
-    Sheet { headings, rows: layers.size, cursor: state.layer_cursor }.show(row => {
-      LayerField.all.map(field => input_cell(layers[row], field))
-    })
+    Sheet { headings, rows: layers.size, cursor: state.layer_cursor, can_tighten: true }.show(
+      row => { LayerField.all.map(field => input_cell(layers, row, field)) }
+    )
   })
 
   if state.forecast() is some(found) {
@@ -52,21 +57,39 @@ pub fn handle_keys(edit state: App) {
 }
 
 // Returns what the cell at the cursor means.
-pub fn hint(state: App) -> Str {
+pub fn hint(state: App) -> Text {
   if state.study().layers.is_empty() {
     return "Press c for a layer of clay, or s for sand. Start at the surface."
   }
 
-  state.layer_field().meaning
+  if state.layer_field() is :well { wells_hint(state) } else { state.layer_field().meaning }
 }
 
-fn input_cell(layer: Layer, field: LayerField) -> Cell {
-  if not field.applies_to(layer) { return Cell { text: "–", style: palette.muted } }
-  if field is :label | :soil {
-    return Cell { text: sheet.short(field.text(layer)), style: palette.soil(layer.soil) }
+fn wells_hint(state: App) -> Text {
+  (layers, row) = (state.study().layers, state.layer_cursor.row)
+  faces = Faces.of(layers, row)
+  (top, bottom) = (hinted_well(state, faces.top), hinted_well(state, faces.bottom))
+  match layers[row].soil {
+    :sand => "Drains to well {top}. Type a number to choose another."
+    :clay => "Drains up to {top}, down to {bottom}."
+  }
+}
+
+fn hinted_well(state: App, well: Size) -> Text {
+  "{well + 1} ({tui.truncate(state.study().wells[well], hinted_name_width)})"
+}
+
+fn input_cell(layers: [Layer], row: Size, field: LayerField) -> Cell {
+  text = field.text(layers, row)
+  if not field.applies_to(layers[row]) {
+    return Cell { text: if field is :well { text } else { "–" }, style: palette.muted }
   }
 
-  Cell { text: field.text(layer) }
+  if field is :label | :soil {
+    return Cell { text: sheet.short(text), style: palette.soil(layers[row].soil) }
+  }
+
+  Cell { text }
 }
 
 fn contributions(found: Forecast, layers: [Layer], labels: [Label], row: Size) {

@@ -28,6 +28,8 @@ pub data Sheet {
   pinned_columns: Size = 1,
   // A last row that stays in view.
   totals: List<Cell> = [],
+  // Whether the columns move closer together before any has to scroll out of view.
+  can_tighten: Bool = false,
 }
 
 // Returns a name that the student chose, cut to suit a cell.
@@ -81,7 +83,9 @@ fn Sheet.draw(self, edit frame: Frame, cells: fn(Size) -> List<Cell>) {
   })
 
   // The last column of the frame is kept for the arrows that say that there's more.
-  columns = @columns_in_view(widths, frame.columns - 1)
+  is_tight = @can_tighten and widths.sum(width => width + gap) - gap > frame.columns - 1
+  spacing = if is_tight { 1 } else { gap }
+  columns = @columns_in_view(widths, spacing, frame.columns - 1)
   var left = 0
   for column in columns {
     for top, line in lines {
@@ -99,7 +103,7 @@ fn Sheet.draw(self, edit frame: Frame, cells: fn(Size) -> List<Cell>) {
       frame.put(left, top, text, Style { ..line[column].style, reverse: is_cursor })
     }
 
-    left += widths[column] + gap
+    left += widths[column] + spacing
   }
 
   edge = frame.columns - 1
@@ -116,11 +120,12 @@ fn Sheet.draw(self, edit frame: Frame, cells: fn(Size) -> List<Cell>) {
 
 // Returns the pinned columns, and then as many as fit, scrolled just far enough to reach the
 // cursor.
-fn Sheet.columns_in_view(self, widths: [Int], room: Int) -> List<Int> {
-  pinned_width = widths[..@pinned_columns].sum(width => width + gap)
+fn Sheet.columns_in_view(self, widths: [Int], spacing: Int, room: Int) -> List<Int> {
+  pinned_width = widths[..@pinned_columns].sum(width => width + spacing)
   var first = Int(@pinned_columns)
   while first < @cursor.column
-      and pinned_width + widths[first..@cursor.column + 1].sum(width => width + gap) - gap > room {
+      and pinned_width + widths[first..@cursor.column + 1].sum(width => width + spacing) - spacing
+        > room {
     first += 1
   }
 
@@ -129,7 +134,7 @@ fn Sheet.columns_in_view(self, widths: [Int], room: Int) -> List<Int> {
     if @pinned_columns <= column < first { continue }
     if used + width > room { break }
     columns.push(column)
-    used += width + gap
+    used += width + spacing
   }
 
   columns

@@ -605,6 +605,143 @@ test "at 80 columns, the tables that can't scroll sideways have all of theirs" (
 
   var screen = Screen.new(study)
   expect screen.table_lines("Sinking by")[0].contains("90% in  █ permanent")
+  expect screen.shows("Layer Soil Thickness Stiffness Drainage Rebound Preload Well")
   screen.press("\t\t")
   expect screen.table_lines("Fit to")[0].contains("Rebounded  To come")
+}
+
+const quick_clay = Layer { ..Layer.typical(:clay), stiffness: 9.81, drainage: 100 }
+const sandwich: List<Layer> = [drawn.quick_sand(0), quick_clay, drawn.quick_sand(1)]
+
+// Each row has a year, and the levels in Shallow and Deep.
+type Levels = List<(Year, Depth?, Depth?)>
+
+const the_fall: Levels = [(2000, 2, 5), (2010, 5, 35), (2050, none, none)]
+
+fn Screen.with_two_wells(layers: [Layer], levels: Levels) -> Screen {
+  var study = drawn.with_wells(2, layers)
+  study.rename_well(0, "Shallow")
+  study.rename_well(1, "Deep")
+  for (year, shallow, deep) in levels {
+    row = study.add_year(year)
+    study.set_depth(row, 0, 0, shallow)
+    study.set_depth(row, 0, 1, deep)
+  }
+
+  Screen.new(study)
+}
+
+// Returns the words of each layer's row, in the panel whose title has this text.
+fn Screen.layer_rows(self, title: Str) -> List<List<Text>> {
+  lines = @text.lines()
+  top = lines.find_where(line => line.contains(title)) else panic("no panel is called {title}")
+  lines[top + 3..][..@state.study().layers.size].map(line => {
+    line.replace("│", " ").words().map(word => Text(word))
+  })
+}
+
+fn Screen.well_column(self) -> List<Text> {
+  @layer_rows("Borehole").map(words => words[words.size - 1])
+}
+
+fn Screen.totals(self) -> List<Int> {
+  @layer_rows("Sinking by").map(words => {
+    words.filter_map(word => word.to_int()).first() else panic("a row has figures")
+  })
+}
+
+const to_well_column = right.repeat(7)
+
+test "a clay between two wells is loaded by both, and a sand's well can be typed" {
+  var screen = Screen.with_two_wells(sandwich, the_fall)
+  expect screen.well_column() == ["1", "1–2", "2"] and screen.totals() == [30, 165, 300]
+  expect screen.shows("Clay 165 148 17 0 –") and screen.shows("Surface 495 148 347 0 –")
+
+  rows = csv.rows(report.to_csv(screen.state.book), ',')
+  expect rows[0][2..4] == ["Water depth in Shallow (m)", "Water depth in Deep (m)"]
+  expect rows[6][1..4] == ["2005", "3.50", "20.00"]
+
+  screen.press(to_well_column + down + down + "1\r")
+  expect screen.well_column() == ["1", "1–1", "1"] and screen.totals() == [30, 30, 30]
+  screen.press("u")
+  expect screen.shows("Surface 495")
+}
+
+test "when only the deep well recovers, the clay keeps its compaction" {
+  levels: Levels = [
+    (2000, 2, 5),
+    (2010, 5, 35),
+    (2050, none, 35),
+    (2060, none, 5),
+    (2100, none, none),
+  ]
+  var screen = Screen.with_two_wells(sandwich, levels)
+  expect screen.totals() == [30, 150, 0] and screen.shows("Clay 150 148")
+  screen.press("\t\t")
+  expect screen.shows("Scenario 1 – – 180 315 0")
+}
+
+test "a clay at the surface drains to well 1, and one at the base to the well above it" {
+  var screen = Screen.with_two_wells([quick_clay, drawn.quick_sand(1), quick_clay], the_fall)
+  expect screen.well_column() == ["1–2", "2", "2–2"] and screen.totals() == [165, 300, 300]
+  screen.press(down + down + "s")
+  expect screen.well_column() == ["1–2", "2", "2–2", "2"]
+}
+
+test "clays that touch share the difference between their wells by their resistance" {
+  layers = [sandwich[0], Layer { ..quick_clay, drainage: 300 }, quick_clay, sandwich[2]]
+  screen = Screen.with_two_wells(layers, [(2000, 2, 5), (2010, none, 45), (2050, none, none)])
+  expect screen.well_column() == ["1", "1–2", "1–2", "2"] and screen.totals() == [0, 50, 250, 400]
+}
+
+test "half of a clay compacts for good, even if the other half is relieved as much" {
+  screen = Screen.with_two_wells(sandwich, [(2000, 15, 15), (2010, 2, 28), (2050, none, none)])
+  expect screen.totals() == [-130, 29, 130] and screen.shows("Clay 29 29 0")
+}
+
+test "the hint names a layer's wells, and a clay's can't be edited" {
+  var screen = Screen.with_two_wells(sandwich, the_fall)
+  screen.press(to_well_column + down)
+  expect screen.shows("Drains up to 1 (Shallow), down to 2 (Deep).")
+  screen.press(each("2", "\r"))
+  expect screen.state.prompt is none and screen.shows("A clay drains to the wells of the sands")
+
+  screen.press(down)
+  expect screen.shows("Drains to well 2 (Deep).")
+  screen.press("3\r")
+  expect screen.shows("No well has that number.") and screen.shows("Well: 3")
+}
+
+test "a sand keeps its well when it's moved, and a clay that's switched takes the one above" {
+  var screen = Screen.with_two_wells(sandwich, the_fall)
+  screen.press(down + down + "<")
+  expect screen.well_column() == ["1", "2", "2–2"]
+  screen.press(down + right + "\r")
+  expect screen.well_column() == ["1", "2", "2"]
+  screen.press("<<")
+  expect screen.well_column() == ["2", "1", "2"]
+  screen.press("\r\r")
+  expect screen.well_column() == ["1", "1", "2"]
+}
+
+test "the widest figures and names leave room for the wells in 80 columns" {
+  name = Name("A name that goes on for far too long to be shown whole")
+  wide = Layer {
+    ..quick_clay,
+    name,
+    thickness: 999.99,
+    stiffness: 99_999.99,
+    drainage: 999_999.999,
+  }
+
+  var study = drawn.with_wells(12, [drawn.quick_sand(10), wide, drawn.quick_sand(11)])
+  study.rename_well(10, name)
+  study.rename_well(11, Name("{name}!"))
+
+  var screen = Screen.new(study)
+  expect screen.shows("A name that goe… clay 999.99 99999.99 999999.999 10 0 11–12")
+  screen.press(to_well_column + down)
+  expect screen.shows(
+    "Drains up to 11 (A name that goes on fo…), down to 12 (A name that goes on fo…)."
+  )
 }
