@@ -12,7 +12,10 @@ pub fn show(state: App) {
     labels = state.layer_labels()
     headings = [
       Heading { top: "Year" },
-      Heading { top: "Water", bottom: "m" },
+      Heading {
+        top: "Water, m",
+        bottom: sheet.short("{state.well + 1}. {state.study().wells[state.well]}"),
+      },
       Heading { top: "Surface", bottom: "= sum" },
     ]
       + List.filled_by(labels.size, at => {
@@ -43,6 +46,7 @@ pub fn handle_keys(edit state: App) {
   (rows, columns) = state.account_size()
   sheet.steer(edit state.account_cursor, rows, columns)
   if ui.is_pressed(:char('v'), help: "yearly, total or permanent") { state.next_measure() }
+  if ui.is_pressed(:char('w'), help: "well") { state.next_well() }
 }
 
 pub fn hint(state: App) -> Str {

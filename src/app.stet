@@ -68,6 +68,8 @@ pub fn App.layer_labels(self) -> List<Label> {
   labels.tell_apart(@study().layers.map(layer => layer.name))
 }
 
+pub fn App.well_title(self) -> Text { "Well {@well + 1}: {@study().wells[@well]}" }
+
 pub fn App.layer_field(self) -> LayerField { LayerField.all[@layer_cursor.column] }
 
 pub fn App.water_columns(self) -> Size { first_scenario_column + @study().scenarios.size }
@@ -99,6 +101,8 @@ pub fn App.step_page(edit self, step: Int) {
 pub fn App.step_scenario(edit self, step: Int) {
   @select_scenario((@scenario + step).floor_mod(@study().scenarios.size))
 }
+
+pub fn App.next_well(edit self) { @well = (@well + 1) % @study().wells.size }
 
 // The second table's cursor is never in the column of a scenario other than the one that's shown.
 pub fn App.select_scenario(edit self, scenario: Size) {

@@ -19,6 +19,23 @@ pub fn Faces.of(layers: [Layer], row: Size) -> Faces {
   Faces { top, bottom: layers[row..].first_where(layer => layer.soil is :sand)?.well else top }
 }
 
+pub fn Faces.has(self, well: Size) -> Bool { @top == well or @bottom == well }
+
+// Returns the highest layer that drains to a well.
+pub fn first_to_drain_to(well: Size, layers: [Layer]) -> Size? {
+  claim if result is some(row) {
+    row < layers.size and Faces.of(layers, row).has(well)
+  } else {
+    every row in 0..layers.size { not Faces.of(layers, row).has(well) }
+  }
+
+  for row in 0..layers.size {
+    if Faces.of(layers, row).has(well) { return row }
+  }
+
+  none
+}
+
 // Returns the well of the nearest sand above a row, or else the first.
 pub fn well_above(layers: [Layer], row: Size) -> Size {
   claim is_well_above(result, layers, row)

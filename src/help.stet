@@ -7,6 +7,7 @@ const key_width = 16
 const keys: List<(Text, Text)> = [
   ("Tab, Shift-Tab", "next or previous page"),
   ("] [", "next or previous scenario"),
+  ("w", "next well, on the Water and Account pages"),
   ("arrows", "move, as do PgUp, PgDn, Home and End"),
   ("Enter", "edit the cell, or just type a number"),
   ("u U", "undo, redo"),

@@ -7,17 +7,17 @@ import ./forecast { Forecast }
 import ./palette
 
 pub fn water(state: App) {
-  plot(
-    "Water, m below ground",
-    state,
-    [],
-    found => found.depths[state.well].map(depth => F64(depth)),
-  )
+  ui.panel("Water, m below ground", width: :fill, height: :fill, () => {
+    ui.label(state.well_title(), style: palette.strong)
+    plot(state, [], found => found.depths[state.well].map(depth => F64(depth)))
+  })
 }
 
 pub fn sinking(state: App) {
-  plot("Sinking, mm (● measured)", state, measurements(state), found => {
-    found.account.entries.map(entry => F64(entry.surface.total))
+  ui.panel("Sinking, mm (● measured)", width: :fill, height: :fill, () => {
+    plot(state, measurements(state), found => {
+      found.account.entries.map(entry => F64(entry.surface.total))
+    })
   })
 }
 
@@ -31,21 +31,19 @@ fn measurements(state: App) -> List<Mark> {
   })
 }
 
-fn plot(title: Str, state: App, marks: [Mark], values: fn(Forecast) -> List<F64>) {
-  ui.panel(title, width: :fill, height: :fill, () => {
-    selected = state.forecast() else return
-    var lines = List<Line>()
-    for index, other in state.book.forecasts.value {
-      if index != state.scenario {
-        lines.push(Line { values: values(other), style: palette.scenario(index) })
-      }
+fn plot(state: App, marks: [Mark], values: fn(Forecast) -> List<F64>) {
+  selected = state.forecast() else return
+  var lines = List<Line>()
+  for index, other in state.book.forecasts.value {
+    if index != state.scenario {
+      lines.push(Line { values: values(other), style: palette.scenario(index) })
     }
+  }
 
-    lines.push(Line {
-      values: values(selected),
-      style: Style { ..palette.scenario(state.scenario), bold: true },
-    })
-
-    Chart { first_year: selected.first_year, last_year: selected.last_year(), lines, marks }.show()
+  lines.push(Line {
+    values: values(selected),
+    style: Style { ..palette.scenario(state.scenario), bold: true },
   })
+
+  Chart { first_year: selected.first_year, last_year: selected.last_year(), lines, marks }.show()
 }

@@ -285,7 +285,8 @@ test "z does nothing in a table with no years, and it's listed with the keys" {
 
 // Returns the surface's and the layers' figures on each of the account's rows that's in view.
 fn Screen.account_rows(self) -> List<List<Int>> {
-  @text.lines().filter(line => line.contains(".") and line.starts_with("│")).map(line => {
+  below_headings = @text.lines()[4..]
+  below_headings.filter(line => line.contains(".") and line.starts_with("│")).map(line => {
     line.replace("↑", " ").replace("↓", " ").words().filter_map(word => word.to_int())[1..]
   })
 }
@@ -411,16 +412,19 @@ test "any study's Account page has its scenario's figures, and every row adds up
   screen.press("\t\t\t")
   for scenario in 0..drawn.names.size {
     own = forecast.run(sample.alone(scenario), 0) else panic("it has a year")
-    for turn in 0..3 {
+
+    // There are as many wells as kinds of figure, so each turn takes the next of both.
+    for turn in 0..drawn.well_count {
+      expect screen.shows("{turn + 1}. W{turn + 1}")
       for index, entry in own.account.entries {
         cells = screen.row("{own.first_year + index}")
         shown = whole_numbers(cells[1..])
-        expect cells[0].to_float() == F64(own.depths[0][index]) and shown[0] == shown[1..].sum()
+        expect cells[0].to_float() == F64(own.depths[turn][index]) and shown[0] == shown[1..].sum()
         expect shown[1..]
           == entry.layers.map(share => [share.change, share.total, share.permanent][turn])
       }
 
-      screen.press("v")
+      screen.press("vw")
     }
 
     screen.press("]")
@@ -478,15 +482,20 @@ test "any study's Water page has what was typed, and marks what was filled in" (
   // This leaves no room for the charts. Beside them, a table of wide levels has to scroll.
   screen.session.resize((60, 30))
   screen.press("\t")
-  for reading in study.readings {
-    cells = screen.row("{reading.year}")
-    expect cells[0].to_int() == reading.measured
-    for scenario, own in reading.depths {
-      typed = own[0]
-      used = sample.alone(scenario).yearly_depths(0, 0)[reading.year - study.readings[0].year]
-      expect cells[1 + scenario].starts_with("~") == (typed is none)
-      expect cells[1 + scenario].trim_prefix("~").to_float() == F64(typed else used)
+  for well in 0..drawn.well_count {
+    expect screen.shows("Well {well + 1}: W{well + 1}")
+    for reading in study.readings {
+      cells = screen.row("{reading.year}")
+      expect cells[0].to_int() == reading.measured
+      for scenario, own in reading.depths {
+        typed = own[well]
+        used = sample.alone(scenario).yearly_depths(0, well)[reading.year - study.readings[0].year]
+        expect cells[1 + scenario].starts_with("~") == (typed is none)
+        expect cells[1 + scenario].trim_prefix("~").to_float() == F64(typed else used)
+      }
     }
+
+    screen.press("w")
   }
 }
 
@@ -564,7 +573,7 @@ fn have_one_heading(lines: [Text], before: [Size; 2]) -> Bool {
 test "no two scenarios are shown under one name" (words: Words) {
   var screen = Screen.new(twins(words, []))
   screen.press("\t")
-  expect not have_one_heading(screen.table_lines("Depth to water"), [2, 1])
+  expect not have_one_heading(screen.table_lines("Depth to water")[1..], [2, 1])
 
   top_line = Text(screen.text.lines()[0])
   screen.press("]\t")
@@ -577,7 +586,7 @@ test "no two layers' results are shown under one name, even if they have the sam
   var screen = Screen.new(study)
   rows = screen.table_lines("Sinking by")
   screen.press("\t\t\t")
-  expect rows[2] != rows[3] and not have_one_heading(screen.table_lines("Sinking in"), [3, 3])
+  expect rows[2] != rows[3] and not have_one_heading(screen.table_lines("Sinking in"), [4, 5])
 
   study.set_depth(0, 0, 0, 0)
   study.set_depth(study.add_year(2001), 0, 0, 10)
@@ -744,4 +753,36 @@ test "the widest figures and names leave room for the wells in 80 columns" {
   expect screen.shows(
     "Drains up to 11 (A name that goes on fo…), down to 12 (A name that goes on fo…)."
   )
+}
+
+test "w turns the Water page's table and chart, and the account's water, to the next well" {
+  var screen = Screen.with_two_wells(sandwich, the_fall)
+  screen.press("\t")
+  expect screen.text.count("Well 1: Shallow") == 2 and screen.shows("2050 – ~5")
+  expect screen.shows("│4┤")
+  screen.press("w")
+  expect screen.text.count("Well 2: Deep") == 2 and screen.shows("2050 – ~35")
+  expect screen.shows("│20┤")
+
+  screen.press("\t\t")
+  expect screen.shows("2. Deep = sum") and screen.shows("2005 20.00") and screen.shows("w well")
+  screen.press("w")
+  expect screen.shows("1. Shallow = sum") and screen.shows("2005 3.50")
+}
+
+test "a level is typed or blanked in the shown well alone" {
+  var screen = Screen.with_two_wells(sandwich, the_fall)
+  screen.press("\tw" + right + right + "7\r" + down + "\x7f")
+  expect screen.state.study().readings.map(reading => reading.depths[0])
+    == [[2, 7], [5, none], [none, none]]
+}
+
+test "the Water page says so if no layer drains to its well" {
+  var screen = Screen.with_two_wells(sandwich, the_fall)
+  screen.press(to_well_column + down + down + "1\r\t")
+  expect not screen.shows("No layer drains")
+  screen.press("w")
+  expect screen.shows("No layer drains to Deep.")
+  screen.press("u")
+  expect not screen.shows("No layer drains")
 }

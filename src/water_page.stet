@@ -1,7 +1,8 @@
-// The table of years, with what was measured and each scenario's water levels.
+// The table of years, with what was measured and each scenario's levels in one well.
 import extra/term_ui as ui
 import extra/tui { Style }
 import ./app { App }
+import ./faces
 import ./palette
 import ./plots
 import ./prompt
@@ -30,7 +31,12 @@ pub fn show(state: App) {
     has_charts = columns - width >= min_chart_width
     table_width: ui.Length = if has_charts { :fixed(Size(width)) } else { :fill }
     ui.panel("Depth to water, m", width: table_width, padding: (1, 0), () => {
+      ui.label(state.well_title(), style: palette.strong)
       years.show(row => cells(state, row))
+      if faces.first_to_drain_to(state.well, study.layers) is none {
+        ui.text("No layer drains to {sheet.short(study.wells[state.well])}.")
+      }
+
       if study.zero_year is some(zero) { ui.label("Zero year: {zero}") }
     })
 
@@ -90,6 +96,7 @@ pub fn handle_keys(edit state: App) {
   if state.water_target() is not none and ui.is_pressed(:char('z')) { state.choose_zero_year() }
   if ui.is_pressed(:char('r')) { state.ask(:scenario_name(state.scenario)) }
   if ui.is_pressed(:char('x')) { state.remove_scenario() }
+  if ui.is_pressed(:char('w')) { state.next_well() }
 }
 
 // Returns what the cell at the cursor means.
