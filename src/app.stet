@@ -1,5 +1,6 @@
 // The state of the interface, and what the student can do to it. It draws nothing.
 import ./account { Measure }
+import ./faces
 import ./fields { LayerField, Target }
 import ./forecast { Forecast }
 import ./labels { Label }
@@ -151,6 +152,7 @@ pub fn App.set(edit self, target: Target, text: Str) -> Bool {
   @book.commit(edited)
   @keep_cursors_in_range()
   if moved_to is some(row) { @water_cursor.row = row }
+  if target is :new_well(_) { @well = @study().wells.size - 1 }
   if target is :new_scenario(_) {
     @move_water_cursor(Cursor { ..@water_cursor, column: @water_columns() - 1 })
   }
@@ -235,6 +237,23 @@ pub fn App.remove_scenario(edit self) {
   @change(study => study.remove_scenario(scenario))
 }
 
+pub fn App.remove_well(edit self) {
+  if @study().wells.size == 1 {
+    @notice = :problem("A study needs at least one well.")
+    return
+  }
+
+  well = @well
+  if faces.first_to_drain_to(well, @study().layers) is some(row) {
+    @notice =
+      :problem("{@layer_labels()[row].short()} drains to this well, so it can't be removed.")
+    return
+  }
+
+  @notice = :info("Removed {@study().wells[well]}. Press u to undo.")
+  @change(study => study.remove_well(well))
+}
+
 fn App.change(edit self, apply: fn(edit Study)) {
   var edited: Study = @study()
   apply(edit edited)
@@ -246,6 +265,7 @@ fn App.keep_cursors_in_range(edit self) {
   @layer_cursor = @layer_cursor.within(@study().layers.size, LayerField.all.size)
   @water_cursor = @water_cursor.within(@study().readings.size, @water_columns())
   @select_scenario(min(@scenario, @study().scenarios.size - 1))
+  @well = min(@well, @study().wells.size - 1)
   (rows, columns) = @account_size()
   @account_cursor = @account_cursor.within(rows, columns)
 }

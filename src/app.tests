@@ -75,3 +75,79 @@ test "choosing a zero year changes nothing that was typed, and no result but the
     expect Forecast { ..app.book.forecasts[scenario], fit: was.fit } == was
   }
 }
+
+type OtherEdit =
+  | add_layer(Soil)
+  | move_layer(is_up: Bool)
+  | remove_layer
+  | switch_soil
+  | thicken
+  | copy_well
+  | remove_well
+  | copy_scenario
+  | remove_scenario
+
+data Step { change: OtherEdit, row: u8, well: u8, scenario: u8 }
+type Steps = List<Step> where it.size <= 8
+
+// Returns the name of each sand's well, by the sand's name. A new sand is left out.
+fn wells_of_sands(study: Study) -> Map<Text, Text> {
+  sands = study.layers.filter(layer => layer.soil is :sand and layer.name.starts_with("L"))
+  Map.of(sands, sand => (Text(sand.name), Text(study.wells[sand.well])))
+}
+
+// Returns what was typed, by the names of the scenario and the well.
+fn levels_by_name(study: Study) -> Map<(Text, Text), List<Depth?>> {
+  var levels = Map<(Text, Text), List<Depth?>>()
+  for scenario, scenario_name in study.scenarios {
+    for well, well_name in study.wells {
+      levels[(scenario_name, well_name)] = study.readings.map(row => row.depths[scenario][well])
+    }
+  }
+
+  levels
+}
+
+fn App.take_step(edit self, step: Step, new_name: Str) {
+  rows = @study().layers.size
+  @layer_cursor.row = step.row % max(rows, 1)
+  @well = step.well % @study().wells.size
+  @scenario = step.scenario % @study().scenarios.size
+  match step.change {
+    :add_layer(soil) => @add_layer(soil)
+    :move_layer(is_up) => if rows > 0 {
+      @move_layer(if is_up { -1 } else { 1 })
+    }
+    :remove_layer => if rows > 0 { @remove_layer() }
+    :switch_soil => if rows > 0 { @switch_soil() }
+    :thicken => if rows > 0 { expect @set(:layer(@layer_cursor.row, :thickness), "12") }
+    :copy_well => expect @set(:new_well(@well), new_name)
+    :remove_well => @remove_well()
+    :copy_scenario => expect @set(:new_scenario(@scenario), new_name)
+    :remove_scenario => @remove_scenario()
+  }
+}
+
+test "no other edit changes a sand's well or a level's, and no edit of the wells moves the ground" (
+  sample: DrawnStudy,
+  steps: Steps,
+) {
+  set_time_limit(120s)
+  var app = App.new(sample.study())
+  for index, step in steps {
+    before = copy app
+    app.take_step(step, "New {index}")
+
+    (sands, levels) = (wells_of_sands(before.study()), levels_by_name(before.study()))
+    expect wells_of_sands(app.study())
+      .all((sand, well) => not sands.has(sand) or sands[sand] == well)
+    expect levels_by_name(app.study())
+      .all((names, cells) => not levels.has(names) or levels[names] == cells)
+    if step.change is :copy_well | :remove_well {
+      for scenario, was in before.book.forecasts.value {
+        found = app.book.forecasts[scenario]
+        expect found.account.entries == was.account.entries and found.outlook == was.outlook
+      }
+    }
+  }
+}

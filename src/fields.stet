@@ -53,8 +53,10 @@ pub type Target =
   | measured(row: Size)
   | depth(row: Size, scenario: Size, well: Size)
   | scenario_name(scenario: Size)
+  | well_name(well: Size)
   | new_year
   | new_scenario(original: Size)
+  | new_well(original: Size)
 
 pub fn Target.question(self) -> Text {
   match self {
@@ -64,8 +66,10 @@ pub fn Target.question(self) -> Text {
     :measured(_) => "Measured sinking (mm)"
     :depth(_, _, _) => "Water depth (m)"
     :scenario_name(_) => "Scenario"
+    :well_name(_) => "Well's name"
     :new_year => "New year"
     :new_scenario(_) => "New scenario"
+    :new_well(_) => "New well"
   }
 }
 
@@ -80,7 +84,8 @@ pub fn Target.text(self, study: Study) -> Text {
       depth.text().without_trailing_zeros()
     }
     :scenario_name(scenario) => study.scenarios[scenario]
-    :new_year | :new_scenario(_) => ""
+    :well_name(well) => study.wells[well]
+    :new_year | :new_scenario(_) | :new_well(_) => ""
   }
 }
 
@@ -106,10 +111,20 @@ pub fn Target.set(self, edit study: Study, typed: Str) -> Size? {
     :measured(row) => study.set_measured(row, read_sinking(text))
     :depth(row, scenario, well) => study.set_depth(row, scenario, well, read_depth(text))
     :scenario_name(scenario) => {
-      study.rename_scenario(scenario, read_name(text)) catch NameTaken(_) { fail name_taken() }
+      study.rename_scenario(scenario, read_name(text)) catch NameTaken(_) {
+        fail name_taken("scenario")
+      }
     }
     :new_scenario(original) => {
-      study.copy_scenario(original, read_name(text)) catch NameTaken(_) { fail name_taken() }
+      study.copy_scenario(original, read_name(text)) catch NameTaken(_) {
+        fail name_taken("scenario")
+      }
+    }
+    :well_name(well) => {
+      study.rename_well(well, read_name(text)) catch NameTaken(_) { fail name_taken("well") }
+    }
+    :new_well(original) => {
+      study.copy_well(original, read_name(text)) catch NameTaken(_) { fail name_taken("well") }
     }
   }
 
@@ -131,7 +146,7 @@ fn read_depth(text: Str) -> Depth? {
   if text.is_empty() { none } else { Depth(read_decimal<Meters>(text, -1000, 1000)) }
 }
 
-fn name_taken() -> Refusal { Refusal { message: "A scenario already has that name." } }
+fn name_taken(kind: Str) -> Refusal { Refusal { message: "A {kind} already has that name." } }
 
 fn set_in_layer(edit layer: Layer, field: LayerField, text: Str, well_count: Size) {
   match field {

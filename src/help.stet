@@ -21,6 +21,7 @@ const keys: List<(Text, Text)> = [
   ("        Del", "blank a level or a measurement"),
   ("        z", "make this row the measurements' zero year"),
   ("        n r x", "copy, rename or remove the scenario"),
+  ("        N R X", "copy, rename or remove the well"),
   ("Account: v", "show yearly, total or permanent sinking"),
 ]
 

@@ -43,6 +43,19 @@ test "the zero year is saved like any edit" {
   expect main() == 0 and io.read_text("site/account.csv").contains("Measured since 2010 (mm)")
 }
 
+test "wells are saved like any edit" {
+  run_as_written()
+  Stdin.after(1s, "s\ta2000\rNDeep\r\x1b[C\x1b[C9\r\x1b[Z" + "\x1b[C".repeat(7) + "2\rq")
+  expect main() == 0
+  saved = Store.open("site").saved
+  expect saved.wells == ["Well 1", "Deep"] and saved.layers[0].well == 1
+
+  Stdin.after(1s, "\tXq")
+  expect main() == 0
+  later = Store.open("site").saved
+  expect later.wells == ["Deep"] and later.layers[0].well == 0 and later.readings[0].depths == [[9]]
+}
+
 test "Ctrl-C isn't a success, but it loses nothing" {
   run_as_written()
   Stdin.after(1s, "c\x03")

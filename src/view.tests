@@ -337,7 +337,7 @@ test "every page's keys fit in 80 columns" {
 // Each word is a whole action, so that a short random list of them gets somewhere.
 const actions =
   "\t \x1b[Z \x1b[A \x1b[B \x1b[C \x1b[D \x1b[F \x1b[3~ \x1b \r [ ] c s d < > u U v x z e"
-    + " 7\r -40\r 0.1\r 1000\r a1999\r a2009\r nB\r nC\r"
+    + " 7\r -40\r 0.1\r 1000\r a1999\r a2009\r nB\r nC\r w X ND\r NE\r R2\r 2\r"
 
 test "whatever is pressed, on any size of screen, the study can be saved and all undone" (
   choices: List<u8>,
@@ -693,7 +693,10 @@ test "when only the deep well recovers, the clay keeps its compaction" {
 test "a clay at the surface drains to well 1, and one at the base to the well above it" {
   var screen = Screen.with_two_wells([quick_clay, drawn.quick_sand(1), quick_clay], the_fall)
   expect screen.well_column() == ["1–2", "2", "2–2"] and screen.totals() == [165, 300, 300]
-  screen.press(down + down + "s")
+  screen.press("\tX")
+  expect screen.shows("1. Clay drains to this well") and screen.state.study().wells.size == 2
+
+  screen.press("\x1b[Z" + down + down + "s")
   expect screen.well_column() == ["1–2", "2", "2–2", "2"]
 }
 
@@ -785,4 +788,57 @@ test "the Water page says so if no layer drains to its well" {
   expect screen.shows("No layer drains to Deep.")
   screen.press("u")
   expect not screen.shows("No layer drains")
+}
+
+test "a well is copied and another removed, and each sand stays with its own" {
+  var screen = Screen.with_two_wells(sandwich, the_fall)
+  screen.press("\twNShallow\r")
+  expect screen.shows("A well already has that name.")
+  screen.press("\x15Deeper\r")
+  expect screen.shows("Well 3: Deeper") and screen.shows("2000 – 5") and screen.shows("2010 – 35")
+
+  screen.press("\x1b[Z" + to_well_column + down + down + "4\r")
+  expect screen.shows("Surface 495") and screen.shows("No well has that number.")
+  screen.press("\x153\r\twwX")
+  expect screen.shows("Removed Deep.") and screen.shows("Well 2: Deeper")
+
+  screen.press("nCopy\r\x1b[Z")
+  expect screen.shows("[ Copy ]") and screen.shows("Surface 495")
+  expect screen.state.study().readings[1].depths == [[5, 35], [5, 35]]
+
+  var reopened = Screen.new(json.decode_saved<Study>(store.to_json(screen.state.study())))
+  reopened.press(to_well_column + down + down)
+  expect reopened.state.study() == screen.state.study()
+  expect reopened.well_column() == ["1", "1–2", "2"] and reopened.shows("well 2 (Deeper)")
+  expect reopened.shows("[ Scenario 1 ]") and reopened.shows("Surface 495")
+}
+
+test "a well is renamed, but not to nothing or to another's name" {
+  var screen = Screen.with_two_wells(sandwich, the_fall)
+  screen.press("\tR\x15 \r")
+  expect screen.shows("Type a name.")
+  screen.press("Deep\r")
+  expect screen.shows("A well already has that name.")
+  screen.press("ish\r")
+  expect screen.state.study().wells == ["Deepish", "Deep"]
+  screen.press("u")
+  expect screen.shows("Well 1: Shallow")
+}
+
+test "the only well can't be removed, and undoing a new one shows one that's left" {
+  var screen = Screen.new(each(older.example(), Study.new()))
+  before = copy screen.state.study()
+  screen.press("\tX")
+  expect screen.shows("A study needs at least one well.") and screen.shows("Well 1: Well 1")
+  screen.press("NDeep\ru")
+  expect screen.shows("Well 1: Well 1") and screen.state.study() == before
+}
+
+test "the wells' keys are listed, and the whole list fits" {
+  var screen = Screen.new(older.example())
+  screen.press("\t")
+  expect screen.shows("Wells: w next, N copy, R rename, X remove")
+  screen.press("?")
+  expect screen.shows("w next well") and screen.shows("N R X copy, rename or remove the well")
+  expect screen.shows("Tab, Shift-Tab") and screen.shows("Account: v")
 }

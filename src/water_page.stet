@@ -38,6 +38,9 @@ pub fn show(state: App) {
       }
 
       if study.zero_year is some(zero) { ui.label("Zero year: {zero}") }
+
+      // The bottom line has no room for these in 80 columns.
+      ui.text("Wells: w next, N copy, R rename, X remove", style: palette.muted)
     })
 
     if has_charts {
@@ -97,6 +100,9 @@ pub fn handle_keys(edit state: App) {
   if ui.is_pressed(:char('r')) { state.ask(:scenario_name(state.scenario)) }
   if ui.is_pressed(:char('x')) { state.remove_scenario() }
   if ui.is_pressed(:char('w')) { state.next_well() }
+  if ui.is_pressed(:char('N')) { state.ask(:new_well(state.well)) }
+  if ui.is_pressed(:char('R')) { state.ask(:well_name(state.well)) }
+  if ui.is_pressed(:char('X')) { state.remove_well() }
 }
 
 // Returns what the cell at the cursor means.

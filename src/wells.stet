@@ -32,6 +32,36 @@ pub fn Study.rename_well(edit self, well: Size, take name: Name) {
   @wells[well] = name
 }
 
+// The later wells move up by one.
+pub fn Study.remove_well(edit self, well: Size) {
+  require well < @wells.size and @wells.size > 1
+  require faces.first_to_drain_to(well, @layers) is none
+  claim differs_in_wells_alone(self, old self)
+
+  // Every other well keeps its own levels.
+  claim @wells == without(old @wells, well)
+  claim every row, before in old @readings {
+    every scenario, cells in before.depths {
+      @readings[row].depths[scenario] == without(cells, well)
+    }
+  }
+
+  // Each sand has the well of the same name as before, and nothing else about a layer changes.
+  claim @layers.size == (old @layers).size and every row, before in old @layers {
+    @layers[row] == Layer { ..before, well: @layers[row].well }
+      and if before.soil is :sand { @wells[@layers[row].well] == (old @wells)[before.well] }
+  }
+
+  _ = @wells.remove(well)
+  for edit layer in @layers {
+    if layer.well > well { layer.well -= 1 }
+  }
+
+  for edit reading in @readings {
+    for edit cells in reading.depths { _ = cells.remove(well) }
+  }
+}
+
 spec fn differs_in_wells_alone(study: Study, other: Study) -> Bool {
   study.scenarios == other.scenarios and has_same_measurements(study, other)
 }
