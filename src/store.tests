@@ -29,10 +29,13 @@ test "a file that breaks a rule of the tables is refused" {
     (`"soil": "clay"`, `"soil": "peat"`),
     (`"year": 1982`, `"year": 1975`),
     (`"year": 1982`, `"year": 1999`),
-    (`"Refill"`, `"Refill", "One too many"`),
-    (`"Refill"`, `"Keep pumping"`),
-    (`"Well 1"`, `"Well 1", "One too many"`),
-    (`"well": 0`, `"well": 1`),
+    (`"Refill deep"`, `"Refill deep", "One too many"`),
+    (`"Refill deep"`, `"Keep pumping"`),
+    (`"Middle"`, `"Middle", "One too many"`),
+    (`"Middle"`, `"Deep"`),
+    (`"Middle"`, `" "`),
+    (`"well": 2`, `"well": 3`),
+    (`"well": 2`, `"well": -1`),
     (`"preload"`, `"misspelled"`),
     (`"zero_year": 1975`, `"zero_year": 1976`),
     (`"zero_year": 1975`, `"zero_year": null`),
