@@ -156,6 +156,14 @@ pub fn Study.choose_zero_year(edit self, row: Size) {
 }
 
 pub fn Study.set_depth(edit self, row: Size, scenario: Size, well: Size, depth: Depth?) {
+  // The level goes in this well of this scenario, and no other cell changes.
+  spec before = (old @readings)[row].depths
+  claim @readings.size == (old @readings).size
+    and without(@readings, row) == without(old @readings, row)
+  claim without(@readings[row].depths, scenario) == without(before, scenario)
+  claim without(@readings[row].depths[scenario], well) == without(before[scenario], well)
+  claim @readings[row].depths[scenario][well] == depth
+
   @readings[row].depths[scenario][well] = depth
 }
 

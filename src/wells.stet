@@ -16,9 +16,9 @@ pub fn Study.copy_well(edit self, original: Size, take name: Name) {
 
   if @wells.has(name) { fail NameTaken {} }
   @wells.push(name)
-  for edit reading in @readings {
-    for edit cells in reading.depths { cells.push(cells[original]) }
-  }
+  @readings = @readings.map(reading => {
+    Reading { ..reading, depths: reading.depths.map(cells => cells + [cells[original]]) }
+  })
 }
 
 pub fn Study.rename_well(edit self, well: Size, take name: Name) {
@@ -57,9 +57,9 @@ pub fn Study.remove_well(edit self, well: Size) {
     if layer.well > well { layer.well -= 1 }
   }
 
-  for edit reading in @readings {
-    for edit cells in reading.depths { _ = cells.remove(well) }
-  }
+  @readings = @readings.map(reading => {
+    Reading { ..reading, depths: reading.depths.map(cells => cells[..well] + cells[well + 1..]) }
+  })
 }
 
 spec fn differs_in_wells_alone(study: Study, other: Study) -> Bool {
