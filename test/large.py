@@ -1,6 +1,6 @@
 #!/usr/bin/env python3
-"""Opens a study with every year that's allowed in the built program, $PROGRAM, edits it, and checks
-the exported account against the rules."""
+"""Opens studies with every year that's allowed in the built program, $PROGRAM, edits them, and
+checks the exported accounts against the rules. One is from before there were wells."""
 import csv
 import fcntl
 import json
@@ -31,42 +31,65 @@ readings = [
     }
     for year in range(YEARS)
 ]
-os.mkdir("site")
-with open("site/study.json", "w") as file:
-    json.dump({"layers": layers, "scenarios": SCENARIOS, "readings": readings}, file)
 
-keyboard, terminal = pty.openpty()
-fcntl.ioctl(terminal, termios.TIOCSWINSZ, struct.pack("4H", 24, 80, 0, 0))
-program = subprocess.Popen([os.environ["PROGRAM"], "site"], stdin=terminal, stdout=terminal)
-os.close(terminal)
 
-screen = b""
-while b"Borehole" not in screen:
-    screen += os.read(keyboard, 4096)
+def check(folder, study, water_keys, wells):
+    os.mkdir(folder)
+    with open(f"{folder}/study.json", "w") as file:
+        json.dump(study, file)
 
-# Add a clay, look at each page, export and quit.
-os.write(keyboard, b"c\t\t\teq")
-try:
-    while os.read(keyboard, 4096):
-        pass
-except OSError:
-    pass  # On Linux, this is how a read says that the program has closed the terminal.
+    keyboard, terminal = pty.openpty()
+    fcntl.ioctl(terminal, termios.TIOCSWINSZ, struct.pack("4H", 24, 80, 0, 0))
+    program = subprocess.Popen([os.environ["PROGRAM"], folder], stdin=terminal, stdout=terminal)
+    os.close(terminal)
 
-assert program.wait() == 0
-with open("site/study.json") as file:
-    assert len(json.load(file)["layers"]) == LAYERS + 1
-with open("site/account.csv", encoding="utf-8-sig", newline="") as file:
-    rows = list(csv.reader(file))[1:]
-assert [(row[0], int(row[1])) for row in rows] == [(s, y) for s in SCENARIOS for y in range(YEARS)]
+    screen = b""
+    while b"Borehole" not in screen:
+        screen += os.read(keyboard, 4096)
 
-width = 1 + LAYERS + 1
-for row in rows:
-    numbers = [int(cell) for cell in row[4:-1]]
-    change, total, permanent = (numbers[at : at + width] for at in range(0, 3 * width, width))
-    assert all(group[0] == sum(group[1:]) for group in (change, total, permanent)), row
-    assert row[-1] == "too much to trust", row
-    if row[1] != "0":
-        assert [before + step for before, step in zip(last_total, change)] == total, row
-        assert all(now >= before for now, before in zip(permanent, last_permanent)), row
-    last_total, last_permanent = total, permanent
-assert last_permanent[0] > 0
+    # Add a clay, look at each page, export and quit.
+    os.write(keyboard, b"c\t" + water_keys + b"\t\teq")
+    try:
+        while os.read(keyboard, 4096):
+            pass
+    except OSError:
+        pass  # On Linux, this is how a read says that the program has closed the terminal.
+
+    assert program.wait() == 0
+    with open(f"{folder}/study.json") as file:
+        saved = json.load(file)
+    assert len(saved["layers"]) == LAYERS + 1 and saved["wells"] == wells
+    with open(f"{folder}/account.csv", encoding="utf-8-sig", newline="") as file:
+        rows = list(csv.reader(file))[1:]
+    years = [(scenario, year) for scenario in SCENARIOS for year in range(YEARS)]
+    assert [(row[0], int(row[1])) for row in rows] == years
+
+    width = 1 + LAYERS + 1
+    for row in rows:
+        numbers = [int(cell) for cell in row[3 + len(wells) : -1]]
+        change, total, permanent = (numbers[at : at + width] for at in range(0, 3 * width, width))
+        assert all(group[0] == sum(group[1:]) for group in (change, total, permanent)), row
+        assert row[-1] == "too much to trust", row
+        if row[1] != "0":
+            assert [before + step for before, step in zip(last_total, change)] == total, row
+            assert all(now >= before for now, before in zip(permanent, last_permanent)), row
+        last_total, last_permanent = total, permanent
+    assert last_permanent[0] > 0
+
+
+check("older", {"layers": layers, "scenarios": SCENARIOS, "readings": readings}, b"", ["Well 1"])
+
+# The wells go opposite ways. No layer drains to the second, which is copied and removed.
+SIGNS = [1, 1, -1, 1, -1]
+with_wells = {
+    "stet_version": 3,
+    "layers": [{**layer, "well": [0, 2, 3, 4][index % 4]} for index, layer in enumerate(layers)],
+    "scenarios": SCENARIOS,
+    "wells": [f"Well {number + 1}" for number in range(len(SIGNS))],
+    "readings": [
+        {**row, "depths": [[sign * depth for sign in SIGNS] for depth in row["depths"]]}
+        for row in readings
+    ],
+    "zero_year": 0,
+}
+check("wells", with_wells, b"wNCopy\rwwX", ["Well 1", "Well 3", "Well 4", "Well 5", "Copy"])
