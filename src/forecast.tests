@@ -1,4 +1,3 @@
-import arrays
 import ./drawn { OrdinaryLayer }
 import ./faces { Faces }
 import ./layer { Drainage, Thickness }
@@ -229,7 +228,7 @@ test "a forecast agrees with a plain model in any ordinary ground" (
   set_time_limit(120s)
   expect_as_modeled(
     layers.map(ordinary => ordinary.layer()),
-    depths.map(wells => arrays.map(wells, depth => Depth(Int(depth)))),
+    depths.map(wells => [Depth(Int(wells[0])), Depth(Int(wells[1])), Depth(Int(wells[2]))]),
   )
 }
 
