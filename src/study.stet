@@ -160,6 +160,7 @@ pub fn Study.set_depth(edit self, row: Size, scenario: Size, well: Size, depth: 
   spec before = (old @readings)[row].depths
   claim @readings.size == (old @readings).size
     and without(@readings, row) == without(old @readings, row)
+  claim @readings[row] == Reading { ..(old @readings)[row], depths: @readings[row].depths }
   claim without(@readings[row].depths, scenario) == without(before, scenario)
   claim without(@readings[row].depths[scenario], well) == without(before[scenario], well)
   claim @readings[row].depths[scenario][well] == depth
