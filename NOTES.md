@@ -41,6 +41,7 @@ None.
 - The best fit has the least root mean square miss, and all that tie are marked. A measurement of 0 counts. With no measurements there's no fit.
 - A value that's out of range or has too many decimals is refused, and never rounded. Thickness is 0.01 to 1,000 m, stiffness 0.1 to 100,000 MPa, drainage 0.001 to 1,000,000 m²/yr, preload 0 to 1,000 m, a depth within 1,000 m of the ground, a measurement whole millimeters within 1,000 m, and a year 0 to 9999. The decimal mark is a point.
 - A study keeps at least one scenario. A blank name is refused, and so is a scenario's that another scenario has, or a well's that another well has. Names are compared exactly, so "A" and "a" differ. A study.json that has such a name twice, or a sand whose well doesn't exist, isn't opened, and is left as it is.
+- The borehole's columns move closer together before any scrolls out of view.
 - A long name is cut in the tables, and the top line has more of the chosen scenario's. If two scenarios or two layers would look alike, all of them are numbered, with the layers counted from the surface.
 - Undo goes back as far as the start of this run.
 - If a save fails, or something else has changed study.json, the screen says so and the save is tried again. If it still fails on quitting, the study is printed and the exit code is 1.
