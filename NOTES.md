@@ -17,6 +17,8 @@ None.
 11. A well that a layer doesn't drain to has no effect on its squeeze, rounding aside.
 12. Wells that all fall alike give the figures of one well.
 13. No sand changes its well, and no level its well, unless I change it.
+14. Moving a well and moving it back gives the study that I had.
+15. Moving a well changes no year and no measurement.
 
 ## Other rules
 - Sinking is positive, and so is a depth to water. A rise, or water above the ground, is negative.
@@ -27,6 +29,9 @@ None.
 - A sand's well is typed as a number in the "Well" column, and one that no well has is refused. A clay shows its bed's top and bottom wells there, as "1–2", and can't be edited. The hint names them.
 - The Water page's table and water chart, and the Account page's water column, show one well and give its number and name. `w` goes to the next on both pages. The Water page says so if no layer drains to it.
 - On the Water page, `N` adds a copy of the shown well at the end and shows it, `R` renames it, and `X` removes it and renumbers the later ones. `X` is refused for the only well, and for one that a layer drains to, when it names the highest such layer.
+- On the Water page, `<` swaps the shown well with the one before it, and `>` with the one after, wherever the cursor is and even with no years. The page goes on showing the moved well. `<` on well 1 and `>` on the last do nothing, and leave nothing to undo.
+- Two wells that are swapped exchange numbers. Each takes along its name, its levels and blanks in every scenario, and its sands, which then show its new number (rule 13). The top of a bed at the surface drains to whichever is now well 1.
+- A move is one edit. Undo and redo keep the shown well's number, as they keep the cursor's row after a layer is moved.
 - Copying or removing a scenario covers all of its wells, and copying or removing a well covers all of the scenarios.
 - A measurement is a total since the zero year, which is one of the table's rows. It's set against its year's total less the zero year's, in each scenario's own account, even if it comes before the zero year. The account still counts from the first year.
 - `z` on the Water page makes the cursor's row the zero year, and changes no number that was typed. It's saved and undone like any edit. The Water and Compare pages name the zero year.
