@@ -722,6 +722,16 @@ test "half of a clay compacts for good, even if the other half is relieved as mu
   expect screen.totals() == [-130, 29, 130] and screen.shows("Clay 29 29 0")
 }
 
+test "the warning judges a clay by its whole change, even if its wells go opposite ways" {
+  // Each meter moves a face of this clay by a thousandth, so 400 m is well over a quarter.
+  layers = [sandwich[0], Layer { ..quick_clay, rebound: 100 }, sandwich[2]]
+  opposite = Screen.with_two_wells(layers, [(2000, 0, 0), (2010, -400, 400), (2050, none, none)])
+  expect opposite.totals() == [-4000, 0, 4000] and not opposite.shows("too much to trust")
+
+  alike = Screen.with_two_wells(layers, [(2000, 0, 0), (2010, 400, 400), (2050, none, none)])
+  expect alike.shows("Clay changes by over a quarter of its thickness")
+}
+
 test "the hint names a layer's wells, and a clay's can't be edited" {
   var screen = Screen.with_two_wells(sandwich, the_fall)
   screen.press(to_well_column + down)
