@@ -59,10 +59,17 @@ pub type Study {
   }
 
   // Nor does a sand or a level change its well, but by the edits whose own claims say how.
-  claim every method except [add_layer, remove_layer, swap_layers, set_layer, remove_well] {
-    @layers == old @layers
+  claim every method except [
+    add_layer,
+    remove_layer,
+    swap_layers,
+    set_layer,
+    swap_wells,
+    remove_well,
+  ] { @layers == old @layers }
+  claim every method except [copy_well, rename_well, swap_wells, remove_well] {
+    @wells == old @wells
   }
-  claim every method except [copy_well, rename_well, remove_well] { @wells == old @wells }
 
 pub data YearTaken { year: Year }
 pub data NameTaken {}

@@ -110,3 +110,21 @@ test "a sand starts with the well of the nearest sand above, and keeps its own w
   study.set_layer(2, Layer { ..study.layers[2], soil: :sand })
   expect study.sand_wells() == [1, 0, 0, 1]
 }
+
+test "wells that are swapped take along their names, levels, blanks and sands" {
+  var study = with_levels([(1, 5), (2, none)])
+  study.copy_scenario(0, "Less pumping")
+  study.copy_well(0, "Middle")
+  study.copy_well(0, "Deep")
+  study.set_depth(0, 0, 1, none)
+  study.set_depth(1, 1, 1, 30)
+  for well in 0..3 {
+    study.add_layer(well, Layer.typical(:sand))
+    study.set_layer(well, Layer { ..study.layers[well], well })
+  }
+
+  study.swap_wells(0, 1)
+  expect study.wells == ["Middle", "Well 1", "Deep"] and study.sand_wells() == [1, 0, 2]
+  expect study.readings[0].depths == [[none, 5, 5], [5, 5, 5]]
+  expect study.readings[1].depths == [[none, none, none], [30, none, none]]
+}

@@ -1,4 +1,4 @@
-// Adds, renames and removes a study's wells.
+// Adds, renames, moves and removes a study's wells.
 part of study
 
 // Adds a well at the end, with the same levels as `original` in every scenario.
@@ -32,6 +32,48 @@ pub fn Study.rename_well(edit self, well: Size, take name: Name) {
   @wells[well] = name
 }
 
+// Two wells exchange numbers. Each takes along its name, its levels and its sands.
+pub fn Study.swap_wells(edit self, one: Size, other: Size) {
+  require one < @wells.size and other < @wells.size
+  claim differs_in_wells_alone(self, old self)
+
+  // Every well keeps its own levels, and a blank is still blank.
+  claim is_swapped(@wells, old @wells, one, other)
+  claim every row, before in old @readings {
+    every scenario, cells in before.depths {
+      is_swapped(@readings[row].depths[scenario], cells, one, other)
+    }
+  }
+
+  claim has_same_layers(self, old self)
+
+  @wells.swap(one, other)
+  for edit layer in @layers {
+    if layer.well == one { layer.well = other } else if layer.well == other { layer.well = one }
+  }
+
+  @readings = @readings.map(reading => {
+    Reading { ..reading, depths: reading.depths.map(cells => swapped(cells, one, other)) }
+  })
+}
+
+fn swapped(cells: [Depth?], one: Size, other: Size) -> List<Depth?> {
+  var moved = copy cells
+  moved.swap(one, other)
+  moved
+}
+
+// Moving a well and moving it back gives the same study.
+pub fn moving_back_restores(study: Study, from: Size, to: Size) -> Bool {
+  require from < study.wells.size and to < study.wells.size
+  claim result
+
+  var moved = copy study
+  moved.swap_wells(from, to)
+  moved.swap_wells(to, from)
+  moved == study
+}
+
 // The later wells move up by one.
 pub fn Study.remove_well(edit self, well: Size) {
   require well < @wells.size and @wells.size > 1
@@ -46,11 +88,7 @@ pub fn Study.remove_well(edit self, well: Size) {
     }
   }
 
-  // Each sand has the well of the same name as before, and nothing else about a layer changes.
-  claim @layers.size == (old @layers).size and every row, before in old @layers {
-    @layers[row] == Layer { ..before, well: @layers[row].well }
-      and if before.soil is :sand { @wells[@layers[row].well] == (old @wells)[before.well] }
-  }
+  claim has_same_layers(self, old self)
 
   _ = @wells.remove(well)
   for edit layer in @layers {
@@ -64,4 +102,20 @@ pub fn Study.remove_well(edit self, well: Size) {
 
 spec fn differs_in_wells_alone(study: Study, other: Study) -> Bool {
   study.scenarios == other.scenarios and has_same_measurements(study, other)
+}
+
+// Each sand has the well of the same name as before, and nothing else about a layer changes.
+spec fn has_same_layers(study: Study, earlier: Study) -> Bool {
+  study.layers.size == earlier.layers.size and every row, before in earlier.layers {
+    study.layers[row] == Layer { ..before, well: study.layers[row].well }
+      and if before.soil is :sand {
+        study.wells[study.layers[row].well] == earlier.wells[before.well]
+      }
+  }
+}
+
+spec fn is_swapped<T: Exact>(items: [T], before: [T], one: Int, other: Int) -> Bool {
+  items.size == before.size and every at, item in items {
+    before.get(if at == one { other } else if at == other { one } else { at }) == some(item)
+  }
 }
