@@ -237,6 +237,16 @@ pub fn App.remove_scenario(edit self) {
   @change(study => study.remove_scenario(scenario))
 }
 
+// Moves the shown well earlier by -1 or later by 1, and goes on showing it.
+pub fn App.move_well(edit self, step: Int) {
+  from = @well
+  to = from + step
+  if not 0 <= to < @study().wells.size { return }
+
+  @change(study => study.swap_wells(from, to))
+  @well = to
+}
+
 pub fn App.remove_well(edit self) {
   if @study().wells.size == 1 {
     @notice = :problem("A study needs at least one well.")

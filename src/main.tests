@@ -56,6 +56,18 @@ test "wells are saved like any edit" {
   expect later.wells == ["Deep"] and later.layers[0].well == 0 and later.readings[0].depths == [[9]]
 }
 
+test "so is the order of the wells" {
+  run_as_written()
+  Stdin.after(1s, "s\ta2000\rNTable\r\x1b[C\x1b[C9\rq")
+  expect main() == 0
+
+  Stdin.after(1s, "\t>q")
+  expect main() == 0
+  saved = Store.open("site").saved
+  expect saved.wells == ["Table", "Well 1"] and saved.layers[0].well == 1
+  expect saved.readings[0].depths == [[9, none]]
+}
+
 test "Ctrl-C isn't a success, but it loses nothing" {
   run_as_written()
   Stdin.after(1s, "c\x03")

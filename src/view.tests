@@ -855,6 +855,135 @@ test "the only well can't be removed, and undoing a new one shows one that's lef
   expect screen.shows("Well 1: Well 1") and screen.state.study() == before
 }
 
+// A well's name, and its levels in 2000 and 2010. It's blank in 2050.
+data Well { name: Name, levels: [Depth; 2] }
+
+const shallow_well = Well { name: "Shallow", levels: [2, 5] }
+const middle_well = Well { name: "Middle", levels: [3, 23] }
+const deep_well = Well { name: "Deep", levels: [5, 35] }
+
+fn wells_in_order(layers: [Layer], wells: [Well]) -> Study {
+  var study = drawn.with_wells(wells.size, layers)
+  for year in [2000, 2010, 2050] { _ = study.add_year(Year(year)) }
+  for at, well in wells {
+    study.rename_well(at, well.name)
+    for row, depth in well.levels { study.set_depth(row, 0, at, depth) }
+  }
+
+  study
+}
+
+fn deep_first() -> Study { wells_in_order([quick_clay], [deep_well, shallow_well]) }
+
+// Looks at the Layers page from the Water page, and turns back.
+fn Screen.peek_at_totals(edit self) -> List<Int> {
+  @press("\x1b[Z")
+  totals = @totals()
+  @press("\t")
+  totals
+}
+
+test "a clay at the surface drains to the well that's moved to the front" {
+  var screen = Screen.new(deep_first())
+  expect screen.totals() == [300]
+  screen.press("\tw<")
+  expect screen.shows("Well 1: Shallow") and not screen.shows("No layer drains")
+  expect screen.shows("2000 – 2") and screen.shows("2010 – 5") and screen.shows("2050 – ~5")
+  expect screen.peek_at_totals() == [30]
+
+  screen.press("w")
+  expect screen.shows("Well 2: Deep") and screen.shows("No layer drains to Deep.")
+  expect screen.shows("2000 – 5") and screen.shows("2010 – 35") and screen.shows("2050 – ~35")
+
+  screen.press("u")
+  expect screen.shows("Well 2: Shallow") and screen.peek_at_totals() == [300]
+  screen.press("U")
+  expect screen.shows("Well 2: Deep") and screen.peek_at_totals() == [30]
+}
+
+test "a well isn't moved past either end, and one that's moved goes on being shown" {
+  var screen = Screen.new(deep_first())
+  screen.press("\t" + down.repeat(each(0..3)) + right.repeat(each(0..3)))
+  cursor = copy screen.state.water_cursor
+  screen.press("<w>")
+  expect screen.shows("Well 2: Shallow") and screen.state.study() == deep_first()
+  screen.press("u")
+  expect screen.shows("There's nothing to undo.")
+
+  screen.press("w>")
+  expect screen.shows("Well 2: Deep") and screen.peek_at_totals() == [30]
+  screen.press("<")
+  expect screen.shows("Well 1: Deep") and screen.peek_at_totals() == [300]
+  expect screen.state.study() == deep_first() and screen.state.water_cursor == cursor
+}
+
+test "a well is moved in every scenario, and the fits follow" {
+  var study = deep_first()
+  study.copy_scenario(0, "Second")
+  study.set_depth(1, 1, 0, 15)
+  study.set_depth(1, 1, 1, none)
+  study.set_depth(2, 1, 1, 10)
+  study.set_measured(2, 40)
+
+  var screen = Screen.new(study)
+  screen.press("\t\t")
+  expect screen.shows("Scenario 1 260.0 260.0 300")
+    and screen.shows("Second 60.0 60.0 best fit 100")
+
+  screen.press("\x1b[Zw<")
+  if each(false, true) {
+    screen = Screen.new(json.decode_saved<Study>(store.to_json(screen.state.study())))
+    screen.press("\t")
+  }
+
+  expect screen.shows("Well 1: Shallow") and screen.shows("Zero year: 2000")
+  expect screen.shows("2010 – 5 ~3.6") and screen.shows("2050 40 ~5 10")
+  screen.press("\t")
+  expect screen.shows("Scenario 1 10.0 -10.0 best fit 30") and screen.shows("Second 40.0 40.0 80")
+}
+
+test "account.csv has the wells in their new order" {
+  layers = [quick_clay, drawn.quick_sand(2)]
+  var screen = Screen.new(wells_in_order(layers, [middle_well, shallow_well, deep_well]))
+  expect screen.totals() == [250, 300]
+  screen.press("\tw<\x1b[Z")
+  expect screen.totals() == [165, 300] and screen.well_column() == ["1–3", "3"]
+
+  rows = csv.rows(report.to_csv(screen.state.book), ',')
+  expect rows[0][2..5]
+    == ["Water depth in Shallow (m)", "Water depth in Middle (m)", "Water depth in Deep (m)"]
+  expect rows[6][1..5] == ["2005", "3.50", "13.00", "20.00"]
+}
+
+test "a sand stays with its well when that's moved, and shows its new number" {
+  layers = [quick_clay, drawn.quick_sand(0), quick_clay, drawn.quick_sand(1)]
+  var screen = Screen.new(wells_in_order(layers, [deep_well, shallow_well]))
+  expect screen.well_column() == ["1–1", "1", "1–2", "2"] and screen.totals() == [300, 300, 165, 30]
+  screen.press("\t" + each(">", "w<") + "\x1b[Z")
+  expect screen.well_column() == ["1–2", "2", "2–1", "1"] and screen.totals() == [165, 300, 165, 30]
+}
+
+test "moving wells that no layer drains to leaves the example's sinking" {
+  var screen = Screen.new(example.jakarta())
+  screen.press("\tNSpare\rNOther\r<")
+  expect screen.state.study().wells == ["Water table", "Middle", "Deep", "Other", "Spare"]
+  screen.press("\x1b[Z")
+  for total in [3951, 1815, 2504] {
+    expect screen.shows("Sinking by 2070") and screen.shows("Surface {total} ")
+    screen.press("]")
+  }
+}
+
+test "a well is moved in a study with no layers and no years" {
+  var screen = Screen.new(Study.new())
+  screen.press("\t<>u")
+  expect screen.shows("There's nothing to undo.") and screen.state.study() == Study.new()
+  screen.press("NTable\r<")
+  expect screen.shows("Well 1: Table")
+  screen.press("w")
+  expect screen.shows("Well 2: Well 1")
+}
+
 test "the wells' keys are listed, and the whole list fits" {
   var screen = Screen.new(older.example())
   screen.press("\t")

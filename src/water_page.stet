@@ -103,6 +103,8 @@ pub fn handle_keys(edit state: App) {
   if ui.is_pressed(:char('N')) { state.ask(:new_well(state.well)) }
   if ui.is_pressed(:char('R')) { state.ask(:well_name(state.well)) }
   if ui.is_pressed(:char('X')) { state.remove_well() }
+  if ui.is_pressed(:char('<')) { state.move_well(-1) }
+  if ui.is_pressed(:char('>')) { state.move_well(1) }
 }
 
 // Returns what the cell at the cursor means.
