@@ -22,6 +22,7 @@ const keys: List<(Text, Text)> = [
   ("        z", "make this row the measurements' zero year"),
   ("        n r x", "copy, rename or remove the scenario"),
   ("        N R X", "copy, rename or remove the well"),
+  ("        < >", "swap the well with the one before or after"),
   ("Account: v", "show yearly, total or permanent sinking"),
 ]
 

@@ -990,5 +990,15 @@ test "the wells' keys are listed, and the whole list fits" {
   expect screen.shows("Wells: w next, N copy, R rename, X remove")
   screen.press("?")
   expect screen.shows("w next well") and screen.shows("N R X copy, rename or remove the well")
-  expect screen.shows("Tab, Shift-Tab") and screen.shows("Account: v")
+  expect screen.shows("< > swap the well with the one before or after")
+  expect screen.shows("Tab, Shift-Tab")
+    and screen.shows("Account: v")
+    and screen.shows("escape close")
+}
+
+test "however narrow the table is, the keys that move a well fit below all of the example's years" {
+  var screen = Screen.new(example.jakarta())
+  screen.press("\t" + each("xx", "x", "", "nA\rnB\r"))
+  expect screen.shows("X remove") and screen.shows("< > move the well")
+  expect screen.shows("1975 –") and screen.shows("2070 –") and screen.shows("? keys q quit")
 }

@@ -41,6 +41,7 @@ pub fn show(state: App) {
 
       // The bottom line has no room for these in 80 columns.
       ui.text("Wells: w next, N copy, R rename, X remove", style: palette.muted)
+      ui.text("< > move the well", style: palette.muted)
     })
 
     if has_charts {
