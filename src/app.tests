@@ -83,6 +83,7 @@ type OtherEdit =
   | switch_soil
   | thicken
   | copy_well
+  | move_well(is_earlier: Bool)
   | remove_well
   | copy_scenario
   | remove_scenario
@@ -122,13 +123,14 @@ fn App.take_step(edit self, step: Step, new_name: Str) {
     :switch_soil => if rows > 0 { @switch_soil() }
     :thicken => if rows > 0 { expect @set(:layer(@layer_cursor.row, :thickness), "12") }
     :copy_well => expect @set(:new_well(@well), new_name)
+    :move_well(is_earlier) => @move_well(if is_earlier { -1 } else { 1 })
     :remove_well => @remove_well()
     :copy_scenario => expect @set(:new_scenario(@scenario), new_name)
     :remove_scenario => @remove_scenario()
   }
 }
 
-test "no other edit changes a sand's well or a level's, and no edit of the wells moves the ground" (
+test "no other edit changes a sand's well or a level's, and copying or removing a well moves no ground" (
   sample: DrawnStudy,
   steps: Steps,
 ) {
@@ -149,5 +151,40 @@ test "no other edit changes a sand's well or a level's, and no edit of the wells
         expect found.account.entries == was.account.entries and found.outlook == was.outlook
       }
     }
+  }
+}
+
+// Returns each layer's total and permanent squeeze, before they're rounded to millimeters.
+fn squeezes(found: Forecast) -> List<(F64, Int)> {
+  found.account.strata.map(stratum => (stratum.unrounded_total(), stratum.permanent()))
+}
+
+test "moving a well only affects a bed at the surface, and moving it back restores the study" (
+  sample: DrawnStudy,
+) {
+  set_time_limit(120s)
+  before = App.new(sample.study())
+  study = before.study()
+  for (from, to) in [(0, 1), (1, 0), (1, 2), (2, 1)] {
+    var app = App { ..before, well: from }
+    app.move_well(to - from)
+    expect app.well == to and app.study().wells[to] == study.wells[from]
+    expect app.study().zero_year == study.zero_year
+    expect app.study().readings.map(row => (row.year, row.measured))
+      == study.readings.map(row => (row.year, row.measured))
+
+    bed_end = study.layers.find_where(layer => layer.soil is :sand) else study.layers.size
+    unaffected = if from == 0 or to == 0 { bed_end } else { 0 }
+    for scenario, was in before.book.forecasts.value {
+      found = app.book.forecasts[scenario]
+      expect squeezes(found)[unaffected..] == squeezes(was)[unaffected..]
+      if unaffected == 0 {
+        expect found.account.entries == was.account.entries
+        expect found.outlook == was.outlook and found.fit == was.fit
+      }
+    }
+
+    app.move_well(from - to)
+    expect app.well == from and app.study() == study
   }
 }
