@@ -75,11 +75,13 @@ def check(folder, study, water_keys, wells):
             assert all(now >= before for now, before in zip(permanent, last_permanent)), row
         last_total, last_permanent = total, permanent
     assert last_permanent[0] > 0
+    return saved
 
 
 check("older", {"layers": layers, "scenarios": SCENARIOS, "readings": readings}, b"", ["Well 1"])
 
 # The wells go opposite ways. No layer drains to the second, which is copied and removed.
+# The third is then moved to the front.
 SIGNS = [1, 1, -1, 1, -1]
 with_wells = {
     "stet_version": 3,
@@ -92,4 +94,14 @@ with_wells = {
     ],
     "zero_year": 0,
 }
-check("wells", with_wells, b"wNCopy\rwwX", ["Well 1", "Well 3", "Well 4", "Well 5", "Copy"])
+saved = check("wells", with_wells, b"wNCopy\rwwX<", ["Well 3", "Well 1", "Well 4", "Well 5", "Copy"])
+for row, before in zip(saved["readings"], with_wells["readings"]):
+    assert (row["year"], row.get("measured")) == (before["year"], before["measured"])
+    assert row["depths"] == [[cells[at] for at in (2, 0, 3, 4, 1)] for cells in before["depths"]]
+
+
+def wells_of_sands(study):
+    return [study["wells"][layer["well"]] for layer in study["layers"] if layer["soil"] == "sand"]
+
+
+assert wells_of_sands(saved) == wells_of_sands(with_wells)
