@@ -1,0 +1,34 @@
+# Reviews
+
+## 2027-01-09, at 5837acd
+One bug, in saving. I found no wrong figure and no panic.
+
+### Bug: a study.json that's changed after the last edit goes unnoticed, and the work is lost on quitting
+**Input.**
+1. Run `tmp/main a --example`, and from another shell `cp a/study.json old.json`.
+2. Press `c`, and wait a second. a/study.json now has 7 layers.
+3. From the other shell, `cp old.json a/study.json`, as a syncing tool or an editor with an old copy would.
+4. Wait a few seconds, turn the pages, press `e`, and then `q`.
+
+**The right answer.** The screen says "Not saved", the 7 layers are kept in unsaved-1.json, and `q` prints them and exits with 1. NOTES.md says "If a save fails, or something else has changed study.json, the screen says so", and rule 7 is "What I've typed isn't lost". README.md said that however the student quits, every edit is in one of the two files. All of that does happen if the student makes one more edit after step 3.
+
+**What it did.** It went on showing 7 layers with no warning, printed nothing, and exited with 0. study.json has 6 layers and there's no unsaved-1.json. If step 3 instead removes study.json or its folder, or cuts the file short, it also exits with 0 and no warning, and the whole study is gone.
+
+### For the owner to decide
+The first four are as NOTES.md or README.md says, but could mislead a student.
+- **Switching a sand to clay and back changes its well.** In the example, Enter twice on Deep sand's Soil cell takes it from well 3 to well 2, and the surface from 3951 mm to 3290. The message says to check its stiffness and drainage, and doesn't mention the well. Undo does bring it back.
+- **A future level can change a scenario's past, and its fit.** In "Hold at 2000", typing 3 m for Deep in 2070 redraws the blank levels from 2007 on, and the miss goes from 425.1 to 461.5. Only the ~ shows it.
+- **Entering the newest year first makes it the zero year.** In a new study, add 2020, type 900 mm for it, and add 1980. The zero year stays 2020, so every scenario misses by 900 mm. The page does name the zero year.
+- **The surface's permanent compaction can be a millimeter short for each clay,** since each is rounded down. Take 30 clays of 0.5 m at 5 MPa and 2 m²/yr with rebound 0, under a fall of 0.95 m from 2010 to 2500 that has returned by 2510. In 3000 the surface shows 26 mm, none of it permanent and all of it elastic, though none can come back.
+- **`e` writes through a link.** If account.csv is a link to study.json, the study is replaced by the account, and `q` exits with 0. Nobody is likely to make such a link.
+
+Harmless: a bias just under zero shows as "-0.0". I also tried README.md's gap in the "too much to trust" warning. There's no warning, as it says, and the owner has settled that.
+
+### What I tried
+All of it was with the built program, in a terminal.
+- **Figures.** 150 random boreholes with three wells, preloads, blanks and rising water, against a model of my own with 160 slices and 400 steps a year. Beyond a millimeter of rounding, no layer's total or permanent figure was off by more than about 3% of its largest total. 250 more, at the ends of every range, opened and exported.
+- **Edits.** 120 runs of 250 random steps over the layers, years, scenarios, wells, zero year, undo and redo, against a model of NOTES.md. Each saved the expected study. I also moved a well and undid it in the study of the ticket's case 3.
+- **Text.** Odd numbers, pasted lines, and names with formulas, quotes, wide letters and emoji, on the screen and in account.csv. Screens from 1 by 1 to 300 by 90.
+- **Files.** Empty, cut short, doubled, from a newer version, with unknown or repeated fields, and reached through links. Two windows at once, and a folder that's removed or renamed during a run.
+- **Signals.** SIGHUP, SIGTERM, SIGINT and SIGQUIT straight after an edit lost nothing that had been shown, even during a long calculation. SIGKILL, SIGUSR1 and SIGALRM lose the edit of the last quarter second.
+- **Size.** An edit takes 0.2 s with 30 layers, 6 scenarios and 200 years, and 19 s with 40 layers, 10 scenarios and 10,000 years.
