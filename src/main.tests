@@ -264,12 +264,14 @@ test "closing the second of two windows loses the work of neither" {
   expect Store.open("fresh").saved.layers[0].thickness == 17
 }
 
-type Obstacle = replaced | deleted | denied | made_a_folder
+type Obstacle = replaced | older_copy | cut_short | deleted | denied | made_a_folder
 
 fn Obstacle.raise(self) {
   if self is :deleted | :made_a_folder { io.remove("site/study.json") }
   match self {
     :replaced => io.save("site/study.json", "someone else's")
+    :older_copy => io.save("site/study.json", store.to_json(example.jakarta()))
+    :cut_short => io.save("site/study.json", io.read("site/study.json").first_items(20))
     :deleted => {}
     :denied => Fs.denied = ["site/study.json"]
     :made_a_folder => io.make_folders("site/study.json")
@@ -334,6 +336,58 @@ test "whatever stops the saving and however the run ends, the last study is in o
       expect if are_taken.get(at) == true { kept == "older work".bytes } else { kept is none }
     }
   }
+}
+
+test "a study.json that changes after the last edit is noticed, with no key pressed" {
+  run_as_written()
+  Env.arguments = ["site", "--example"]
+  obstacle = each(Obstacle.older_copy, Obstacle.deleted, Obstacle.cut_short)
+  Stdin.after(1s, "c")
+  Stdin.after(5s, "q")
+  expect main_beside(() => {
+    _ = tasks.sleep(2s)
+    obstacle.raise()
+    left = copy Fs.files.get("site/study.json")
+    _ = tasks.sleep(2s)
+    expect Stdout.out.contains("Not saved") and Stdout.out.contains("unsaved-1.json")
+    expect study_in("unsaved-1.json")?.layers.size == 7
+
+    _ = tasks.sleep(2s)
+    expect Fs.files.get("site/study.json") == left
+  }) == 1
+
+  expect Stdout.out.contains(io.read_text("site/unsaved-1.json"))
+}
+
+test "so is one that changes just before the run ends" {
+  run_as_written()
+  Env.arguments = ["site", "--example"]
+  Stdin.after(1s, "c")
+  each(Exit.all).follow(2100ms)
+  expect main_beside(() => {
+    _ = tasks.sleep(2100ms)
+    Obstacle.older_copy.raise()
+  }) == 1
+
+  expect study_in("unsaved-1.json")?.layers.size == 7
+  expect study_in("study.json") == example.jakarta()
+}
+
+test "a window that only looks stays quiet when another saves" {
+  run_as_written()
+  Fs.files["site/study.json"] = store.to_json(example.jakarta()).into_bytes()
+  Stdin.after(1s, "\t\t\t\tu")
+  each(Exit.quit, Exit.hangup).follow(6s)
+  code = main_beside(() => {
+    _ = tasks.sleep(2s)
+    var second = load("site", false)
+    second.app.add_layer(:clay)
+    save("site", edit second)
+  })
+
+  expect code == if Signals.exit_signal is none { 0 } else { 130 }
+  expect not Stdout.out.contains("Not saved") and saved_layers().size == 7
+  expect io.list_names("site") == ["study.json"]
 }
 
 test "one file is kept up to date while saves fail, and is left when they work again" {
