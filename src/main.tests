@@ -373,6 +373,39 @@ test "so is one that changes just before the run ends" {
   expect study_in("study.json") == example.jakarta()
 }
 
+test "whenever study.json is spoiled, a run that made edits never ends without its study" (
+  obstacle: Obstacle,
+  moment: u8,
+  edits: Edits,
+  lingers: u8,
+  exit: Exit,
+) {
+  set_time_limit(120s)
+  run_as_written()
+  var expected = App.new(Study.new()), now = 2s
+  Fs.files["site/study.json"] = store.to_json(expected.study()).into_bytes()
+  for change in [Edit { is_undo: false, pause: 0 }] + edits {
+    now += 2ms * (Int(change.pause) + 1)
+    Stdin.after(now, if change.is_undo { "u" } else { "c" })
+    if change.is_undo { expected.undo() } else { expected.add_layer(:clay) }
+  }
+
+  // That's before, among or after the edits.
+  spoiled = 1900ms + 20ms * Int(moment)
+  exit.follow(max(now, spoiled) + 10ms * Int(lingers))
+  code = main_beside(() => {
+    _ = tasks.sleep(spoiled)
+    obstacle.raise()
+  })
+
+  is_saved = obstacle is not :denied and study_in("study.json") == expected.study()
+  expect (code == 1) == not is_saved
+  if not is_saved {
+    expect study_in("unsaved-1.json") == expected.study()
+    expect Stdout.out.contains(store.to_json(expected.study()))
+  }
+}
+
 test "a window that only looks stays quiet when another saves" {
   run_as_written()
   Fs.files["site/study.json"] = store.to_json(example.jakarta()).into_bytes()

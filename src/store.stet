@@ -42,6 +42,12 @@ pub fn Store.save(edit self, folder: Path, study: Study) {
       and bytes == to_json(study).bytes
   }
 
+  // It only succeeds if it has written the file, or has just found it as this run left it.
+  claim if succeeds {
+    Snapshot.replace_if_unchanged returned _
+      or any file_changes.snapshot(_, _) returned found { found.bytes == @contents }
+  }
+
   // It writes this study, and only over what this run has read or tried to write itself.
   claim before Snapshot.replace_if_unchanged(expected, _, bytes, _) {
     bytes == to_json(study).bytes
