@@ -19,6 +19,7 @@ None.
 13. No sand changes its well, and no level its well, unless I change it.
 14. Moving a well and moving it back gives the study that I had.
 15. Moving a well changes no year and no measurement.
+16. When I quit after making edits, my study is in study.json or in an unsaved file, or else it's printed.
 
 ## Other rules
 - Sinking is positive, and so is a depth to water. A rise, or water above the ground, is negative.
@@ -50,6 +51,7 @@ None.
 - A long name is cut in the tables, and the top line has more of the chosen scenario's. If two scenarios or two layers would look alike, all of them are numbered, with the layers counted from the surface.
 - Undo goes back as far as the start of this run.
 - If a save fails, or something else has changed study.json, the screen says so and the save is tried again. If it still fails on quitting, the study is printed and the exit code is 1.
+- Once a run has saved anything, it checks every second, and on quitting by key or by signal, that study.json is as it left it. If it isn't, or can't be read, that counts as a failed save until it's put back. A run that has saved nothing and made no edit stays quiet. An edit counts even if it was undone before it could be saved (rule 16).
 - While study.json can't be saved, the present study is kept beside it, in the same form, as unsaved-1.json or under the lowest number that's free. A run keeps its one file as up to date as it would study.json, writes it again if it's removed, and never deletes it. If something else changes that file, the run leaves it and starts another. Once study.json can be saved, the file is left as it is until the next failure.
 - The screen, and the message on quitting, name that file only if its last write worked.
 - Closing the window, or any other signal, drops keys that are still waiting to be handled. Every edit that the screen has shown is saved.

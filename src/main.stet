@@ -28,6 +28,7 @@ Options is cli.Cli { folder as "FOLDER" }
 // How long the program has to finish after a signal such as SIGTERM.
 const time_to_stop = 5s
 const save_interval = 250ms
+const check_interval = 1s
 
 // Apart from the export, a file is only replaced if it still holds what this run knows of, and
 // never before the study has been read.
@@ -44,6 +45,11 @@ claim before io.save_new(_, _, _) { Store.open returned _ }
 
 type Failure { message: LogLine }
 type State { app: App, store: Store, spare: Spare = Spare.new() }
+
+// Such a run has no work of its own to lose, so other programs are free to change study.json.
+fn State.is_only_looking(self) -> Bool {
+  not @app.book.has_edits() and not @store.has_written and @store.holds(@app.study())
+}
 
 fn load(folder: Path, is_example: Bool) -> State {
   opened = Store.open(folder) catch e {
@@ -63,11 +69,13 @@ fn load(folder: Path, is_example: Bool) -> State {
   State { app: App.new(example.jakarta()), store: opened }
 }
 
-// After a failure the student can keep working, and the save is tried again.
+// After a failure the student can keep working, and the save is tried again. A save with nothing to
+// write checks that the study is still in its file.
 fn autosave(folder: Path, edit state: State) {
-  if state.store.holds(state.app.study()) or not ui.every("save", save_interval) { return }
+  if state.is_only_looking() { return }
 
-  save(folder, edit state)
+  is_save_due = not state.store.holds(state.app.study()) and ui.every("save", save_interval)
+  if ui.every("check", check_interval) or is_save_due { save(folder, edit state) }
 }
 
 fn save(folder: Path, edit state: State) {
@@ -76,7 +84,14 @@ fn save(folder: Path, edit state: State) {
     state.spare.name == name and state.spare.holds(state.app.study())
   }
 
+  // A run that has made an edit never takes either file on trust.
+  claim if state.app.book.has_edits() {
+    Store.save returned _ or Spare.keep returned _ or Spare.keep failed _
+  }
+
   state.app.save_problem = none
+  if state.is_only_looking() { return }
+
   state.store.save(folder, state.app.study()) catch e {
     state.app.save_problem = SaveProblem { reason: "{e}" }
     state.spare.keep(folder, state.app.study()) catch _ { return }
@@ -98,6 +113,7 @@ fn export(folder: Path, edit app: App) {
 fn work_on_screen(folder: Path, edit state: State) -> ui.Ending {
   // Once the screen is left, a signal ends the program at once. So by then every edit is in
   // one of the two files, unless both have failed.
+  claim after ui.run<State>(_, _, _) returned _ { save called }
   claim state.store.holds(state.app.study())
     or state.app.save_problem is some(problem)
       and (state.spare.holds(state.app.study()) or problem.kept_in is none and Spare.keep failed _)
@@ -133,6 +149,9 @@ fn run(folder: Path, is_example: Bool) -> ui.Ending {
 
 fn save_or_print(folder: Path, edit state: State) {
   claim if succeeds { state.store.holds(state.app.study()) } else { Console.print called }
+  claim if succeeds and state.app.book.has_edits() { Store.save returned _ }
+
+  if state.is_only_looking() { return }
 
   state.store.save(folder, state.app.study()) catch e {
     Console.print(store.to_json(state.app.study()).trim_end())

@@ -406,6 +406,33 @@ test "whenever study.json is spoiled, a run that made edits never ends without i
   }
 }
 
+test "the work is kept even if the whole folder is removed, or the only edit was undone at once" {
+  run_as_written()
+  Fs.files["site/study.json"] = store.to_json(example.jakarta()).into_bytes()
+  (keys, layers) = each(("c", 7), ("cu", 6))
+  Stdin.after(1s, keys)
+  Stdin.after(3s, "q")
+  expect main_beside(() => {
+    _ = tasks.sleep(2s)
+    io.remove_tree("site")
+  }) == 1
+
+  expect study_in("unsaved-1.json")?.layers.size == layers and not io.exists("site/study.json")
+}
+
+test "an example that was saved is watched too, until its file is put back" {
+  run_as_written()
+  Env.arguments = ["site", "--example"]
+  Stdin.after(6s, "q")
+  expect main_beside(() => {
+    _ = tasks.sleep(1s)
+    io.rename("site/study.json", "aside.json")
+    _ = tasks.sleep(2s)
+    expect Stdout.out.contains("Not saved") and study_in("unsaved-1.json") == example.jakarta()
+    io.rename("aside.json", "site/study.json")
+  }) == 0
+}
+
 test "a window that only looks stays quiet when another saves" {
   run_as_written()
   Fs.files["site/study.json"] = store.to_json(example.jakarta()).into_bytes()

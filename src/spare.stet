@@ -54,6 +54,7 @@ pub fn Spare.keep(edit self, folder: Path, study: Study) {
 }
 
 fn Spare.start(edit self, folder: Path, bytes: [u8]) {
+  io.make_folders(folder)
   var number = 0
   loop {
     number += 1

@@ -11,6 +11,8 @@ pub type Store {
   // What a failed save was writing. It may have reached the file all the same.
   attempted: List<u8>? = none,
   pub readonly saved: Study,
+  // Whether this run has saved anything.
+  pub readonly has_written: Bool = false,
 }
 
 // A folder with no study in it has an empty one. Nothing is written until that changes.
@@ -32,8 +34,8 @@ pub fn Store.open(folder: Path) -> Store {
 
 pub fn to_json(study: Study) -> Text { json.pretty(json.encode(study)) + "\n" }
 
-// Saves the study if it has changed. It fails with `changed`, and writes nothing, if another
-// program has changed the file.
+// Saves the study if it has changed. Whether it has or not, this fails with `changed`, and writes
+// nothing, if another program has changed the file.
 pub fn Store.save(edit self, folder: Path, study: Study) {
   claim if succeeds { @holds(study) } else { @saved == old @saved }
   claim if succeeds and not (old self).holds(study) {
@@ -41,6 +43,8 @@ pub fn Store.save(edit self, folder: Path, study: Study) {
       and @contents is some(bytes)
       and bytes == to_json(study).bytes
   }
+
+  claim @has_written == (old @has_written or succeeds and not (old self).holds(study))
 
   // It only succeeds if it has written the file, or has just found it as this run left it.
   claim if succeeds {
@@ -64,9 +68,12 @@ pub fn Store.save(edit self, folder: Path, study: Study) {
     @attempted is none
   }
 
-  if @holds(study) { return }
-
   path: Path = "{folder}/study.json"
+  if @holds(study) {
+    if file_changes.snapshot(path).bytes != @contents { fail io.error(path, :changed) }
+    return
+  }
+
   if @attempted is not none and file_changes.snapshot(path).bytes == @attempted {
     @contents = @attempted
   }
@@ -75,7 +82,8 @@ pub fn Store.save(edit self, folder: Path, study: Study) {
   @attempted = bytes
   io.make_folders(folder)
   Snapshot { bytes: @contents }.replace_if_unchanged(path, bytes)
-  self = Store { contents: bytes, saved: study }
+  self = Store { contents: bytes, saved: study, has_written: true }
 }
 
+// Whether this is the study that was last read or written. Only `save` looks at the file again.
 pub fn Store.holds(self, study: Study) -> Bool { study == @saved and @attempted is none }

@@ -14,6 +14,11 @@ pub type Workbook {
   claim identical(@forecasts, Frozen.of(calculate(@study)))
   claim match_scenarios(@forecasts.value, @study.value)
 
+  // An edit counts for the rest of the run, even if it's undone.
+  claim every method except [show] {
+    if (old self).has_edits() or @study.value != (old @study).value { @has_edits() }
+  }
+
 // Each scenario has its own forecast, in the same position.
 spec fn match_scenarios(forecasts: [Forecast], study: Study) -> Bool {
   forecasts.size == (if study.readings.is_empty() { 0 } else { study.scenarios.size })
@@ -39,6 +44,8 @@ pub fn Workbook.new(take study: Study) -> Workbook {
 
   Workbook { forecasts: Frozen.of(calculate(study)), study: Frozen.of(study) }
 }
+
+pub fn Workbook.has_edits(self) -> Bool { not @past.is_empty() or not @future.is_empty() }
 
 // Replaces the study with an edited one.
 pub fn Workbook.commit(edit self, take edited: Study) {

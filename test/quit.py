@@ -9,6 +9,7 @@ import signal
 import struct
 import subprocess
 import termios
+import time
 
 LEAVES_SCREEN = b"\x1b[?1049l"
 
@@ -52,3 +53,22 @@ with open("closed/study.json") as file:
     assert file.read() == "someone else's"
 with open("closed/unsaved-1.json") as file:
     assert [layer["soil"] for layer in json.load(file)["layers"]] == ["clay", "sand"]
+
+# The file is removed after the last edit was saved, and the run is ended at once.
+for then in [signal.SIGHUP, signal.SIGTERM, signal.SIGINT, signal.SIGQUIT]:
+    keyboard, terminal = pty.openpty()
+    fcntl.ioctl(terminal, termios.TIOCSWINSZ, struct.pack("4H", 24, 80, 0, 0))
+    program = subprocess.Popen([os.environ["PROGRAM"], then.name], stdin=terminal, stdout=terminal)
+
+    wait_for(keyboard, b"Borehole")
+    os.write(keyboard, b"c")
+    while not os.path.exists(f"{then.name}/study.json"):
+        time.sleep(0.01)
+    os.remove(f"{then.name}/study.json")
+    program.send_signal(then)
+    wait_for(keyboard, b'"scenarios"')
+    assert program.wait() != 0
+
+    assert not os.path.exists(f"{then.name}/study.json")
+    with open(f"{then.name}/unsaved-1.json") as file:
+        assert len(json.load(file)["layers"]) == 1, then
