@@ -484,6 +484,32 @@ test "the screen stops naming the file once that has fallen behind" {
   expect study_in("unsaved-1.json") == example.jakarta()
 }
 
+// Types these keys into a new example, `pause` apart, and returns the study that's saved.
+fn after_typing(keys: [Text], pause: Duration) -> Study {
+  io.remove_tree("site")
+  Env.arguments = ["site", "--example"]
+  if pause == 0s {
+    Stdin.after(1s, keys.join(""))
+  } else {
+    for at, key in keys { Stdin.after(1s + pause * at, key) }
+  }
+
+  Stdin.after(3s + pause * keys.size, "\x03")
+  expect main() == 130
+  Store.open("site").saved
+}
+
+const escape = "\x1b"
+const down = "\x1b[B"
+const right = "\x1b[C"
+
+test "Esc cancels even if the next keys arrive with it" {
+  run_as_written()
+  (next, thicknesses) = each((down, [Meters(14), 5]), ("", [Meters(5), 12]))
+  saved = after_typing([right, right, "9", escape, next, "5", "\r"], 0s)
+  expect saved.layers[..2].map(layer => layer.thickness) == thicknesses[..]
+}
+
 test "e saves the account beside the study" {
   run_as_written()
   Env.arguments = ["site", "--example"]
