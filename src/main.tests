@@ -5,8 +5,10 @@ import sockets { FakeSignals }
 import system { FakeDisk, FakeEnv, FakeLog, FakeStdin, FakeStdout }
 import tasks
 import unix { FakeTerminal }
+import ./drawn
 import ./layer { Layer, Meters }
 import ./older
+import ./study { Year }
 
 with Env = FakeEnv { vars: Map(), arguments: ["site"] },
   Fs, Disk, FileInfo, FileControl = FakeDisk.new(),
@@ -484,10 +486,10 @@ test "the screen stops naming the file once that has fallen behind" {
   expect study_in("unsaved-1.json") == example.jakarta()
 }
 
-// Types these keys into a new example, `pause` apart, and returns the study that's saved.
-fn after_typing(keys: [Text], pause: Duration) -> Study {
-  io.remove_tree("site")
-  Env.arguments = ["site", "--example"]
+// Opens the study, types these keys `pause` apart, and returns the study that's saved.
+fn after_typing(study: Study, keys: [Text], pause: Duration) -> Study {
+  Fs.files["site/study.json"] = store.to_json(study).into_bytes()
+  Stdin.scheduled = []
   if pause == 0s {
     Stdin.after(1s, keys.join(""))
   } else {
@@ -495,7 +497,7 @@ fn after_typing(keys: [Text], pause: Duration) -> Study {
   }
 
   Stdin.after(3s + pause * keys.size, "\x03")
-  expect main() == 130
+  expect main() == if Stdin.scheduled.is_empty() { 130 } else { 0 }
   Store.open("site").saved
 }
 
@@ -506,8 +508,57 @@ const right = "\x1b[C"
 test "Esc cancels even if the next keys arrive with it" {
   run_as_written()
   (next, thicknesses) = each((down, [Meters(14), 5]), ("", [Meters(5), 12]))
-  saved = after_typing([right, right, "9", escape, next, "5", "\r"], 0s)
+  saved = after_typing(example.jakarta(), [right, right, "9", escape, next, "5", "\r"], 0s)
   expect saved.layers[..2].map(layer => layer.thickness) == thicknesses[..]
+}
+
+// It has two of everything, and is quick to calculate.
+fn small_study() -> Study {
+  var study = drawn.with_wells(2, [Layer.typical(:sand), Layer.typical(:sand)])
+  study.copy_scenario(0, "Second")
+  for year in [2000, 2001] { _ = study.add_year(Year(year)) }
+  study
+}
+
+// Esc and one of these is how a key such as an arrow begins, which is the limit in README.md.
+const arrow_starts: List<Text> = ["[", "O"]
+
+test "whichever key follows Esc at once, the canceled value isn't saved" {
+  set_time_limit(120s)
+  run_as_written()
+  next = "{Char(u8(each(32..128)))}"
+  keys: List<Text> = [right, right, "9", escape, next] + each(["5", "\r"], ["\r", "\r"])
+  saved = after_typing(small_study(), keys, 0s)
+  expect not store.to_json(saved).contains(`"thickness": 9`)
+  if not arrow_starts.has(next) { expect saved == after_typing(small_study(), keys, 100ms) }
+}
+
+// Each word is a key.
+const typing = "\x1b \x1b \r \r 9 9 5 . \x7f \t \x1b[Z \x1b[A \x1b[B \x1b[C \x1b[D \x1b[H \x1f ] [ P X N w a c d u ?"
+
+type Choices = List<u8> where it.size <= 16
+
+test "the same keys give the same study, however fast they're typed" (
+  is_on_water_page: Bool,
+  choices: Choices,
+) {
+  set_time_limit(120s)
+  run_as_written()
+  all = typing.split(' ').list()
+  var keys: List<Text> = [if is_on_water_page { "\t" } else { "" }, right, right, "7"]
+  for choice in choices {
+    key = Text(all[choice % all.size])
+    if keys.last() != escape or not arrow_starts.has(key) { keys.push(key) }
+  }
+
+  keys.push("\r")
+  expect after_typing(small_study(), keys, 0s) == after_typing(small_study(), keys, 100ms)
+}
+
+test "nor does it matter how soon a prompt follows one that was canceled" {
+  run_as_written()
+  keys: List<Text> = [right, right, "9", "\x1b[D", escape, "9", "5", "\r"]
+  expect after_typing(small_study(), keys, each(0s, 100ms)).layers[0].thickness == 95
 }
 
 test "e saves the account beside the study" {
