@@ -10,6 +10,7 @@ import terminal
 import extra/term_ui as ui
 import ./app { App, SaveProblem }
 import ./example
+import ./keyboard { Keyboard }
 import ./report
 import ./spare { Spare }
 import ./store { Store }
@@ -118,7 +119,9 @@ fn work_on_screen(folder: Path, edit state: State) -> ui.Ending {
     or state.app.save_problem is some(problem)
       and (state.spare.holds(state.app.study()) or problem.kept_in is none and Spare.keep failed _)
 
-  ending = ui.run(edit state, (edit draft, edit provider) => with ui.View = edit provider {
+  // Esc and the next key are two keys, however close together they arrive.
+  options = ui.Options { uses_alt: false }
+  ending = ui.run(edit state, options, (edit draft, edit provider) => with ui.View = edit provider {
     view.show(edit draft.app)
     if replace(edit draft.app.wants_export, false) { export(folder, edit draft.app) }
     autosave(folder, edit draft)
@@ -135,7 +138,7 @@ fn run(folder: Path, is_example: Bool) -> ui.Ending {
 
   var state = load(folder, is_example)
   (ending, received) = terminal.full_screen(time_to_stop, screen => with ScreenIo = screen.io() {
-    work_on_screen(folder, edit state)
+    with ScreenIo = Keyboard {} { work_on_screen(folder, edit state) }
   }) catch e {
     fail Failure { message: "can't use the terminal: {e}" }
   }

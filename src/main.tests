@@ -527,9 +527,9 @@ test "whichever key follows Esc at once, the canceled value isn't saved" {
   set_time_limit(120s)
   run_as_written()
   next = "{Char(u8(each(32..128)))}"
-  keys: List<Text> = [right, right, "9", escape, next] + each(["5", "\r"], ["\r", "\r"])
+  keys: List<Text> = [right, right, "98", escape, next] + each(["5", "\r"], ["\r", "\r"])
   saved = after_typing(small_study(), keys, 0s)
-  expect not store.to_json(saved).contains(`"thickness": 9`)
+  expect not store.to_json(saved).contains(`"thickness": 98`)
   if not arrow_starts.has(next) { expect saved == after_typing(small_study(), keys, 100ms) }
 }
 
@@ -555,7 +555,14 @@ test "the same keys give the same study, however fast they're typed" (
   expect after_typing(small_study(), keys, 0s) == after_typing(small_study(), keys, 100ms)
 }
 
-test "nor does it matter how soon a prompt follows one that was canceled" {
+test "Esc, ] and a number are three keys, whether they come in one read or in several" {
+  run_as_written()
+  keys: List<Text> = ["\t", right, right, "9", escape, "]", "5", "\r"]
+  saved = after_typing(small_study(), keys, each(0s, 10ms, 100ms))
+  expect saved.readings[0].depths == [[none, none], [5, none]]
+}
+
+test "a prompt starts afresh, however soon it follows one that was canceled" {
   run_as_written()
   keys: List<Text> = [right, right, "9", "\x1b[D", escape, "9", "5", "\r"]
   expect after_typing(small_study(), keys, each(0s, 100ms)).layers[0].thickness == 95

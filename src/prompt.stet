@@ -1,5 +1,6 @@
 // The line on which a cell's value is typed.
 import extra/term_ui as ui
+import extra/tui
 import ./app { App }
 import ./fields { Target }
 import ./palette
@@ -23,5 +24,21 @@ pub fn show(edit state: App) {
   }
 
   if is_entered { state.answer() }
-  if ui.is_pressed(:escape) { state.prompt = none }
+  ui.on_event(event => {
+    if not begins_with_escape(event) { return false }
+    state.prompt = none
+    true
+  })
+}
+
+// Esc and a quick [ or O are read as the start of a key such as an arrow. Whichever of this
+// program's keys comes third, the Esc still has to cancel.
+fn begins_with_escape(event: tui.Event) -> Bool {
+  match event {
+    :key(:escape, :plain) | :key(:char('[' | 'O'), :alt) => true
+    :key(:up | :down | :left | :right, :shift) => true  // Esc, [ and a letter from a to d
+    :key(:function(3), :plain) => true                  // Esc, [ and R
+    :unknown(bytes) => bytes.starts_with("\x1b")
+    else => false
+  }
 }

@@ -23,7 +23,7 @@ fn Screen.new(take study: Study) -> Screen {
 }
 
 fn Screen.press(edit self, keys: Str) {
-  @session.send_keys(keys)
+  @session.send_keys(keys, uses_alt: false)
   frame = @session.render((edit provider) => with ui.View = edit provider { show(edit @state) })
   @text = frame.text()
 }
@@ -72,6 +72,15 @@ test "a value that's refused stays to be corrected, and Esc leaves the cell as i
   expect screen.shows("Type a number from 0.01 to 1000") and screen.shows("Thickness (m): -3")
   screen.press("\x1b")
   expect screen.state.prompt is none and screen.state.study() == older.example()
+}
+
+test "Esc cancels even if [ and another of the program's keys run into it" {
+  var screen = Screen.new(Study.new())
+  next = each("0123456789.-[]<>?acdenqrsuvwxzNRUX\t\r\x7f".char_list())
+  screen.press("c" + right.repeat(2) + "98\x1b[{next}")
+  expect screen.state.prompt is none or screen.state.prompt?.draft != "98"
+  screen.press("\r")
+  expect screen.state.study().layers[0].thickness == 10
 }
 
 test "letters in a name aren't commands" {
