@@ -7,12 +7,15 @@ import ./forecast
 import ./layer { Layer, Name }
 import ./older
 import ./report
+import ./sheet { Cursor }
 import ./store
 import ./study { Depth, Sinking, Study, Year }
 
 const up = "\x1b[A"
 const down = "\x1b[B"
 const right = "\x1b[C"
+const left = "\x1b[D"
+const shift_tab = "\x1b[Z"
 
 type Screen { state: App, session: ui.Session, text: Text = "" }
 
@@ -81,6 +84,55 @@ test "Esc cancels even if [ and another of the program's keys run into it" {
   expect screen.state.prompt is none or screen.state.prompt?.draft != "98"
   screen.press("\r")
   expect screen.state.study().layers[0].thickness == 10
+}
+
+test "Down accepts a level, so a column can be typed from top to bottom" {
+  var screen = Screen.new(example.jakarta())
+  screen.press("\t" + right + right + "3" + down + "4" + down)
+  expect screen.shows("1975 – 3 2 2") and screen.shows("1982 40 4 2.5 2.5")
+  expect screen.state.prompt is none and screen.state.water_cursor == Cursor { row: 2, column: 2 }
+
+  screen.press("u")
+  expect screen.shows("1975 – 3 2 2") and screen.shows("1982 40 2.5 2.5 2.5")
+
+  screen.press("\x1b[F7" + down)
+  expect screen.shows("2070 – 7 ~4 6")
+  expect screen.state.prompt is none and screen.state.water_cursor == Cursor { row: 10, column: 2 }
+}
+
+test "Tab accepts a cell without turning the page, and a refused value holds the cursor" {
+  var screen = Screen.new(example.jakarta())
+  screen.press(right + right + "9\t5\r")
+  expect screen.shows("Marine clay clay 9 5 1.5") and screen.state.page is :layers
+
+  screen.press(left + "0" + each(down, up, "\t", shift_tab))
+  expect screen.shows("Type a number from 0.01 to 1000") and screen.shows("Thickness (m): 0")
+  screen.press("\x1b")
+  expect screen.shows("Marine clay clay 9 5 1.5")
+  expect screen.state.layer_cursor == Cursor { row: 0, column: 2 }
+}
+
+test "a retyped year moves on from its new row" {
+  var screen = Screen.new(example.jakarta())
+  (key, row, column) = each((up, 2, 0), (down, 4, 0), ("\t", 3, 1), (shift_tab, 3, 0))
+  screen.press("\t" + down + "1999" + key)
+  expect screen.state.study().readings[3].year == 1999
+  expect screen.state.water_cursor == Cursor { row, column }
+}
+
+test "those keys do nothing in the prompts for a new year, a scenario or a well" {
+  var screen = Screen.new(example.jakarta())
+  screen.press("\t" + down + right + each("a", "n", "r", "N", "R") + "2030")
+  before = copy screen.state
+  screen.press(each(down, up, "\t", shift_tab))
+  expect screen.state.prompt == before.prompt and screen.state.study() == example.jakarta()
+  expect screen.state.page is :water and screen.state.water_cursor == before.water_cursor
+}
+
+test "Left and Right move within what's being typed" {
+  var screen = Screen.new(example.jakarta())
+  screen.press(right + right + "13" + left + "2" + right + "4\r")
+  expect screen.shows("Thickness (m): 1234")
 }
 
 test "letters in a name aren't commands" {
