@@ -120,6 +120,40 @@ test "a retyped year moves on from its new row" {
   expect screen.state.water_cursor == Cursor { row, column }
 }
 
+// Each key that ends a cell, and the arrow that moves the same way when nothing is being typed.
+table Ending | key: Str  | arrow: Str {
+  upward     | up        | up
+  downward   | down      | down
+  rightward  | "\t"      | right
+  leftward   | shift_tab | left
+}
+
+// Every kind of cell accepts some of these, and refuses others.
+const entries: List<Text> = ["1", "2", "0", "", "0.5", "2005", "2010", "2060", "Mud"]
+
+test "in any cell of either table, each of those keys does what Enter and then an arrow would" (
+  is_on_water_page: Bool,
+  row: u8,
+  column: u8,
+  entry: u8,
+) {
+  set_time_limit(120s)
+  var start = Screen.with_two_wells(sandwich, the_fall)
+  if is_on_water_page { start.press("\tnSecond\r" + left.repeat(3)) }
+  start.press(down.repeat(row % 3) + right.repeat(column % if is_on_water_page { 4 } else { 8 }))
+  start.press("\r")
+  if start.state.prompt is none { return }  // A soil, or a cell that the layer doesn't have.
+
+  start.press("\x15" + entries[entry % entries.size])
+  for ending in Ending.all {
+    var quick = copy start, slow = copy start
+    quick.press(ending.key)
+    slow.press("\r")
+    if slow.state.prompt is none { slow.press(ending.arrow) }
+    expect quick.state == slow.state and quick.text == slow.text
+  }
+}
+
 test "those keys do nothing in the prompts for a new year, a scenario or a well" {
   var screen = Screen.new(example.jakarta())
   screen.press("\t" + down + right + each("a", "n", "r", "N", "R") + "2030")
