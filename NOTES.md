@@ -48,6 +48,7 @@ None.
 - "Rebounded" is how far the surface has risen from its lowest by the last year.
 - The best fit has the least root mean square miss, and all that tie are marked. A measurement of 0 counts. With no measurements there's no fit.
 - A value that's out of range or has too many decimals is refused, and never rounded. Thickness is 0.01 to 1,000 m, stiffness 0.1 to 100,000 MPa, drainage 0.001 to 1,000,000 m²/yr, preload 0 to 1,000 m, a depth within 1,000 m of the ground, a measurement whole millimeters within 1,000 m, and a year 0 to 9999. The decimal mark is a point.
+- While a cell of either table is being typed, even a layer's name, Up, Down, Tab and Shift-Tab accept it and then move, and don't turn the page. A retyped year moves on from its new row. At the table's edge the cursor stays, and so it does if the value is refused. In the prompts for a new year and for a scenario's or well's name, those keys do nothing.
 - Shift with an arrow, F3 and any unknown key cancel a prompt, since each may be Esc, `[` and another key that arrived together (rule 18).
 - A study keeps at least one scenario. A blank name is refused, and so is a scenario's that another scenario has, or a well's that another well has. Names are compared exactly, so "A" and "a" differ. A study.json that has such a name twice, or a sand whose well doesn't exist, isn't opened, and is left as it is.
 - The borehole's columns move closer together before any scrolls out of view.

@@ -141,6 +141,21 @@ pub fn App.answer(edit self) {
   if @set(prompt.target, prompt.draft) { @prompt = none }
 }
 
+// If the cell that's being typed is accepted, this moves on from it, as far as the table goes.
+pub fn App.answer_and_move(edit self, down: Int, right: Int) {
+  @answer()
+  if @prompt is not none { return }
+
+  if @page is :layers {
+    @layer_cursor =
+      @layer_cursor.moved(down, right).within(@study().layers.size, LayerField.all.size)
+  } else {
+    @move_water_cursor(
+      @water_cursor.moved(down, right).within(@study().readings.size, @water_columns())
+    )
+  }
+}
+
 // Returns false, and says why, if the text is refused.
 pub fn App.set(edit self, target: Target, text: Str) -> Bool {
   var edited: Study = @study()

@@ -58,6 +58,14 @@ pub type Target =
   | new_scenario(original: Size)
   | new_well(original: Size)
 
+// Whether it's typed in one of the two tables.
+pub fn Target.is_cell(self) -> Bool {
+  match self {
+    :layer(_, _) | :year(_) | :measured(_) | :depth(_, _, _) => true
+    :scenario_name(_) | :well_name(_) | :new_year | :new_scenario(_) | :new_well(_) => false
+  }
+}
+
 pub fn Target.question(self) -> Text {
   match self {
     :layer(_, field) if field.unit.is_empty() => field.title

@@ -10,6 +10,7 @@ const keys: List<(Text, Text)> = [
   ("w", "next well, on the Water and Account pages"),
   ("arrows", "move, as do PgUp, PgDn, Home and End"),
   ("Enter", "edit the cell, or just type a number"),
+  ("while typing", "Up, Down, Tab, Shift-Tab accept and move"),
   ("u U", "undo, redo"),
   ("e", "export the account as account.csv"),
   ("q", "quit (each edit is already saved)"),

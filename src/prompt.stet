@@ -24,6 +24,13 @@ pub fn show(edit state: App) {
   }
 
   if is_entered { state.answer() }
+  if state.prompt is some(prompt) and prompt.target.is_cell() {
+    if ui.is_pressed(:up) { state.answer_and_move(-1, 0) }
+    if ui.is_pressed(:down) { state.answer_and_move(1, 0) }
+    if ui.is_pressed(:tab) { state.answer_and_move(0, 1) }
+    if ui.is_pressed(:tab, mods: :shift) { state.answer_and_move(0, -1) }
+  }
+
   ui.on_event(event => {
     if not begins_with_escape(event) { return false }
     state.prompt = none

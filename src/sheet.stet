@@ -48,6 +48,11 @@ pub fn Cursor.within(self, rows: Size, columns: Size) -> Cursor {
   Cursor { row: min(@row, max(rows - 1, 0)), column: min(@column, max(columns - 1, 0)) }
 }
 
+// Returns the cell that's this far down and to the right, stopping at the top and the left edge.
+pub fn Cursor.moved(self, down: Int, right: Int) -> Cursor {
+  Cursor { row: max(@row + down, 0), column: max(@column + right, 0) }
+}
+
 // Handles the keys that move a cursor.
 pub fn steer(edit cursor: Cursor, rows: Size, columns: Size) {
   if ui.is_pressed(:up) { cursor.row = max(cursor.row - 1, 0) }

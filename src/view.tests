@@ -1086,7 +1086,8 @@ test "the wells' keys are listed, and the whole list fits" {
   screen.press("?")
   expect screen.shows("w next well") and screen.shows("N R X copy, rename or remove the well")
   expect screen.shows("< > swap the well with the one before or after")
-  expect screen.shows("Tab, Shift-Tab")
+  expect screen.shows("while typing Up, Down, Tab, Shift-Tab accept and move")
+  expect screen.shows("Tab, Shift-Tab next or previous page")
     and screen.shows("Account: v")
     and screen.shows("escape close")
 }
