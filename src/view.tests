@@ -852,6 +852,26 @@ test "a sand keeps its well when it's moved, and a clay that's switched takes th
   expect screen.well_column() == ["1", "1", "2"]
 }
 
+test "a layer that's switched to sand says which well it has taken" {
+  var screen = Screen.new(example.jakarta())
+  screen.press(down.repeat(5) + right + "\r\r")
+  expect screen.shows("well 2 (Middle). Check its well, stiffness and drainage.")
+  expect screen.shows("Surface 3290")
+
+  screen.press(to_well_column + "3\r")
+  expect screen.shows("Surface 3951")
+}
+
+test "with only one well, or on switching to clay, there's no well to check" {
+  var screen = Screen.new(older.example())
+  screen.press(right + "\r")
+  expect screen.shows("It's sand now. Check that its stiffness and drainage suit that.")
+
+  screen = Screen.new(example.jakarta())
+  screen.press(down + right + "\r")
+  expect screen.shows("It's clay now. Check that its stiffness and drainage suit that.")
+}
+
 test "the widest figures and names leave room for the wells in 80 columns" {
   name = Name("A name that goes on for far too long to be shown whole")
   wide = Layer {
