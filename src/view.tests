@@ -862,6 +862,28 @@ test "a layer that's switched to sand says which well it has taken" {
   expect screen.shows("Surface 3951")
 }
 
+type WellCount = Size where 2 <= it <= 12
+type Borehole = List<OrdinaryLayer> where 1 <= it.size <= 4
+
+test "whichever well a layer takes as it becomes sand, the whole message about it fits" (
+  borehole: Borehole,
+  well_count: WellCount,
+  row: u8,
+  name: Name,
+) {
+  var study = drawn.with_wells(well_count, borehole.map(ordinary => ordinary.layer()))
+  ending = each("", name, "井".repeat(40))
+  for well in 0..well_count { study.rename_well(well, Name("No. {well}x{ending}")) }
+
+  var screen = Screen.new(study)
+  at = row % borehole.size
+  screen.press(down.repeat(at) + right + if borehole[at].soil is :sand { "\r\r" } else { "\r" })
+  well = screen.state.study().layers[at].well
+  message = screen.text.lines()[22]
+  expect message.contains("well {well + 1} (No. {well}x")
+  expect message.trim_end().ends_with("). Check its well, stiffness and drainage.")
+}
+
 test "with only one well, or on switching to clay, there's no well to check" {
   var screen = Screen.new(older.example())
   screen.press(right + "\r")
