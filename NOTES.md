@@ -27,7 +27,7 @@ None.
 - Sinking is positive, and so is a depth to water. A rise, or water above the ground, is negative.
 - A study has one or more named wells, numbered from 1, and each scenario has levels for all of them. The years, the measurements and the zero year are shared. A new study, or one from before there were wells, has just "Well 1".
 - The ground is at rest in the table's first year. Each well's fall counts from its own level in that year, in each scenario.
-- A sand drains to its one well at both faces, and keeps it when it's moved. A new sand, or a clay that's switched to sand, takes the well of the nearest sand above, or else well 1.
+- A sand drains to its one well at both faces, and keeps it when it's moved. A new sand, or a clay that's switched to sand, takes the well of the nearest sand above, or else well 1. With several wells, the message on switching to sand gives that well's number and name, cut so that the rest fits 80 columns, and says to check it.
 - A bed of clays that touch drains at its top to the well of the sand above, or to well 1 at the surface. Its bottom drains to the well of the sand below, or at the borehole's base to the same well as its top.
 - A sand's well is typed as a number in the "Well" column, and one that no well has is refused. A clay shows its bed's top and bottom wells there, as "1–2", and can't be edited. The hint names them.
 - The Water page's table and water chart, and the Account page's water column, show one well and give its number and name. `w` goes to the next on both pages. The Water page says so if no layer drains to it.

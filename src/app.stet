@@ -1,4 +1,5 @@
 // The state of the interface, and what the student can do to it. It draws nothing.
+import extra/tui
 import ./account { Measure }
 import ./faces
 import ./fields { LayerField, Target }
@@ -14,6 +15,8 @@ pub data Prompt { target: Target, draft: Text }
 
 // A message that lasts until the next key.
 pub type Notice = info(Text) | problem(Text)
+
+const notice_width = 80
 
 // Why study.json isn't saved, and the file that has the study instead, if one could be written.
 pub data SaveProblem { reason: Text, kept_in: Text? = none }
@@ -220,7 +223,20 @@ pub fn App.switch_soil(edit self) {
   row = @layer_cursor.row
   soil: Soil = if @study().layers[row].soil is :sand { :clay } else { :sand }
   @change(study => study.set_layer(row, Layer { ..study.layers[row], soil }))
-  @notice = :info("It's {soil.name} now. Check that its stiffness and drainage suit that.")
+  @notice = :info(
+    if soil is :sand and @study().wells.size > 1 {
+      @new_sand_message(@study().layers[row].well)
+    } else {
+      "It's {soil.name} now. Check that its stiffness and drainage suit that."
+    }
+  )
+}
+
+// A long name is cut, so that the rest fits.
+fn App.new_sand_message(self, well: Size) -> Text {
+  start = "Now sand, on well {well + 1} ({@study().wells[well]}"
+  end = "). Check its well, stiffness and drainage."
+  tui.truncate(start, notice_width - end.size) + end
 }
 
 pub fn App.remove_year(edit self) {
