@@ -370,6 +370,56 @@ test "a measurement may come before the zero year, whose row can go once none is
   expect screen.state.study().zero_year is none
 }
 
+// Returns the year in the warning about the zero year's measurement, if all of that is on one line.
+fn Screen.warned_zero_year(self) -> Int? {
+  line = try @text.lines().first_where(line => line.contains("should be 0"))
+  expect line.contains("z chooses another")
+  line.replace("'", " ").words().filter_map(word => word.to_int()).first()
+}
+
+test "entering the newest year and its measurement first brings a warning, until z is pressed" {
+  var study = drawn.borehole([quick_clay])
+  study.rename_scenario(0, "A")
+  study.copy_scenario(0, "B")
+
+  var screen = Screen.new(study)
+  screen.press("\ta2050\r" + right + "300\ra2010\ra2000\r" + right)
+  screen.press("5{down}35{down}35\t15{up}15{up}5\r")
+  if each(false, true) {
+    screen = Screen.new(json.decode_saved<Study>(store.to_json(screen.state.study())))
+    screen.press("\t")
+  }
+
+  expect screen.warned_zero_year() == 2050
+  screen.press("\t")
+  expect screen.warned_zero_year() == 2050
+  expect screen.shows("A 300.0 -300.0 best fit") and screen.shows("B 300.0 -300.0 best fit")
+
+  screen.press(shift_tab + "z")
+  expect screen.shows("Zero year: 2000") and screen.warned_zero_year() is none
+  screen.press("\t")
+  expect screen.warned_zero_year() is none
+  expect screen.shows("A 0.0 0.0 best fit") and screen.shows("B 200.0 -200.0 100")
+
+  screen.press("u")
+  expect screen.warned_zero_year() == 2050
+}
+
+test "z on a measured year brings that warning, until its measurement is 0 or blank" {
+  var screen = Screen.new(example.jakarta())
+  screen.press("\t")
+  expect screen.warned_zero_year() is none
+  screen.press(down + "z")
+  expect screen.warned_zero_year() == 1982
+  screen.press("\t")
+  expect screen.warned_zero_year() == 1982 and screen.shows("Keep pumping 36.8")
+
+  screen.press(shift_tab + right + each("0\r", "\x7f"))
+  expect screen.warned_zero_year() is none
+  screen.press("\t")
+  expect screen.warned_zero_year() is none
+}
+
 test "z does nothing in a table with no years, and it's listed with the keys" {
   var screen = Screen.new(Study.new())
   screen.press("\tz?")
