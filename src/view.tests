@@ -420,6 +420,44 @@ test "z on a measured year brings that warning, until its measurement is 0 or bl
   expect screen.warned_zero_year() is none
 }
 
+test "any study has that warning on just those two pages, and only if it's deserved" (
+  sample: DrawnStudy,
+) {
+  set_time_limit(120s)
+  study = sample.study()
+  impossible = study.readings
+    .filter(row => row.measured is some(sinking) and sinking != 0)
+    .map(row => Int(row.year))
+    .filter(year => year == study.zero_year)
+
+  var screen = Screen.new(study)
+  for page in Page.all {
+    expect screen.warned_zero_year()
+      == if page is :water | :compare { impossible.first() } else { none }
+    screen.press("\t")
+  }
+}
+
+type Depths = List<Depth> where 1 <= it.size <= 5
+
+test "a scenario that's exactly right in every year never misses without a warning" (
+  depths: Depths,
+  survey_row: u8,
+  zero_row: u8,
+) {
+  var study = the_sand(List.filled_by(depths.size, row => (Year(2000 + row), depths[row])))
+  found = forecast.run(study, 0) else panic("it has a year")
+  sunk = found.account.entries.map(entry => entry.surface.total)
+  for row, total in sunk {
+    study.set_measured(row, Sinking(total - sunk[survey_row % sunk.size]))
+  }
+
+  study.choose_zero_year(zero_row % sunk.size)
+  var screen = Screen.new(study)
+  screen.press("\t\t")
+  expect screen.shows("Scenario 1 0.0 0.0") == (screen.warned_zero_year() is none)
+}
+
 test "z does nothing in a table with no years, and it's listed with the keys" {
   var screen = Screen.new(Study.new())
   screen.press("\tz?")
