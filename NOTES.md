@@ -38,6 +38,7 @@ None.
 - Copying or removing a scenario covers all of its wells, and copying or removing a well covers all of the scenarios.
 - A measurement is a total since the zero year, which is one of the table's rows. It's set against its year's total less the zero year's, in each scenario's own account, even if it comes before the zero year. The account still counts from the first year.
 - `z` on the Water page makes the cursor's row the zero year, and changes no number that was typed. It's saved and undone like any edit. The Water and Compare pages name the zero year.
+- While the zero year's own measurement is neither blank nor 0, the Water and Compare pages warn of it on one line, which names the year and `z`. The measurement is accepted and counts in the fit like any other, and account.csv has no such warning.
 - The charts draw the measurements from the chosen scenario's total in the zero year. In account.csv they're as they were typed, under "Measured since 2010 (mm)", or "Measured total (mm)" if there's no zero year.
 - If there's no zero year, the first row becomes it when a measurement is typed, or when an older study with measurements is opened. Opening alone doesn't rewrite the file.
 - Adding years or blanking measurements never moves the zero year, and retyping its row's year takes it along. Deleting its row is refused while the study has a measurement, and otherwise leaves no zero year.
@@ -62,4 +63,4 @@ None.
 - `--example` is refused if the folder has a study that isn't empty.
 - account.csv is replaced by each `e`, and doesn't follow later edits by itself.
 - With several wells it has a column for each, in order, such as "Water depth in Deep (m)". With one, that column is "Water depth (m)".
-- Its last column, "Warning", has "too much to trust" in every row of each scenario that the screen warns of, and is empty in the others.
+- Its last column, "Warning", has "too much to trust" in every row of each scenario that the screen says that of, and is empty in the others.

@@ -78,6 +78,12 @@ pub fn Study.new() -> Study { Study {} }
 
 fn Study.has_measurement(self) -> Bool { @readings.any(reading => reading.measured is not none) }
 
+// Returns the zero year if its own measurement says that the ground had moved by then.
+pub fn Study.contradicted_zero_year(self) -> Year? {
+  row = try @readings.first_where(reading => reading.year == @zero_year)
+  if row.measured is some(sinking) and sinking != 0 { row.year } else { none }
+}
+
 // Adds a blank row for the year, and returns its position.
 pub fn Study.add_year(edit self, year: Year) -> Size {
   claim fails == (old @readings).any(reading => reading.year == year)

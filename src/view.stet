@@ -44,6 +44,11 @@ fn warnings(state: App) {
     }
   }
 
+  if state.page is :water | :compare and state.study().contradicted_zero_year() is some(zero) {
+    warning = "Zero year {zero}'s measurement should be 0. On the Water page, z chooses another."
+    ui.text(warning, style: palette.alarm)
+  }
+
   if state.forecast() is some(found) and found.overstrained_layer() is some(index) {
     name = state.layer_labels()[index].short()
     warning = "{name} changes by over a quarter of its thickness: too much to trust."
