@@ -1,4 +1,5 @@
 # Reviews
+Each is of the commit that it names. The bugs in the first two have been fixed since.
 
 ## 2027-01-09, at 5837acd
 One bug, in saving. I found no wrong figure and no panic.

@@ -47,8 +47,9 @@ def check(folder, study, water_keys, wells):
     while b"Borehole" not in screen:
         screen += os.read(keyboard, 4096)
 
-    # Add a clay, look at each page, export and quit.
-    os.write(keyboard, b"c\t" + water_keys + b"\t\teq")
+    # Add a clay, look at each page, export and quit. On the way, cancel one thickness, and accept
+    # another with Tab.
+    os.write(keyboard, b"c\x1b[C\x1b[C9\x1b7\t\t" + water_keys + b"\t\teq")
     try:
         while os.read(keyboard, 4096):
             pass
@@ -59,6 +60,7 @@ def check(folder, study, water_keys, wells):
     with open(f"{folder}/study.json") as file:
         saved = json.load(file)
     assert len(saved["layers"]) == LAYERS + 1 and saved["wells"] == wells
+    assert saved["layers"][1]["thickness"] == 7
     with open(f"{folder}/account.csv", encoding="utf-8-sig", newline="") as file:
         rows = list(csv.reader(file))[1:]
     years = [(scenario, year) for scenario in SCENARIOS for year in range(YEARS)]
