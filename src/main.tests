@@ -268,12 +268,15 @@ test "closing the second of two windows loses the work of neither" {
 
 type Obstacle = replaced | older_copy | cut_short | deleted | denied | made_a_folder
 
+// As cp would, this writes even in the middle of a save, which `io.save` refuses to do.
+fn overwrite_study(bytes: [u8]) { Fs.files["site/study.json"] = copy bytes }
+
 fn Obstacle.raise(self) {
   if self is :deleted | :made_a_folder { io.remove("site/study.json") }
   match self {
-    :replaced => io.save("site/study.json", "someone else's")
-    :older_copy => io.save("site/study.json", store.to_json(example.jakarta()))
-    :cut_short => io.save("site/study.json", io.read("site/study.json").first_items(20))
+    :replaced => overwrite_study("someone else's")
+    :older_copy => overwrite_study(store.to_json(example.jakarta()))
+    :cut_short => overwrite_study(io.read("site/study.json").first_items(20))
     :deleted => {}
     :denied => Fs.denied = ["site/study.json"]
     :made_a_folder => io.make_folders("site/study.json")
@@ -433,6 +436,18 @@ test "an example that was saved is watched too, until its file is put back" {
     expect Stdout.out.contains("Not saved") and study_in("unsaved-1.json") == example.jakarta()
     io.rename("aside.json", "site/study.json")
   }) == 0
+}
+
+test "however the run ends, a study.json that was left alone raises no alarm" {
+  run_as_written()
+  Stdin.after(1s, "c")
+
+  // That's before, during and after one of the checks.
+  exit = each(Exit.all)
+  exit.follow(1960ms + 2ms * each(0..25))
+  expect main() == if exit is :quit { 0 } else { 130 }
+  expect not Stdout.out.contains("Not saved") and not Stdout.out.contains(`"scenarios"`)
+  expect saved_layers() == ["Clay"] and io.list_names("site") == ["study.json"]
 }
 
 test "a window that only looks stays quiet when another saves" {
