@@ -64,6 +64,8 @@ for then in [signal.SIGHUP, signal.SIGTERM, signal.SIGINT, signal.SIGQUIT]:
     os.write(keyboard, b"c")
     while not os.path.exists(f"{then.name}/study.json"):
         time.sleep(0.01)
+    os.write(keyboard, b"?")
+    wait_for(keyboard, b"Keys")  # A key waits for the save to end.
     os.remove(f"{then.name}/study.json")
     program.send_signal(then)
     wait_for(keyboard, b'"scenarios"')
