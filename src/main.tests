@@ -6,6 +6,9 @@ import system { FakeDisk, FakeEnv, FakeLog, FakeStdin, FakeStdout }
 import tasks
 import unix { FakeTerminal }
 import ./drawn
+import ./keys {
+  backspace, ctrl_c, ctrl_underscore, down, enter, escape, home, left, right, shift_tab, tab, up,
+}
 import ./layer { Layer, Meters }
 import ./older
 import ./study { Year }
@@ -35,10 +38,10 @@ test "q quits, the terminal is put back, and the next run carries on" {
 
 test "the zero year is saved like any edit" {
   run_as_written()
-  Stdin.after(1s, "\ta2000\ra2010\rq")
+  Stdin.after(1s, "{tab}a2000{enter}a2010{enter}q")
   expect main() == 0 and Store.open("site").saved.zero_year is none
 
-  Stdin.after(1s, "\t\x1b[Bzq")
+  Stdin.after(1s, "{tab}{down}zq")
   expect main() == 0 and Store.open("site").saved.zero_year == 2010
 
   Stdin.after(1s, "eq")
@@ -47,12 +50,17 @@ test "the zero year is saved like any edit" {
 
 test "wells are saved like any edit" {
   run_as_written()
-  Stdin.after(1s, "s\ta2000\rNDeep\r\x1b[C\x1b[C9\r\x1b[Z" + "\x1b[C".repeat(7) + "2\rq")
+  Stdin.after(
+    1s,
+    "s{tab}a2000{enter}NDeep{enter}{right}{right}9{enter}{shift_tab}"
+      + right.repeat(7)
+      + "2{enter}q",
+  )
   expect main() == 0
   saved = Store.open("site").saved
   expect saved.wells == ["Well 1", "Deep"] and saved.layers[0].well == 1
 
-  Stdin.after(1s, "\tXq")
+  Stdin.after(1s, "{tab}Xq")
   expect main() == 0
   later = Store.open("site").saved
   expect later.wells == ["Deep"] and later.layers[0].well == 0 and later.readings[0].depths == [[9]]
@@ -60,10 +68,10 @@ test "wells are saved like any edit" {
 
 test "so is the order of the wells" {
   run_as_written()
-  Stdin.after(1s, "s\ta2000\rNTable\r\x1b[C\x1b[C9\rq")
+  Stdin.after(1s, "s{tab}a2000{enter}NTable{enter}{right}{right}9{enter}q")
   expect main() == 0
 
-  Stdin.after(1s, "\t>q")
+  Stdin.after(1s, "{tab}>q")
   expect main() == 0
   saved = Store.open("site").saved
   expect saved.wells == ["Table", "Well 1"] and saved.layers[0].well == 1
@@ -72,7 +80,7 @@ test "so is the order of the wells" {
 
 test "Ctrl-C isn't a success, but it loses nothing" {
   run_as_written()
-  Stdin.after(1s, "c\x03")
+  Stdin.after(1s, "c{ctrl_c}")
   expect main() == 130 and saved_layers() == ["Clay"]
 }
 
@@ -111,7 +119,7 @@ test "an older study's measurements count from its first year, and opening it ch
   expect Store.open("site").saved == older.example() and older.example().zero_year == 1975
   expect saved_misses() == ["30.3", "456.7", "138.7"]
 
-  Stdin.after(1s, "\ta1950\r\x1b[C" + "\x1b[C0\r".repeat(3) + "q")
+  Stdin.after(1s, "{tab}a1950{enter}{right}" + "{right}0{enter}".repeat(3) + "q")
   expect main() == 0 and Store.open("site").saved.zero_year == 1975
   expect saved_misses() == ["159.5", "354.8", "149.2"]
 }
@@ -246,8 +254,8 @@ test "closing the second of two windows loses the work of neither" {
   run_as_written()
   Fs.files["site/study.json"] = copy older.first_file.bytes
   Fs.files["site/unsaved-1.json"] = copy "from another day".bytes
-  Stdin.after(2s, "\x1b[C\x1b[C16\r")
-  Stdin.after(3990ms, "17\r")
+  Stdin.after(2s, "{right}{right}16{enter}")
+  Stdin.after(3990ms, "17{enter}")
   Signals.after(4s, :hup)
   _ = main_beside(() => {
     _ = tasks.sleep(1s)
@@ -291,7 +299,7 @@ type Exit = quit | interrupt | hangup | terminate
 fn Exit.follow(self, last_key: Duration) {
   match self {
     :quit => Stdin.after(last_key + 10ms, "q")
-    :interrupt => Stdin.after(last_key + 10ms, "\x03")
+    :interrupt => Stdin.after(last_key + 10ms, ctrl_c)
     :hangup => Signals.after(last_key + 30ms, :hup)
     :terminate => Signals.after(last_key + 30ms, :term)
   }
@@ -352,13 +360,13 @@ test "a study.json that changes after the last edit is noticed, with no key pres
   expect main_beside(() => {
     _ = tasks.sleep(2s)
     obstacle.raise()
-    left = copy Fs.files.get("site/study.json")
+    spoiled = copy Fs.files.get("site/study.json")
     _ = tasks.sleep(2s)
     expect Stdout.out.contains("Not saved") and Stdout.out.contains("unsaved-1.json")
     expect study_in("unsaved-1.json")?.layers.size == 7
 
     _ = tasks.sleep(2s)
-    expect Fs.files.get("site/study.json") == left
+    expect Fs.files.get("site/study.json") == spoiled
   }) == 1
 
   expect Stdout.out.contains(io.read_text("site/unsaved-1.json"))
@@ -453,7 +461,7 @@ test "however the run ends, a study.json that was left alone raises no alarm" {
 test "a window that only looks stays quiet when another saves" {
   run_as_written()
   Fs.files["site/study.json"] = store.to_json(example.jakarta()).into_bytes()
-  Stdin.after(1s, "\t\t\t\tu")
+  Stdin.after(1s, "{tab}{tab}{tab}{tab}u")
   each(Exit.quit, Exit.hangup).follow(6s)
   code = main_beside(() => {
     _ = tasks.sleep(2s)
@@ -511,19 +519,15 @@ fn after_typing(study: Study, keys: [Text], pause: Duration) -> Study {
     for at, key in keys { Stdin.after(1s + pause * at, key) }
   }
 
-  Stdin.after(3s + pause * keys.size, "\x03")
+  Stdin.after(3s + pause * keys.size, ctrl_c)
   expect main() == if Stdin.scheduled.is_empty() { 130 } else { 0 }
   Store.open("site").saved
 }
 
-const escape = "\x1b"
-const down = "\x1b[B"
-const right = "\x1b[C"
-
 test "Esc cancels even if the next keys arrive with it" {
   run_as_written()
   (next, thicknesses) = each((down, [Meters(14), 5]), ("", [Meters(5), 12]))
-  saved = after_typing(example.jakarta(), [right, right, "9", escape, next, "5", "\r"], 0s)
+  saved = after_typing(example.jakarta(), [right, right, "9", escape, next, "5", enter], 0s)
   expect saved.layers[..2].map(layer => layer.thickness) == thicknesses[..]
 }
 
@@ -542,14 +546,43 @@ test "whichever key follows Esc at once, the canceled value isn't saved" {
   set_time_limit(120s)
   run_as_written()
   next = "{Char(u8(each(32..128)))}"
-  keys: List<Text> = [right, right, "98", escape, next] + each(["5", "\r"], ["\r", "\r"])
+  keys: List<Text> = [right, right, "98", escape, next] + each(["5", enter], [enter, enter])
   saved = after_typing(small_study(), keys, 0s)
   expect not store.to_json(saved).contains(`"thickness": 98`)
   if not arrow_starts.has(next) { expect saved == after_typing(small_study(), keys, 100ms) }
 }
 
-// Each word is a key.
-const typing = "\x1b \x1b \r \r 9 9 5 . \x7f \t \x1b[Z \x1b[A \x1b[B \x1b[C \x1b[D \x1b[H \x1f ] [ P X N w a c d u ?"
+// The keys that matter most to a prompt are here twice.
+const typing: List<Text> = [
+  escape,
+  escape,
+  enter,
+  enter,
+  "9",
+  "9",
+  "5",
+  ".",
+  backspace,
+  tab,
+  shift_tab,
+  up,
+  down,
+  right,
+  left,
+  home,
+  ctrl_underscore,
+  "]",
+  "[",
+  "P",
+  "X",
+  "N",
+  "w",
+  "a",
+  "c",
+  "d",
+  "u",
+  "?",
+]
 
 type Choices = List<u8> where it.size <= 16
 
@@ -559,27 +592,26 @@ test "the same keys give the same study, however fast they're typed" (
 ) {
   set_time_limit(120s)
   run_as_written()
-  all = typing.split(' ').list()
-  var keys: List<Text> = [if is_on_water_page { "\t" } else { "" }, right, right, "7"]
+  var keys: List<Text> = [if is_on_water_page { tab } else { "" }, right, right, "7"]
   for choice in choices {
-    key = Text(all[choice % all.size])
+    key = typing[choice % typing.size]
     if keys.last() != escape or not arrow_starts.has(key) { keys.push(key) }
   }
 
-  keys.push("\r")
+  keys.push(enter)
   expect after_typing(small_study(), keys, 0s) == after_typing(small_study(), keys, 100ms)
 }
 
 test "Esc, ] and a number are three keys, whether they come in one read or in several" {
   run_as_written()
-  keys: List<Text> = ["\t", right, right, "9", escape, "]", "5", "\r"]
+  keys: List<Text> = [tab, right, right, "9", escape, "]", "5", enter]
   saved = after_typing(small_study(), keys, each(0s, 10ms, 100ms))
   expect saved.readings[0].depths == [[none, none], [5, none]]
 }
 
 test "a prompt starts afresh, however soon it follows one that was canceled" {
   run_as_written()
-  keys: List<Text> = [right, right, "9", "\x1b[D", escape, "9", "5", "\r"]
+  keys: List<Text> = [right, right, "9", left, escape, "9", "5", enter]
   expect after_typing(small_study(), keys, each(0s, 100ms)).layers[0].thickness == 95
 }
 

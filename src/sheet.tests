@@ -1,3 +1,5 @@
+import ./keys { end, page_down, right }
+
 // Draws a table of 50 rows and 6 columns, in which each cell gives its own position.
 fn frame_after(keys: Str, size: (Int, Int)) -> Frame {
   var cursor = Cursor {}, session = ui.Session.new(size)
@@ -21,12 +23,12 @@ test "arrows show where there's more" {
 }
 
 test "the table scrolls to the cursor, and the first column stays" {
-  frame = frame_after("\x1b[F" + "\x1b[C".repeat(9), (17, 4))
+  frame = frame_after(end + right.repeat(9), (17, 4))
   expect squeezed(frame) == ["Col Col Col", "0 4 5←", "48:0 48:4 48:5↑", "49:0 49:4 49:5"]
   expect ui.highlighted_text(frame).trim() == "49:5"
 }
 
 test "in any room, a cell is shown whole or not at all" {
-  words = frame_after("\x1b[6~\x1b[C", (each(0..12), each(0..5))).text().words().list()
+  words = frame_after(page_down + right, (each(0..12), each(0..5))).text().words().list()
   expect words.all(word => not word.contains(":") or word.cut(':').1?.get(0) is some('0'..='5'))
 }

@@ -4,18 +4,15 @@ import json
 import ./drawn { DrawnStudy, OrdinaryLayer }
 import ./example
 import ./forecast
+import ./keys {
+  backspace, clear, delete, down, end, enter, escape, left, page_down, right, shift_tab, tab, up,
+}
 import ./layer { Layer, Name }
 import ./older
 import ./report
 import ./sheet { Cursor }
 import ./store
 import ./study { Depth, Sinking, Study, Year }
-
-const up = "\x1b[A"
-const down = "\x1b[B"
-const right = "\x1b[C"
-const left = "\x1b[D"
-const shift_tab = "\x1b[Z"
 
 type Screen { state: App, session: ui.Session, text: Text = "" }
 
@@ -61,7 +58,7 @@ test "typing a number replaces a cell, and the results follow" {
   screen.press(down + right.repeat(2) + "24")
   expect screen.shows("Thickness (m): 24") and screen.shows("Upper sand 99 0 99")
 
-  screen.press("\r")
+  screen.press(enter)
   expect screen.shows("Upper sand sand 24 80") and screen.shows("Upper sand 197 0 197")
   screen.press("u")
   expect screen.shows("Upper sand 99 0 99")
@@ -71,51 +68,51 @@ test "typing a number replaces a cell, and the results follow" {
 
 test "a value that's refused stays to be corrected, and Esc leaves the cell as it was" {
   var screen = Screen.new(older.example())
-  screen.press(right.repeat(2) + "-3\r")
+  screen.press(right.repeat(2) + "-3{enter}")
   expect screen.shows("Type a number from 0.01 to 1000") and screen.shows("Thickness (m): -3")
-  screen.press("\x1b")
+  screen.press(escape)
   expect screen.state.prompt is none and screen.state.study() == older.example()
 }
 
 test "Esc cancels even if [ and another of the program's keys run into it" {
   var screen = Screen.new(Study.new())
-  next = each("0123456789.-[]<>?acdenqrsuvwxzNRUX\t\r\x7f".char_list())
-  screen.press("c" + right.repeat(2) + "98\x1b[{next}")
+  next = each("0123456789.-[]<>?acdenqrsuvwxzNRUX{tab}{enter}{backspace}".char_list())
+  screen.press("c" + right.repeat(2) + "98{escape}[{next}")
   expect screen.state.prompt is none or screen.state.prompt?.draft != "98"
-  screen.press("\r")
+  screen.press(enter)
   expect screen.state.study().layers[0].thickness == 10
 }
 
 test "Down accepts a level, so a column can be typed from top to bottom" {
   var screen = Screen.new(example.jakarta())
-  screen.press("\t" + right + right + "3" + down + "4" + down)
+  screen.press(tab + right + right + "3" + down + "4" + down)
   expect screen.shows("1975 – 3 2 2") and screen.shows("1982 40 4 2.5 2.5")
   expect screen.state.prompt is none and screen.state.water_cursor == Cursor { row: 2, column: 2 }
 
   screen.press("u")
   expect screen.shows("1975 – 3 2 2") and screen.shows("1982 40 2.5 2.5 2.5")
 
-  screen.press("\x1b[F7" + down)
+  screen.press("{end}7" + down)
   expect screen.shows("2070 – 7 ~4 6")
   expect screen.state.prompt is none and screen.state.water_cursor == Cursor { row: 10, column: 2 }
 }
 
 test "Tab accepts a cell without turning the page, and a refused value holds the cursor" {
   var screen = Screen.new(example.jakarta())
-  screen.press(right + right + "9\t5\r")
+  screen.press(right + right + "9{tab}5{enter}")
   expect screen.shows("Marine clay clay 9 5 1.5") and screen.state.page is :layers
 
-  screen.press(left + "0" + each(down, up, "\t", shift_tab))
+  screen.press(left + "0" + each(down, up, tab, shift_tab))
   expect screen.shows("Type a number from 0.01 to 1000") and screen.shows("Thickness (m): 0")
-  screen.press("\x1b")
+  screen.press(escape)
   expect screen.shows("Marine clay clay 9 5 1.5")
   expect screen.state.layer_cursor == Cursor { row: 0, column: 2 }
 }
 
 test "a retyped year moves on from its new row" {
   var screen = Screen.new(example.jakarta())
-  (key, row, column) = each((up, 2, 0), (down, 4, 0), ("\t", 3, 1), (shift_tab, 3, 0))
-  screen.press("\t" + down + "1999" + key)
+  (key, row, column) = each((up, 2, 0), (down, 4, 0), (tab, 3, 1), (shift_tab, 3, 0))
+  screen.press(tab + down + "1999" + key)
   expect screen.state.study().readings[3].year == 1999
   expect screen.state.water_cursor == Cursor { row, column }
 }
@@ -124,7 +121,7 @@ test "a retyped year moves on from its new row" {
 table Ending | key: Str  | arrow: Str {
   upward     | up        | up
   downward   | down      | down
-  rightward  | "\t"      | right
+  rightward  | tab       | right
   leftward   | shift_tab | left
 }
 
@@ -139,16 +136,16 @@ test "in any cell of either table, each of those keys does what Enter and then a
 ) {
   set_time_limit(120s)
   var start = Screen.with_two_wells(sandwich, the_fall)
-  if is_on_water_page { start.press("\tnSecond\r" + left.repeat(3)) }
+  if is_on_water_page { start.press("{tab}nSecond{enter}" + left.repeat(3)) }
   start.press(down.repeat(row % 3) + right.repeat(column % if is_on_water_page { 4 } else { 8 }))
-  start.press("\r")
+  start.press(enter)
   if start.state.prompt is none { return }  // A soil, or a cell that the layer doesn't have.
 
-  start.press("\x15" + entries[entry % entries.size])
+  start.press(clear + entries[entry % entries.size])
   for ending in Ending.all {
     var quick = copy start, slow = copy start
     quick.press(ending.key)
-    slow.press("\r")
+    slow.press(enter)
     if slow.state.prompt is none { slow.press(ending.arrow) }
     expect quick.state == slow.state and quick.text == slow.text
   }
@@ -156,39 +153,39 @@ test "in any cell of either table, each of those keys does what Enter and then a
 
 test "those keys do nothing in the prompts for a new year, a scenario or a well" {
   var screen = Screen.new(example.jakarta())
-  screen.press("\t" + down + right + each("a", "n", "r", "N", "R") + "2030")
+  screen.press(tab + down + right + each("a", "n", "r", "N", "R") + "2030")
   before = copy screen.state
-  screen.press(each(down, up, "\t", shift_tab))
+  screen.press(each(down, up, tab, shift_tab))
   expect screen.state.prompt == before.prompt and screen.state.study() == example.jakarta()
   expect screen.state.page is :water and screen.state.water_cursor == before.water_cursor
 }
 
 test "Left and Right move within what's being typed" {
   var screen = Screen.new(example.jakarta())
-  screen.press(right + right + "13" + left + "2" + right + "4\r")
+  screen.press(right + right + "13" + left + "2" + right + "4{enter}")
   expect screen.shows("Thickness (m): 1234")
 }
 
 test "letters in a name aren't commands" {
   var screen = Screen.new(older.example())
-  screen.press("\r\x15quicksand\r")
+  screen.press("{enter}{clear}quicksand{enter}")
   expect screen.shows("quicksand clay 14") and not screen.session.has_quit()
 }
 
 test "a long name leaves room for the bars" {
   var screen = Screen.new(older.example())
-  screen.press("\r\x15Upper marine clay\r")
+  screen.press("{enter}{clear}Upper marine clay{enter}")
   expect screen.shows("Upper marine cl… 2091 1875 216 147 31 █")
 }
 
 test "layers are added, moved, switched and deleted" {
   var screen = Screen.new(Study.new())
-  screen.press("d<\r")
+  screen.press("d<{enter}")
   expect screen.shows("Press c for a layer of clay")
 
   screen.press("css<<<")
   expect screen.state.study().layers.map(layer => layer.soil) == [:sand, :clay, :sand]
-  screen.press(right + "\r" + down + down + "d")
+  screen.press(right + enter + down + down + "d")
   expect screen.state.study().layers.map(layer => layer.soil) == [:clay, :clay]
 }
 
@@ -200,34 +197,45 @@ test "sand has no rebound to edit" {
 
 test "a squeeze that no soil could take gets a warning" {
   var screen = Screen.new(older.example())
-  screen.press(right.repeat(3) + "0.5\r")
+  screen.press(right.repeat(3) + "0.5{enter}")
   expect screen.shows("Marine clay changes by over a quarter of its thickness")
   expect screen.shows("Soft clay is 2 to 5")
 }
 
 test "a scenario that can't be trusted gets a warning while another is chosen" {
   var screen = Screen.new(Study.new())
-  screen.press("c\ta2000\r" + right.repeat(2) + "0\ra2050\r20\rnDeep\r150\r[\t")
+  screen.press(
+    "c{tab}a2000{enter}"
+      + right.repeat(2)
+      + "0{enter}a2050{enter}20{enter}nDeep{enter}150{enter}[{tab}"
+  )
   expect screen.shows("[ Scenario 1 ]") and screen.shows("Deep – –")
   expect screen.shows("In Deep, a layer changes by over a quarter: too much to trust.")
 }
 
 test "a study is entered from nothing" {
   var screen = Screen.new(Study.new())
-  screen.press("c\ta2100\ra2000\r" + right.repeat(2) + "5\r" + down + "15\r" + "a2050\r")
+  screen.press(
+    "c{tab}a2100{enter}a2000{enter}"
+      + right.repeat(2)
+      + "5{enter}"
+      + down
+      + "15{enter}"
+      + "a2050{enter}"
+  )
   expect screen.shows("2000 – 5") and screen.shows("2050 – ~10") and screen.shows("2100 – 15")
   expect screen.state.water_cursor.row == 1
 
-  screen.press("\x1b[Z")
+  screen.press(shift_tab)
   expect screen.shows("Sinking by 2100") and screen.shows("Surface 188 169 19 8")
 }
 
 test "a cell is blanked, and a year is changed or deleted" {
   var screen = Screen.new(older.example())
-  screen.press("\t" + down + right + "\x1b[3~" + right + "\x7f")
+  screen.press(tab + down + right + delete + right + backspace)
   expect screen.shows("1982 – ~10.88 9 9")
 
-  screen.press("\x1b[D\x1b[D1999\r")
+  screen.press("{left}{left}1999{enter}")
   expect screen.shows("1999 – ~31.67 9 9") and screen.state.water_cursor.row == 3
   screen.press("d")
   expect screen.shows("Removed 1999") and not screen.shows("1999 –")
@@ -235,9 +243,9 @@ test "a cell is blanked, and a year is changed or deleted" {
 
 test "scenarios are copied, renamed and removed" {
   var screen = Screen.new(older.example())
-  screen.press("\t]nPiped\r4\r")
+  screen.press("{tab}]nPiped{enter}4{enter}")
   expect screen.shows("[ Piped ]") and screen.shows("1975 – 3 3 3 4")
-  screen.press("r water\r")
+  screen.press("r water{enter}")
   expect screen.state.study().scenarios[3] == "Piped water"
 
   screen.press("xxxx")
@@ -247,30 +255,30 @@ test "scenarios are copied, renamed and removed" {
 
 test "scenarios whose names differ at the end can be told apart" {
   var screen = Screen.new(older.example())
-  screen.press("\tnStop pumping in 2030\rnStop pumping in 2040\r\t")
+  screen.press("{tab}nStop pumping in 2030{enter}nStop pumping in 2040{enter}{tab}")
   expect screen.shows("4. Stop pumping…") and screen.shows("5. Stop pumping…")
   expect screen.shows("[ 5. Stop pumping in 2040 ]")
 }
 
 test "the charts give way when the table needs their room" {
   var screen = Screen.new(older.example())
-  screen.press("\t")
+  screen.press(tab)
   expect screen.shows("Water, m below ground") and screen.shows("●")
-  screen.press("nA\rnB\r")
+  screen.press("nA{enter}nB{enter}")
   expect screen.shows("1975 – 3 3 3 3 3") and not screen.shows("●")
 }
 
 // A sand that loses 0.981 mm for each meter, under water that falls in one scenario and returns in
 // the other.
-const small_study = "s\ta2000\r\x1b[C\x1b[C0\ra2001\r10\ra2002\r20\rnBack\r0\r"
+const small_study = "s{tab}a2000{enter}{right}{right}0{enter}a2001{enter}10{enter}a2002{enter}20{enter}nBack{enter}0{enter}"
 
 test "scenarios are judged by the measured years alone" {
   var screen = Screen.new(Study.new())
-  screen.press(small_study + "\t")
+  screen.press(small_study + tab)
   expect screen.shows("No measurements to fit") and not screen.shows("best fit")
   expect screen.shows("Scenario 1 – – 20 0 0") and screen.shows("Back – – 0 10 0")
 
-  screen.press("\x1b[Z\x1b[D\x1b[D3\r\t")
+  screen.press("{shift_tab}{left}{left}3{enter}{tab}")
   expect screen.shows("Fit to 1 measured year")
   expect screen.shows("Scenario 1 17.0 17.0 20") and screen.shows("Back 3.0 -3.0 best fit 0")
 }
@@ -287,13 +295,13 @@ test "misses that cancel out don't make the best fit" {
   }
 
   var screen = Screen.new(study)
-  screen.press("\t\t")
+  screen.press(tab + tab)
   expect screen.shows("Scenario 1 10.0 0.0 0") and screen.shows("Close 3.0 3.0 best fit")
 }
 
 test "scenarios that fit equally well are both the best" {
   var screen = Screen.new(Study.new())
-  screen.press(small_study + "\x1b[D\x1b[D10\r\t")
+  screen.press(small_study + "{left}{left}10{enter}{tab}")
   expect screen.shows("Scenario 1 10.0 10.0 best fit") and screen.shows("Back 10.0 -10.0 best fit")
 }
 
@@ -306,13 +314,13 @@ fn the_sand(levels: [(Year, Depth)]) -> Study {
 
 test "an earlier year doesn't change what a measurement means" {
   var screen = Screen.new(the_sand([(2010, 10), (2020, 20)]))
-  screen.press("\t" + down + right + "100\r\t")
+  screen.press(tab + down + right + "100{enter}{tab}")
   expect screen.shows("Scenario 1 0.0 0.0 best fit 100")
 
-  screen.press("\x1b[Za2000\r" + right + "0\r\t")
+  screen.press("{shift_tab}a2000{enter}" + right + "0{enter}{tab}")
   expect screen.shows("Scenario 1 0.0 0.0 best fit 200")
 
-  screen.press("\x1b[Z" + down + "d")
+  screen.press(shift_tab + down + "d")
   expect screen.shows("The measurements count from 2010. Press z") and screen.shows("2010 – 10")
 }
 
@@ -324,7 +332,7 @@ fn two_ways_down() -> Screen {
   study.set_depth(1, 1, 0, 15)
 
   var screen = Screen.new(study)
-  screen.press("\t" + down + down + right + "100\r")
+  screen.press(tab + down + down + right + "100{enter}")
   screen
 }
 
@@ -334,7 +342,7 @@ test "z chooses the zero year, which both pages name, and u takes that back" {
   screen.press(up + "z")
   expect screen.shows("Zero year: 2010") and screen.shows("2020 100 20 20")
 
-  screen.press("\t")
+  screen.press(tab)
   expect screen.shows("Fit to 1 measured year (zero year: 2010)")
   expect screen.shows("A 0.0 0.0 best fit 200") and screen.shows("B 50.0 -50.0 200")
 
@@ -352,9 +360,9 @@ fn Screen.dotted_line(self) -> Text {
 
 test "a measurement is drawn from the chosen scenario's total in the zero year" {
   var screen = two_ways_down()
-  screen.press("\t")
+  screen.press(tab)
   expect screen.dotted_line().contains("100┤")
-  screen.press("\x1b[Z" + up + "z\t")
+  screen.press(shift_tab + up + "z{tab}")
   expect screen.dotted_line().contains("200┤")
   screen.press("]")
   expect screen.dotted_line().contains("250┤")
@@ -362,10 +370,10 @@ test "a measurement is drawn from the chosen scenario's total in the zero year" 
 
 test "a measurement may come before the zero year, whose row can go once none is left" {
   var screen = Screen.new(the_sand([(2000, 0), (2005, 5), (2010, 10), (2020, 20)]))
-  screen.press("\t" + down + down + "z" + right + up + "-48\r" + down + down + "96\r\t")
+  screen.press(tab + down + down + "z" + right + up + "-48{enter}" + down + down + "96{enter}{tab}")
   expect screen.shows("Fit to 2 measured years") and screen.shows("Scenario 1 3.2 1.0")
 
-  screen.press("\x1b[Z\x7f" + up + up + "\x7f" + down + "d")
+  screen.press(shift_tab + backspace + up + up + backspace + down + "d")
   expect screen.shows("Removed 2010") and not screen.shows("Zero year")
   expect screen.state.study().zero_year is none
 }
@@ -383,21 +391,21 @@ test "entering the newest year and its measurement first brings a warning, until
   study.copy_scenario(0, "B")
 
   var screen = Screen.new(study)
-  screen.press("\ta2050\r" + right + "300\ra2010\ra2000\r" + right)
-  screen.press("5{down}35{down}35\t15{up}15{up}5\r")
+  screen.press("{tab}a2050{enter}" + right + "300{enter}a2010{enter}a2000{enter}" + right)
+  screen.press("5{down}35{down}35{tab}15{up}15{up}5{enter}")
   if each(false, true) {
     screen = Screen.new(json.decode_saved<Study>(store.to_json(screen.state.study())))
-    screen.press("\t")
+    screen.press(tab)
   }
 
   expect screen.warned_zero_year() == 2050
-  screen.press("\t")
+  screen.press(tab)
   expect screen.warned_zero_year() == 2050
   expect screen.shows("A 300.0 -300.0 best fit") and screen.shows("B 300.0 -300.0 best fit")
 
   screen.press(shift_tab + "z")
   expect screen.shows("Zero year: 2000") and screen.warned_zero_year() is none
-  screen.press("\t")
+  screen.press(tab)
   expect screen.warned_zero_year() is none
   expect screen.shows("A 0.0 0.0 best fit") and screen.shows("B 200.0 -200.0 100")
 
@@ -407,16 +415,16 @@ test "entering the newest year and its measurement first brings a warning, until
 
 test "z on a measured year brings that warning, until its measurement is 0 or blank" {
   var screen = Screen.new(example.jakarta())
-  screen.press("\t")
+  screen.press(tab)
   expect screen.warned_zero_year() is none
   screen.press(down + "z")
   expect screen.warned_zero_year() == 1982
-  screen.press("\t")
+  screen.press(tab)
   expect screen.warned_zero_year() == 1982 and screen.shows("Keep pumping 36.8")
 
-  screen.press(shift_tab + right + each("0\r", "\x7f"))
+  screen.press(shift_tab + right + each("0{enter}", backspace))
   expect screen.warned_zero_year() is none
-  screen.press("\t")
+  screen.press(tab)
   expect screen.warned_zero_year() is none
 }
 
@@ -434,7 +442,7 @@ test "any study has that warning on just those two pages, and only if it's deser
   for page in Page.all {
     expect screen.warned_zero_year()
       == if page is :water | :compare { impossible.first() } else { none }
-    screen.press("\t")
+    screen.press(tab)
   }
 }
 
@@ -454,13 +462,13 @@ test "a scenario that's exactly right in every year never misses without a warni
 
   study.choose_zero_year(zero_row % sunk.size)
   var screen = Screen.new(study)
-  screen.press("\t\t")
+  screen.press(tab + tab)
   expect screen.shows("Scenario 1 0.0 0.0") == (screen.warned_zero_year() is none)
 }
 
 test "z does nothing in a table with no years, and it's listed with the keys" {
   var screen = Screen.new(Study.new())
-  screen.press("\tz?")
+  screen.press("{tab}z?")
   expect screen.state.study() == Study.new()
   expect screen.shows("z make this row the measurements' zero year")
     and screen.shows("escape close")
@@ -476,11 +484,11 @@ fn Screen.account_rows(self) -> List<List<Int>> {
 
 test "on every row of the account, the layers on the screen add up to the surface" {
   var screen = Screen.new(older.example())
-  screen.press("\t\t\t" + "]".repeat(each(0..3)) + "v".repeat(each(0..3)))
+  screen.press(tab.repeat(3) + "]".repeat(each(0..3)) + "v".repeat(each(0..3)))
   for _ in 0..10 {
     rows = screen.account_rows()
     expect rows.size == 17 and rows.all(row => row.size == 7 and row[1..].sum() == row[0])
-    screen.press("\x1b[6~")
+    screen.press(page_down)
   }
 
   expect screen.shows("2070")
@@ -488,7 +496,7 @@ test "on every row of the account, the layers on the screen add up to the surfac
 
 test "v turns the account from yearly to total to permanent" {
   var screen = Screen.new(Study.new())
-  screen.press(small_study + "\t\t")
+  screen.press(small_study + tab + tab)
   expect screen.shows("Sinking in each year") and screen.shows("2002 0.00 -10 -10")
   screen.press("v")
   expect screen.shows("2001 10.00 10 10") and screen.shows("2002 0.00 0 0")
@@ -498,7 +506,7 @@ test "v turns the account from yearly to total to permanent" {
 
 test "the example's measurements favor the scenario that keeps pumping" {
   var screen = Screen.new(example.jakarta())
-  screen.press("\t\t")
+  screen.press(tab + tab)
   best = screen.text.lines().filter(line => line.contains("best fit"))
   expect best.size == 1 and best[0].contains("Keep pumping")
   expect screen.state.forecast()?.fit is some(fit) and fit.typical_miss() < 50
@@ -518,20 +526,56 @@ test "? lists the keys, and nothing is edited behind the list" {
   var screen = Screen.new(older.example())
   screen.press("?d")
   expect screen.shows("move the layer up or down") and screen.state.study() == older.example()
-  screen.press("\x1b")
+  screen.press(escape)
   expect not screen.shows("move the layer up or down")
 }
 
 test "every page's keys fit in 80 columns" {
   var screen = Screen.new(older.example())
-  screen.press("\t".repeat(each(0..4)))
+  screen.press(tab.repeat(each(0..4)))
   expect screen.shows("? keys q quit")
 }
 
-// Each word is a whole action, so that a short random list of them gets somewhere.
-const actions =
-  "\t \x1b[Z \x1b[A \x1b[B \x1b[C \x1b[D \x1b[F \x1b[3~ \x1b \r [ ] c s d < > u U v x z e"
-    + " 7\r -40\r 0.1\r 1000\r a1999\r a2009\r nB\r nC\r w X ND\r NE\r R2\r 2\r"
+// Each is a whole action, so that a short random list of them gets somewhere.
+const actions: List<Text> = [
+  tab,
+  shift_tab,
+  up,
+  down,
+  right,
+  left,
+  end,
+  delete,
+  escape,
+  enter,
+  "[",
+  "]",
+  "c",
+  "s",
+  "d",
+  "<",
+  ">",
+  "u",
+  "U",
+  "v",
+  "x",
+  "z",
+  "e",
+  "7{enter}",
+  "-40{enter}",
+  "0.1{enter}",
+  "1000{enter}",
+  "a1999{enter}",
+  "a2009{enter}",
+  "nB{enter}",
+  "nC{enter}",
+  "w",
+  "X",
+  "ND{enter}",
+  "NE{enter}",
+  "R2{enter}",
+  "2{enter}",
+]
 
 test "whatever is pressed, on any size of screen, the study can be saved and all undone" (
   choices: List<u8>,
@@ -541,8 +585,7 @@ test "whatever is pressed, on any size of screen, the study can be saved and all
   var screen = Screen.new(Study.new())
   screen.press(small_study)
   screen.session.resize((size.0 % 100, size.1 % 30))
-  keys = actions.split(' ').list()
-  for choice in choices { screen.press(keys[choice % keys.size]) }
+  for choice in choices { screen.press(actions[choice % actions.size]) }
 
   expect json.decode_saved<Study>(store.to_json(screen.state.study())) == screen.state.study()
   while screen.state.book.undo() {}
@@ -603,7 +646,7 @@ test "any study's Account page has its scenario's figures, and every row adds up
 ) {
   set_time_limit(120s)
   var screen = Screen.roomy(sample.study())
-  screen.press("\t\t\t")
+  screen.press(tab.repeat(3))
   for scenario in 0..drawn.names.size {
     own = forecast.run(sample.alone(scenario), 0) else panic("it has a year")
 
@@ -631,8 +674,8 @@ test "any study's Compare page follows from its Account page and the measured ye
   set_time_limit(120s)
   study = sample.study()
   var account = Screen.roomy(study), compare = Screen.roomy(study)
-  account.press("\t\t\tv")
-  compare.press("\t\t")
+  account.press("{tab}{tab}{tab}v")
+  compare.press(tab + tab)
 
   var squares = List<i128>(), is_marked = List<Bool>()
   for scenario, name in drawn.names {
@@ -675,7 +718,7 @@ test "any study's Water page has what was typed, and marks what was filled in" (
 
   // This leaves no room for the charts. Beside them, a table of wide levels has to scroll.
   screen.session.resize((60, 30))
-  screen.press("\t")
+  screen.press(tab)
   for well in 0..drawn.well_count {
     expect screen.shows("Well {well + 1}: W{well + 1}")
     for reading in study.readings {
@@ -706,7 +749,7 @@ test "on any page, every scenario that can't be trusted is warned of, and no oth
   }
 
   var screen = Screen.new(study)
-  screen.press("\t".repeat(each(0..4)))
+  screen.press(tab.repeat(each(0..4)))
   for chosen in 0..drops.size {
     warnings = screen.text.lines().filter(line => line.contains("too much to trust"))
     for scenario, name in drawn.names {
@@ -741,8 +784,11 @@ type Words = List<Word> where 1 <= it.size <= 5
 // Returns two layers and two scenarios that differ in nothing but the ends of their names.
 fn twins(words: Words, layer_ends: [Str]) -> Study {
   start = words.map(word => word.name).join(" ")
-  var study =
-    drawn.borehole(layer_ends.map(end => Layer { ..Layer.typical(:sand), name: Name(start + end) }))
+  var study = drawn.borehole(layer_ends.map(last => Layer {
+    ..Layer.typical(:sand),
+    name: Name(start + last),
+  }))
+
   study.rename_scenario(0, Name("{start} A"))
   study.copy_scenario(0, Name("{start} B"))
   _ = study.add_year(2000)
@@ -766,11 +812,11 @@ fn have_one_heading(lines: [Text], before: [Size; 2]) -> Bool {
 
 test "no two scenarios are shown under one name" (words: Words) {
   var screen = Screen.new(twins(words, []))
-  screen.press("\t")
+  screen.press(tab)
   expect not have_one_heading(screen.table_lines("Depth to water")[1..], [2, 1])
 
   top_line = Text(screen.text.lines()[0])
-  screen.press("]\t")
+  screen.press("]{tab}")
   rows = screen.table_lines("No measurements")
   expect screen.text.lines()[0] != top_line and rows[2] != rows[3]
 }
@@ -779,7 +825,7 @@ test "no two layers' results are shown under one name, even if they have the sam
   var study = twins(words, [" A", each(" A", " B")])
   var screen = Screen.new(study)
   rows = screen.table_lines("Sinking by")
-  screen.press("\t\t\t")
+  screen.press(tab.repeat(3))
   expect rows[2] != rows[3] and not have_one_heading(screen.table_lines("Sinking in"), [4, 5])
 
   study.set_depth(0, 0, 0, 0)
@@ -809,7 +855,7 @@ test "at 80 columns, the tables that can't scroll sideways have all of theirs" (
   var screen = Screen.new(study)
   expect screen.table_lines("Sinking by")[0].contains("90% in  █ permanent")
   expect screen.shows("Layer Soil Thickness Stiffness Drainage Rebound Preload Well")
-  screen.press("\t\t")
+  screen.press(tab + tab)
   expect screen.table_lines("Fit to")[0].contains("Rebounded  To come")
 }
 
@@ -864,7 +910,7 @@ test "a clay between two wells is loaded by both, and a sand's well can be typed
   expect rows[0][2..4] == ["Water depth in Shallow (m)", "Water depth in Deep (m)"]
   expect rows[6][1..4] == ["2005", "3.50", "20.00"]
 
-  screen.press(to_well_column + down + down + "1\r")
+  screen.press(to_well_column + down + down + "1{enter}")
   expect screen.well_column() == ["1", "1–1", "1"] and screen.totals() == [30, 30, 30]
   screen.press("u")
   expect screen.shows("Surface 495")
@@ -880,17 +926,17 @@ test "when only the deep well recovers, the clay keeps its compaction" {
   ]
   var screen = Screen.with_two_wells(sandwich, levels)
   expect screen.totals() == [30, 150, 0] and screen.shows("Clay 150 148")
-  screen.press("\t\t")
+  screen.press(tab + tab)
   expect screen.shows("Scenario 1 – – 180 315 0")
 }
 
 test "a clay at the surface drains to well 1, and one at the base to the well above it" {
   var screen = Screen.with_two_wells([quick_clay, drawn.quick_sand(1), quick_clay], the_fall)
   expect screen.well_column() == ["1–2", "2", "2–2"] and screen.totals() == [165, 300, 300]
-  screen.press("\tX")
+  screen.press("{tab}X")
   expect screen.shows("1. Clay drains to this well") and screen.state.study().wells.size == 2
 
-  screen.press("\x1b[Z" + down + down + "s")
+  screen.press(shift_tab + down + down + "s")
   expect screen.well_column() == ["1–2", "2", "2–2", "2"]
 }
 
@@ -919,12 +965,12 @@ test "the hint names a layer's wells, and a clay's can't be edited" {
   var screen = Screen.with_two_wells(sandwich, the_fall)
   screen.press(to_well_column + down)
   expect screen.shows("Drains up to 1 (Shallow), down to 2 (Deep).")
-  screen.press(each("2", "\r"))
+  screen.press(each("2", enter))
   expect screen.state.prompt is none and screen.shows("A clay drains to the wells of the sands")
 
   screen.press(down)
   expect screen.shows("Drains to well 2 (Deep).")
-  screen.press("3\r")
+  screen.press("3{enter}")
   expect screen.shows("No well has that number.") and screen.shows("Well: 3")
 }
 
@@ -932,21 +978,21 @@ test "a sand keeps its well when it's moved, and a clay that's switched takes th
   var screen = Screen.with_two_wells(sandwich, the_fall)
   screen.press(down + down + "<")
   expect screen.well_column() == ["1", "2", "2–2"]
-  screen.press(down + right + "\r")
+  screen.press(down + right + enter)
   expect screen.well_column() == ["1", "2", "2"]
   screen.press("<<")
   expect screen.well_column() == ["2", "1", "2"]
-  screen.press("\r\r")
+  screen.press(enter + enter)
   expect screen.well_column() == ["1", "1", "2"]
 }
 
 test "a layer that's switched to sand says which well it has taken" {
   var screen = Screen.new(example.jakarta())
-  screen.press(down.repeat(5) + right + "\r\r")
+  screen.press(down.repeat(5) + right + enter + enter)
   expect screen.shows("well 2 (Middle). Check its well, stiffness and drainage.")
   expect screen.shows("Surface 3290")
 
-  screen.press(to_well_column + "3\r")
+  screen.press(to_well_column + "3{enter}")
   expect screen.shows("Surface 3951")
 }
 
@@ -965,7 +1011,9 @@ test "whichever well a layer takes as it becomes sand, the whole message about i
 
   var screen = Screen.new(study)
   at = row % borehole.size
-  screen.press(down.repeat(at) + right + if borehole[at].soil is :sand { "\r\r" } else { "\r" })
+  screen.press(
+    down.repeat(at) + right + if borehole[at].soil is :sand { enter + enter } else { enter }
+  )
   well = screen.state.study().layers[at].well
   message = screen.text.lines()[22]
   expect message.contains("well {well + 1} (No. {well}x")
@@ -974,11 +1022,11 @@ test "whichever well a layer takes as it becomes sand, the whole message about i
 
 test "with only one well, or on switching to clay, there's no well to check" {
   var screen = Screen.new(older.example())
-  screen.press(right + "\r")
+  screen.press(right + enter)
   expect screen.shows("It's sand now. Check that its stiffness and drainage suit that.")
 
   screen = Screen.new(example.jakarta())
-  screen.press(down + right + "\r")
+  screen.press(down + right + enter)
   expect screen.shows("It's clay now. Check that its stiffness and drainage suit that.")
 }
 
@@ -1006,14 +1054,14 @@ test "the widest figures and names leave room for the wells in 80 columns" {
 
 test "w turns the Water page's table and chart, and the account's water, to the next well" {
   var screen = Screen.with_two_wells(sandwich, the_fall)
-  screen.press("\t")
+  screen.press(tab)
   expect screen.text.count("Well 1: Shallow") == 2 and screen.shows("2050 – ~5")
   expect screen.shows("│4┤")
   screen.press("w")
   expect screen.text.count("Well 2: Deep") == 2 and screen.shows("2050 – ~35")
   expect screen.shows("│20┤")
 
-  screen.press("\t\t")
+  screen.press(tab + tab)
   expect screen.shows("2. Deep = sum") and screen.shows("2005 20.00") and screen.shows("w well")
   screen.press("w")
   expect screen.shows("1. Shallow = sum") and screen.shows("2005 3.50")
@@ -1021,14 +1069,14 @@ test "w turns the Water page's table and chart, and the account's water, to the 
 
 test "a level is typed or blanked in the shown well alone" {
   var screen = Screen.with_two_wells(sandwich, the_fall)
-  screen.press("\tw" + right + right + "7\r" + down + "\x7f")
+  screen.press("{tab}w" + right + right + "7{enter}" + down + backspace)
   expect screen.state.study().readings.map(reading => reading.depths[0])
     == [[2, 7], [5, none], [none, none]]
 }
 
 test "the Water page says so if no layer drains to its well" {
   var screen = Screen.with_two_wells(sandwich, the_fall)
-  screen.press(to_well_column + down + down + "1\r\t")
+  screen.press(to_well_column + down + down + "1{enter}{tab}")
   expect not screen.shows("No layer drains")
   screen.press("w")
   expect screen.shows("No layer drains to Deep.")
@@ -1038,17 +1086,17 @@ test "the Water page says so if no layer drains to its well" {
 
 test "a well is copied and another removed, and each sand stays with its own" {
   var screen = Screen.with_two_wells(sandwich, the_fall)
-  screen.press("\twNShallow\r")
+  screen.press("{tab}wNShallow{enter}")
   expect screen.shows("A well already has that name.")
-  screen.press("\x15Deeper\r")
+  screen.press("{clear}Deeper{enter}")
   expect screen.shows("Well 3: Deeper") and screen.shows("2000 – 5") and screen.shows("2010 – 35")
 
-  screen.press("\x1b[Z" + to_well_column + down + down + "4\r")
+  screen.press(shift_tab + to_well_column + down + down + "4{enter}")
   expect screen.shows("Surface 495") and screen.shows("No well has that number.")
-  screen.press("\x153\r\twwX")
+  screen.press("{clear}3{enter}{tab}wwX")
   expect screen.shows("Removed Deep.") and screen.shows("Well 2: Deeper")
 
-  screen.press("nCopy\r\x1b[Z")
+  screen.press("nCopy{enter}{shift_tab}")
   expect screen.shows("[ Copy ]") and screen.shows("Surface 495")
   expect screen.state.study().readings[1].depths == [[5, 35], [5, 35]]
 
@@ -1061,11 +1109,11 @@ test "a well is copied and another removed, and each sand stays with its own" {
 
 test "a well is renamed, but not to nothing or to another's name" {
   var screen = Screen.with_two_wells(sandwich, the_fall)
-  screen.press("\tR\x15 \r")
+  screen.press("{tab}R{clear} {enter}")
   expect screen.shows("Type a name.")
-  screen.press("Deep\r")
+  screen.press("Deep{enter}")
   expect screen.shows("A well already has that name.")
-  screen.press("ish\r")
+  screen.press("ish{enter}")
   expect screen.state.study().wells == ["Deepish", "Deep"]
   screen.press("u")
   expect screen.shows("Well 1: Shallow")
@@ -1074,9 +1122,9 @@ test "a well is renamed, but not to nothing or to another's name" {
 test "the only well can't be removed, and undoing a new one shows one that's left" {
   var screen = Screen.new(each(older.example(), Study.new()))
   before = copy screen.state.study()
-  screen.press("\tX")
+  screen.press("{tab}X")
   expect screen.shows("A study needs at least one well.") and screen.shows("Well 1: Well 1")
-  screen.press("NDeep\ru")
+  screen.press("NDeep{enter}u")
   expect screen.shows("Well 1: Well 1") and screen.state.study() == before
 }
 
@@ -1102,16 +1150,16 @@ fn deep_first() -> Study { wells_in_order([quick_clay], [deep_well, shallow_well
 
 // Looks at the Layers page from the Water page, and turns back.
 fn Screen.peek_at_totals(edit self) -> List<Int> {
-  @press("\x1b[Z")
+  @press(shift_tab)
   totals = @totals()
-  @press("\t")
+  @press(tab)
   totals
 }
 
 test "a clay at the surface drains to the well that's moved to the front" {
   var screen = Screen.new(deep_first())
   expect screen.totals() == [300]
-  screen.press("\tw<")
+  screen.press("{tab}w<")
   expect screen.shows("Well 1: Shallow") and not screen.shows("No layer drains")
   expect screen.shows("2000 – 2") and screen.shows("2010 – 5") and screen.shows("2050 – ~5")
   expect screen.peek_at_totals() == [30]
@@ -1128,7 +1176,7 @@ test "a clay at the surface drains to the well that's moved to the front" {
 
 test "a well isn't moved past either end, and one that's moved goes on being shown" {
   var screen = Screen.new(deep_first())
-  screen.press("\t" + down.repeat(each(0..3)) + right.repeat(each(0..3)))
+  screen.press(tab + down.repeat(each(0..3)) + right.repeat(each(0..3)))
   cursor = copy screen.state.water_cursor
   screen.press("<w>")
   expect screen.shows("Well 2: Shallow") and screen.state.study() == deep_first()
@@ -1151,19 +1199,19 @@ test "a well is moved in every scenario, and the fits follow" {
   study.set_measured(2, 40)
 
   var screen = Screen.new(study)
-  screen.press("\t\t")
+  screen.press(tab + tab)
   expect screen.shows("Scenario 1 260.0 260.0 300")
     and screen.shows("Second 60.0 60.0 best fit 100")
 
-  screen.press("\x1b[Zw<")
+  screen.press("{shift_tab}w<")
   if each(false, true) {
     screen = Screen.new(json.decode_saved<Study>(store.to_json(screen.state.study())))
-    screen.press("\t")
+    screen.press(tab)
   }
 
   expect screen.shows("Well 1: Shallow") and screen.shows("Zero year: 2000")
   expect screen.shows("2010 – 5 ~3.6") and screen.shows("2050 40 ~5 10")
-  screen.press("\t")
+  screen.press(tab)
   expect screen.shows("Scenario 1 10.0 -10.0 best fit 30") and screen.shows("Second 40.0 40.0 80")
 }
 
@@ -1171,7 +1219,7 @@ test "account.csv has the wells in their new order" {
   layers = [quick_clay, drawn.quick_sand(2)]
   var screen = Screen.new(wells_in_order(layers, [middle_well, shallow_well, deep_well]))
   expect screen.totals() == [250, 300]
-  screen.press("\tw<\x1b[Z")
+  screen.press("{tab}w<{shift_tab}")
   expect screen.totals() == [165, 300] and screen.well_column() == ["1–3", "3"]
 
   rows = csv.rows(report.to_csv(screen.state.book), ',')
@@ -1184,15 +1232,15 @@ test "a sand stays with its well when that's moved, and shows its new number" {
   layers = [quick_clay, drawn.quick_sand(0), quick_clay, drawn.quick_sand(1)]
   var screen = Screen.new(wells_in_order(layers, [deep_well, shallow_well]))
   expect screen.well_column() == ["1–1", "1", "1–2", "2"] and screen.totals() == [300, 300, 165, 30]
-  screen.press("\t" + each(">", "w<") + "\x1b[Z")
+  screen.press(tab + each(">", "w<") + shift_tab)
   expect screen.well_column() == ["1–2", "2", "2–1", "1"] and screen.totals() == [165, 300, 165, 30]
 }
 
 test "moving wells that no layer drains to leaves the example's sinking" {
   var screen = Screen.new(example.jakarta())
-  screen.press("\tNSpare\rNOther\r<")
+  screen.press("{tab}NSpare{enter}NOther{enter}<")
   expect screen.state.study().wells == ["Water table", "Middle", "Deep", "Other", "Spare"]
-  screen.press("\x1b[Z")
+  screen.press(shift_tab)
   for total in [3951, 1815, 2504] {
     expect screen.shows("Sinking by 2070") and screen.shows("Surface {total} ")
     screen.press("]")
@@ -1201,9 +1249,9 @@ test "moving wells that no layer drains to leaves the example's sinking" {
 
 test "a well is moved in a study with no layers and no years" {
   var screen = Screen.new(Study.new())
-  screen.press("\t<>u")
+  screen.press("{tab}<>u")
   expect screen.shows("There's nothing to undo.") and screen.state.study() == Study.new()
-  screen.press("NTable\r<")
+  screen.press("NTable{enter}<")
   expect screen.shows("Well 1: Table")
   screen.press("w")
   expect screen.shows("Well 2: Well 1")
@@ -1211,7 +1259,7 @@ test "a well is moved in a study with no layers and no years" {
 
 test "the wells' keys are listed, and the whole list fits" {
   var screen = Screen.new(older.example())
-  screen.press("\t")
+  screen.press(tab)
   expect screen.shows("Wells: w next, N copy, R rename, X remove")
   screen.press("?")
   expect screen.shows("w next well") and screen.shows("N R X copy, rename or remove the well")
@@ -1224,7 +1272,7 @@ test "the wells' keys are listed, and the whole list fits" {
 
 test "however narrow the table is, the keys that move a well fit below all of the example's years" {
   var screen = Screen.new(example.jakarta())
-  screen.press("\t" + each("xx", "x", "", "nA\rnB\r"))
+  screen.press(tab + each("xx", "x", "", "nA{enter}nB{enter}"))
   expect screen.shows("X remove") and screen.shows("< > move the well")
   expect screen.shows("1975 –") and screen.shows("2070 –") and screen.shows("? keys q quit")
 }
