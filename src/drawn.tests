@@ -1,34 +1,10 @@
 // Builds whole studies and ordinary layers from generated values, for other tests.
-import ./layer { Drainage, Layer, Name, Percent, Preload, Soil, Stiffness, Thickness }
+import ./layer { Drainage, Layer, Percent, Preload, Soil, Stiffness, Thickness }
+import ./studies
 import ./study { Depth, Sinking, Study, Year }
 
 pub const names: List<Text> = ["First", "Second", "Third"]
 pub const well_count = 3
-
-// Returns a sand that sinks 10 mm for each meter that the water falls.
-pub fn quick_sand(well: Size) -> Layer {
-  Layer { name: "Sand", soil: :sand, thickness: 100, stiffness: 98.1, drainage: 1_000_000, well }
-}
-
-// Returns a study that has these layers, all on its one well.
-pub fn borehole(layers: [Layer]) -> Study {
-  var study = Study.new()
-  for row, layer in layers { study.add_layer(row, layer) }
-  study
-}
-
-// Returns a study with `count` wells, called W1, W2 and so on. A sand whose well would be past the
-// last counts round from the first.
-pub fn with_wells(count: Size, layers: [Layer]) -> Study {
-  var study = borehole(layers)
-  study.rename_well(0, "W1")
-  for well in 1..count { study.copy_well(0, Name("W{well + 1}")) }
-  for row, layer in layers {
-    study.set_layer(row, Layer { ..layer, well: layer.well % count })
-  }
-
-  study
-}
 
 // Ground that takes months or years to drain, which few layers drawn from the whole ranges do.
 pub data OrdinaryLayer {
@@ -80,7 +56,7 @@ pub fn DrawnStudy.alone(self, scenario: Size) -> Study { @with_scenarios([scenar
 fn DrawnStudy.with_scenarios(self, scenarios: [Size]) -> Study {
   layers =
     List.filled_by(@layers.size, index => Layer { ..@layers[index].layer(), name: "L{index}" })
-  var study = with_wells(well_count, layers), year = 2000
+  var study = studies.with_wells(well_count, layers), year = 2000
   study.rename_scenario(0, names[scenarios[0]])
   for scenario in scenarios[1..] { study.copy_scenario(0, names[scenario]) }
   for row in @rows {

@@ -1,4 +1,4 @@
-fn small_study() -> Study {
+fn two_years_of_clay() -> Study {
   var study = Study.new()
   study.add_layer(0, Layer.typical(:clay))
   for year in [1990, 2000] { _ = study.add_year(Year(year)) }
@@ -8,9 +8,9 @@ fn small_study() -> Study {
 
 // Returns how the cell reads after this is typed, or none if it's refused.
 fn after_typing(target: Target, typed: Str) -> Text? {
-  var study = small_study()
+  var study = two_years_of_clay()
   _ = target.set(edit study, typed) catch _ {
-    expect study == small_study()
+    expect study == two_years_of_clay()
     return none
   }
 
@@ -65,7 +65,7 @@ test "no year or scenario is there twice" {
 }
 
 test "a sand's well is the number of one that exists" {
-  var study = small_study()
+  var study = two_years_of_clay()
   study.add_layer(0, Layer.typical(:sand))
   study.copy_well(0, "Deep")
   target: Target = :layer(0, :well)

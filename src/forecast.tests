@@ -2,20 +2,19 @@ import ./drawn { OrdinaryLayer }
 import ./faces { Faces }
 import ./layer { Drainage, Thickness }
 import ./model { Ground }
+import ./studies
 import ./textbook
 
 const clay = Layer.typical(:clay)
 const sand = Layer.typical(:sand)
 
-fn forecast_of(layers: [Layer], levels: [(Year, Depth)]) -> Forecast {
-  var study = drawn.borehole(layers)
-  for (year, depth) in levels { study.set_depth(study.add_year(year), 0, 0, depth) }
-  run(study, 0) else panic("there's a year")
+fn forecast_of(layers: [Layer], levels: [(Year, Depth?)]) -> Forecast {
+  run(studies.with_levels(layers, levels), 0) else panic("there's a year")
 }
 
 // `years` has each well's level for one year after another.
 fn forecast_with_wells<n>(layers: [Layer], years: [[Depth; n]]) -> Forecast {
-  var study = drawn.with_wells(n, layers)
+  var study = studies.with_wells(n, layers)
   for year, depths in years {
     row = study.add_year(Year(year))
     for well, depth in depths { study.set_depth(row, 0, well, depth) }
@@ -86,7 +85,7 @@ test "a load that peaks inside a year leaves its compaction" {
 }
 
 test "a scenario is judged by the years that were measured" {
-  var study = drawn.borehole([sand])
+  var study = studies.borehole([sand])
   study.set_depth(study.add_year(1990), 0, 0, 0)
   study.set_depth(study.add_year(2010), 0, 0, 100)
   study.set_measured(study.add_year(2000), 45)
@@ -130,7 +129,7 @@ fn expect_as_modeled<n>(layers: [Layer], depths: [[Depth; n]]) {
   forecast = forecast_with_wells(layers, depths)
   expect forecast.account.entries.size == depths.size
 
-  var ground = Ground.new(drawn.with_wells(n, layers).layers, n)
+  var ground = Ground.new(studies.with_wells(n, layers).layers, n)
   for year, entry in forecast.account.entries {
     if year > 0 {
       ground.pass_year(List.filled_by(n, well => F64(depths[year][well]) - F64(depths[0][well])))
@@ -264,7 +263,7 @@ test "so is that of any layer with no preload" (layer: Layer, drop: Drop) {
 
 // The water falls in one year, and the table goes on until `years`.
 fn expect_settles_as_in_textbook(layer: Layer, drop: Depth, years: Year) {
-  var levels: List<(Year, Depth)> = [(0, 0), (1, drop)]
+  var levels: List<(Year, Depth?)> = [(0, 0), (1, drop)]
   if years > 1 { levels.push((years, drop)) }
   outlook = forecast_of([layer], levels).outlook
 
@@ -313,13 +312,14 @@ test "a clay sinks about as far whether it's entered as one layer or as several"
 ) {
   part = Layer { ..ordinary.layer(), soil: :clay }
   whole = Layer { ..part, thickness: Thickness(part.thickness * parts) }
-  levels = List.filled_by(depths.size, at => (Year(3 * at), Depth(Int(depths[at]))))
+  levels: List<(Year, Depth?)> =
+    List.filled_by(depths.size, at => (Year(3 * at), Depth(Int(depths[at]))))
   one = forecast_of([whole], levels).account.entries.map(entry => entry.surface)
   several =
     forecast_of(List.filled(parts, part), levels).account.entries.map(entry => entry.surface)
 
   // That's 5% of how far the widest swing of the water would move it in all of those years.
-  meters = levels.map(level => F64(level.1))
+  meters = depths.map(depth => F64(depth))
   swing = meters.flat_map(high => meters.map(low => high - low)).max() else 0
   allowed = 0.05 * swing * textbook.sinking_per_meter(whole, one.size) + F64(parts)
   for year, share in one {
@@ -339,7 +339,7 @@ test "a well that a layer doesn't drain to has no effect on its squeeze" (
   other_depths: [Depth; 4],
 ) {
   set_time_limit(120s)
-  layers = drawn.with_wells(3, sample.map(layer => layer.layer())).layers
+  layers = studies.with_wells(3, sample.map(layer => layer.layer())).layers
   before = forecast_with_wells(layers, depths)
   for well in 0..3 {
     var changed = copy depths
@@ -368,7 +368,7 @@ test "wells that all fall alike give the very figures of one well" (
 ) {
   set_time_limit(120s)
   layers = sample.map(layer => layer.layer())
-  var one = drawn.borehole(layers), three = drawn.with_wells(3, layers)
+  var one = studies.borehole(layers), three = studies.with_wells(3, layers)
   for row, fall in falls {
     year = Year(3 * row)
     one.set_depth(one.add_year(year), 0, 0, fall.map(depth => Depth(depth)))
@@ -402,7 +402,7 @@ test "a clay between two falls sinks within 5% of the textbook's figure for thei
 
 test "a clay with a fall of 40 m at one face is as slow as with 20 m at both" {
   thick = Layer { ..clay, thickness: 40, drainage: 4 }
-  layers = [drawn.quick_sand(0), thick, drawn.quick_sand(1)]
+  layers = [studies.quick_sand(0), thick, studies.quick_sand(1)]
   fallen: [Depth; 2] = each([0, 40], [20, 20])
   forecast = forecast_with_wells<2>(layers, [[0, 0], fallen])
   expect (forecast.account.latest().layers[1].total - 120).abs() <= 1

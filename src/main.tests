@@ -5,12 +5,12 @@ import sockets { FakeSignals }
 import system { FakeDisk, FakeEnv, FakeLog, FakeStdin, FakeStdout }
 import tasks
 import unix { FakeTerminal }
-import ./drawn
 import ./keys {
   backspace, ctrl_c, ctrl_underscore, down, enter, escape, home, left, right, shift_tab, tab, up,
 }
 import ./layer { Layer, Meters }
 import ./older
+import ./studies
 import ./study { Year }
 
 with Env = FakeEnv { vars: Map(), arguments: ["site"] },
@@ -531,9 +531,9 @@ test "Esc cancels even if the next keys arrive with it" {
   expect saved.layers[..2].map(layer => layer.thickness) == thicknesses[..]
 }
 
-// It has two of everything, and is quick to calculate.
-fn small_study() -> Study {
-  var study = drawn.with_wells(2, [Layer.typical(:sand), Layer.typical(:sand)])
+// This study is quick to calculate.
+fn two_of_everything() -> Study {
+  var study = studies.with_wells(2, [Layer.typical(:sand), Layer.typical(:sand)])
   study.copy_scenario(0, "Second")
   for year in [2000, 2001] { _ = study.add_year(Year(year)) }
   study
@@ -547,9 +547,11 @@ test "whichever key follows Esc at once, the canceled value isn't saved" {
   run_as_written()
   next = "{Char(u8(each(32..128)))}"
   keys: List<Text> = [right, right, "98", escape, next] + each(["5", enter], [enter, enter])
-  saved = after_typing(small_study(), keys, 0s)
+  saved = after_typing(two_of_everything(), keys, 0s)
   expect not store.to_json(saved).contains(`"thickness": 98`)
-  if not arrow_starts.has(next) { expect saved == after_typing(small_study(), keys, 100ms) }
+  if not arrow_starts.has(next) {
+    expect saved == after_typing(two_of_everything(), keys, 100ms)
+  }
 }
 
 // The keys that matter most to a prompt are here twice.
@@ -599,20 +601,21 @@ test "the same keys give the same study, however fast they're typed" (
   }
 
   keys.push(enter)
-  expect after_typing(small_study(), keys, 0s) == after_typing(small_study(), keys, 100ms)
+  expect after_typing(two_of_everything(), keys, 0s)
+    == after_typing(two_of_everything(), keys, 100ms)
 }
 
 test "Esc, ] and a number are three keys, whether they come in one read or in several" {
   run_as_written()
   keys: List<Text> = [tab, right, right, "9", escape, "]", "5", enter]
-  saved = after_typing(small_study(), keys, each(0s, 10ms, 100ms))
+  saved = after_typing(two_of_everything(), keys, each(0s, 10ms, 100ms))
   expect saved.readings[0].depths == [[none, none], [5, none]]
 }
 
 test "a prompt starts afresh, however soon it follows one that was canceled" {
   run_as_written()
   keys: List<Text> = [right, right, "9", left, escape, "9", "5", enter]
-  expect after_typing(small_study(), keys, each(0s, 100ms)).layers[0].thickness == 95
+  expect after_typing(two_of_everything(), keys, each(0s, 100ms)).layers[0].thickness == 95
 }
 
 test "e saves the account beside the study" {

@@ -1,18 +1,11 @@
 import ./drawn { DrawnStudy }
 import ./layer { Layer, Name }
+import ./studies { with_levels }
 import ./study { Depth, Year }
 
-fn study_of(layers: [Layer], depths: [Depth]) -> Study {
-  var study = drawn.borehole(layers)
-  for index, depth in depths {
-    study.set_depth(study.add_year(Year(2000 + 2 * index)), 0, 0, depth)
-  }
-
-  study
-}
-
 test "the account has every year of every scenario" {
-  var study = study_of([Layer { ..Layer.typical(:sand), name: "Sand, coarse" }], [0, 20])
+  var study =
+    with_levels([Layer { ..Layer.typical(:sand), name: "Sand, coarse" }], [(2000, 0), (2002, 20)])
   study.set_measured(1, 18)
   study.copy_scenario(0, "=Rise")
   study.set_depth(1, 1, 0, -4)
@@ -32,7 +25,7 @@ test "the account has every year of every scenario" {
 }
 
 test "with several wells, each has a column" {
-  var study = study_of([], [0, 20])
+  var study = with_levels([], [(2000, 0), (2002, 20)])
   study.copy_well(0, "Deep, north")
   study.set_depth(1, 0, 1, 7)
   rows = csv.rows(to_csv(Workbook.new(study)), ',')
@@ -42,7 +35,7 @@ test "with several wells, each has a column" {
 }
 
 test "the measurements' heading names the zero year, if there is one" {
-  var study = study_of([], [0, 20])
+  var study = with_levels([], [(2000, 0), (2002, 20)])
   expect csv.rows(to_csv(Workbook.new(study)), ',')[0][3] == "Measured total (mm)"
   study.choose_zero_year(1)
   expect csv.rows(to_csv(Workbook.new(study)), ',')[0][3] == "Measured since 2002 (mm)"
@@ -52,9 +45,11 @@ test "in any saved account the layers add up, and nothing permanent comes back" 
   layers: List<Layer>,
   depths: List<Depth>,
 ) {
+  levels: List<(Year, Depth?)> =
+    List.filled_by(depths.size, at => (Year(2000 + 2 * at), depths[at]))
   width = layers.size + 1
   var before = List.filled(3 * width, 0)
-  for cells in csv.rows(to_csv(Workbook.new(study_of(layers, depths))), ',')[1..] {
+  for cells in csv.rows(to_csv(Workbook.new(with_levels(layers, levels))), ',')[1..] {
     numbers =
       cells[4..cells.size - 1].map(cell => cell.to_int() else panic("{cell} isn't a whole number"))
     for group in numbers.chunks(width) { expect group[1..].sum() == group[0] }
@@ -91,7 +86,7 @@ test "each scenario is saved as it would be alone, beside what was typed" (sampl
 }
 
 test "names that a spreadsheet needs marked stay apart" {
-  var study = study_of([], [0])
+  var study = with_levels([], [(2000, 0)])
   for name in ["=A", "'=A", "''=A", "-A", "'-A", "A", "'A", "A,=B", "A,'=B"] {
     study.copy_scenario(0, Name(name))
   }
@@ -101,7 +96,7 @@ test "names that a spreadsheet needs marked stay apart" {
 
 test "a scenario that can't be trusted is marked in every row" {
   soft = Layer { ..Layer.typical(:clay), thickness: 2, stiffness: 1, drainage: 100 }
-  var study = study_of([soft], [0])
+  var study = with_levels([soft], [(2000, 0)])
   study.rename_scenario(0, "A")
   study.set_depth(study.add_year(2010), 0, 0, 10)
   study.copy_scenario(0, "B")

@@ -4,10 +4,9 @@ import tasks
 import ./drawn { DrawnStudy }
 import ./example
 import ./layer { Layer, Name }
+import ./studies { clays }
 
 with Fs, Disk, FileInfo, FileControl = FakeDisk.new()
-
-fn with_layers(count: Size) -> Study { drawn.borehole(List.filled(count, Layer.typical(:clay))) }
 
 test "a study reads back as it was saved" {
   var opened = Store.open("site")
@@ -49,35 +48,33 @@ test "of two windows that save at once, one is kept and the other is told" {
   windows = [Store.open("site"), Store.open("site")]
   kept = tasks.map([0, 1], index => {
     var window = copy windows[index]
-    window.save("site", with_layers(index + 1)) catch io.Error { reason: :changed, .. } {
-      return false
-    }
+    window.save("site", clays(index + 1)) catch io.Error { reason: :changed, .. } { return false }
 
     true
   })
 
   expect kept.count(is_kept => is_kept) == 1
-  expect Store.open("site").saved == with_layers(if kept[0] { 1 } else { 2 })
+  expect Store.open("site").saved == clays(if kept[0] { 1 } else { 2 })
 }
 
 test "a save that fails at any point doesn't block the next" {
   var opened = Store.open("site")
   Fs.failing_changes = [each(0..12)]
-  opened.save("site", with_layers(1)) catch _ {}
+  opened.save("site", clays(1)) catch _ {}
   Fs.failing_changes = []
 
-  next = with_layers(each(0, 1, 2))
+  next = clays(each(0, 1, 2))
   opened.save("site", next)
   expect Store.open("site").saved == next
 }
 
 test "a power cut leaves the old study or the new one" {
   var opened = Store.open("site")
-  opened.save("site", with_layers(1))
+  opened.save("site", clays(1))
   Disk.power_loss_after = each(0..10)
-  opened.save("site", with_layers(2)) catch _ {}
+  opened.save("site", clays(2)) catch _ {}
   Disk.restart(each(0..10))
 
   found = Store.open("site").saved
-  expect found == opened.saved or found == with_layers(2)
+  expect found == opened.saved or found == clays(2)
 }

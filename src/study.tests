@@ -1,13 +1,9 @@
-fn with_levels(levels: [(Year, Depth?)]) -> Study {
-  var study = Study.new()
-  for (year, depth) in levels { study.set_depth(study.add_year(year), 0, 0, depth) }
-  study
-}
+import ./studies { with_levels }
 
 fn Study.years(self) -> List<Int> { @readings.map(reading => Int(reading.year)) }
 
 test "years are kept in order, once each" {
-  var study = with_levels([(2000, 1), (1980, 2), (1990, 3)])
+  var study = with_levels([], [(2000, 1), (1980, 2), (1990, 3)])
   expect study.years() == [1980, 1990, 2000]
   expect study.add_year(1990) fails YearTaken { year: 1990 }
   expect study.change_year(0, 2000) fails YearTaken { year: 2000 }
@@ -15,7 +11,7 @@ test "years are kept in order, once each" {
 }
 
 test "a row takes its cells along to its new year" {
-  var study = with_levels([(1980, 1), (1990, 2), (2000, 3)])
+  var study = with_levels([], [(1980, 1), (1990, 2), (2000, 3)])
   row = Size(each(0..3))
   year = Year(each(1970, 1985, 1995, 2010))
   moved = Reading { ..study.readings[row], year }
@@ -27,7 +23,7 @@ test "a row takes its cells along to its new year" {
 }
 
 test "the first row becomes the zero year with the first measurement, and stays it" {
-  var study = with_levels([(1990, 1), (2000, 2)])
+  var study = with_levels([], [(1990, 1), (2000, 2)])
   study.set_measured(1, none)
   expect study.zero_year is none
   study.set_measured(1, 0)
@@ -40,7 +36,7 @@ test "the first row becomes the zero year with the first measurement, and stays 
 }
 
 test "the zero year's row can only be removed once nothing is measured" {
-  var study = with_levels([(1990, 1), (2000, 2)])
+  var study = with_levels([], [(1990, 1), (2000, 2)])
   row = Size(each(0, 1))
   study.set_measured(row, 5)
   expect not study.can_remove_year(0) and study.can_remove_year(1)
@@ -52,14 +48,14 @@ test "the zero year's row can only be removed once nothing is measured" {
 }
 
 test "missing levels lie on a straight line, and stay put at the ends" {
-  study = with_levels([(1, none), (2, 10), (3, none), (5, 11), (6, -2), (8, none)])
+  study = with_levels([], [(1, none), (2, 10), (3, none), (5, 11), (6, -2), (8, none)])
   expect study.yearly_depths(0, 0) == [10, 10, 10.33, 10.67, 11, -2, -2, -2]
-  expect with_levels([(1, none), (3, none)]).yearly_depths(0, 0) == [0, 0, 0]
+  expect with_levels([], [(1, none), (3, none)]).yearly_depths(0, 0) == [0, 0, 0]
   expect Study.new().yearly_depths(0, 0).is_empty()
 }
 
 test "a scenario starts as a copy, and then goes its own way" {
-  var study = with_levels([(1, 5), (2, 6)])
+  var study = with_levels([], [(1, 5), (2, 6)])
   study.copy_scenario(0, "Less pumping")
   study.set_depth(1, 1, 0, 4)
   expect study.yearly_depths(0, 0) == [5, 6] and study.yearly_depths(1, 0) == [5, 4]
@@ -69,7 +65,7 @@ test "a scenario starts as a copy, and then goes its own way" {
 }
 
 test "a well starts as a copy in every scenario, and then is filled in alone" {
-  var study = with_levels([(1, 5), (2, none), (3, 7)])
+  var study = with_levels([], [(1, 5), (2, none), (3, 7)])
   study.copy_scenario(0, "Less pumping")
   study.set_depth(2, 1, 0, 6)
   study.copy_well(0, "Deep")
@@ -112,7 +108,7 @@ test "a sand starts with the well of the nearest sand above, and keeps its own w
 }
 
 test "wells that are swapped take along their names, levels, blanks and sands" {
-  var study = with_levels([(1, 5), (2, none)])
+  var study = with_levels([], [(1, 5), (2, none)])
   study.copy_scenario(0, "Less pumping")
   study.copy_well(0, "Middle")
   study.copy_well(0, "Deep")

@@ -12,6 +12,7 @@ import ./older
 import ./report
 import ./sheet { Cursor }
 import ./store
+import ./studies { Well, deep, quick_clay, quick_sand, sandwich, shallow, under_wells, with_levels }
 import ./study { Depth, Sinking, Study, Year }
 
 type Screen { state: App, session: ui.Session, text: Text = "" }
@@ -135,7 +136,7 @@ test "in any cell of either table, each of those keys does what Enter and then a
   entry: u8,
 ) {
   set_time_limit(120s)
-  var start = Screen.with_two_wells(sandwich, the_fall)
+  var start = Screen.new(under_wells(sandwich, [shallow, deep]))
   if is_on_water_page { start.press("{tab}nSecond{enter}" + left.repeat(3)) }
   start.press(down.repeat(row % 3) + right.repeat(column % if is_on_water_page { 4 } else { 8 }))
   start.press(enter)
@@ -268,13 +269,18 @@ test "the charts give way when the table needs their room" {
   expect screen.shows("1975 – 3 3 3 3 3") and not screen.shows("●")
 }
 
-// A sand that loses 0.981 mm for each meter, under water that falls in one scenario and returns in
-// the other.
-const small_study = "s{tab}a2000{enter}{right}{right}0{enter}a2001{enter}10{enter}a2002{enter}20{enter}nBack{enter}0{enter}"
+// Returns the Water page after a study has been typed in from nothing. It has a sand that loses
+// 0.981 mm for each meter, under water that falls in one scenario and returns in the other.
+fn Screen.after_fall_and_return() -> Screen {
+  var screen = Screen.new(Study.new())
+  screen.press("s{tab}a2000{enter}{right}{right}0{enter}a2001{enter}10{enter}a2002{enter}20{enter}")
+  screen.press("nBack{enter}0{enter}")
+  screen
+}
 
 test "scenarios are judged by the measured years alone" {
-  var screen = Screen.new(Study.new())
-  screen.press(small_study + tab)
+  var screen = Screen.after_fall_and_return()
+  screen.press(tab)
   expect screen.shows("No measurements to fit") and not screen.shows("best fit")
   expect screen.shows("Scenario 1 – – 20 0 0") and screen.shows("Back – – 0 10 0")
 
@@ -284,7 +290,7 @@ test "scenarios are judged by the measured years alone" {
 }
 
 test "misses that cancel out don't make the best fit" {
-  var study = drawn.borehole([Layer.typical(:sand)])
+  var study = studies.borehole([Layer.typical(:sand)])
   study.copy_scenario(0, "Close")
   rows: List<(Year, Sinking?, Depth, Depth)> = [(0, none, 0, 0), (1, 10, 20, 13), (2, 10, 0, 13)]
   for (year, measured, swinging, close) in rows {
@@ -300,20 +306,13 @@ test "misses that cancel out don't make the best fit" {
 }
 
 test "scenarios that fit equally well are both the best" {
-  var screen = Screen.new(Study.new())
-  screen.press(small_study + "{left}{left}10{enter}{tab}")
+  var screen = Screen.after_fall_and_return()
+  screen.press("{left}{left}10{enter}{tab}")
   expect screen.shows("Scenario 1 10.0 10.0 best fit") and screen.shows("Back 10.0 -10.0 best fit")
 }
 
-// Returns a sand that sinks 10 mm for each meter that the water falls, under these levels.
-fn the_sand(levels: [(Year, Depth)]) -> Study {
-  var study = drawn.borehole([drawn.quick_sand(0)])
-  for (year, depth) in levels { study.set_depth(study.add_year(year), 0, 0, depth) }
-  study
-}
-
 test "an earlier year doesn't change what a measurement means" {
-  var screen = Screen.new(the_sand([(2010, 10), (2020, 20)]))
+  var screen = Screen.new(with_levels([quick_sand(0)], [(2010, 10), (2020, 20)]))
   screen.press(tab + down + right + "100{enter}{tab}")
   expect screen.shows("Scenario 1 0.0 0.0 best fit 100")
 
@@ -326,7 +325,7 @@ test "an earlier year doesn't change what a measurement means" {
 
 // Returns the Water page of two scenarios that differ in 2010, with 100 mm typed for 2020.
 fn two_ways_down() -> Screen {
-  var study = the_sand([(2000, 0), (2010, 10), (2020, 20)])
+  var study = with_levels([quick_sand(0)], [(2000, 0), (2010, 10), (2020, 20)])
   study.rename_scenario(0, "A")
   study.copy_scenario(0, "B")
   study.set_depth(1, 1, 0, 15)
@@ -369,7 +368,8 @@ test "a measurement is drawn from the chosen scenario's total in the zero year" 
 }
 
 test "a measurement may come before the zero year, whose row can go once none is left" {
-  var screen = Screen.new(the_sand([(2000, 0), (2005, 5), (2010, 10), (2020, 20)]))
+  var screen =
+    Screen.new(with_levels([quick_sand(0)], [(2000, 0), (2005, 5), (2010, 10), (2020, 20)]))
   screen.press(tab + down + down + "z" + right + up + "-48{enter}" + down + down + "96{enter}{tab}")
   expect screen.shows("Fit to 2 measured years") and screen.shows("Scenario 1 3.2 1.0")
 
@@ -386,7 +386,7 @@ fn Screen.warned_zero_year(self) -> Int? {
 }
 
 test "entering the newest year and its measurement first brings a warning, until z is pressed" {
-  var study = drawn.borehole([quick_clay])
+  var study = studies.borehole([quick_clay])
   study.rename_scenario(0, "A")
   study.copy_scenario(0, "B")
 
@@ -453,7 +453,10 @@ test "a scenario that's exactly right in every year never misses without a warni
   survey_row: u8,
   zero_row: u8,
 ) {
-  var study = the_sand(List.filled_by(depths.size, row => (Year(2000 + row), depths[row])))
+  var study = with_levels(
+    [quick_sand(0)],
+    List.filled_by(depths.size, row => (Year(2000 + row), depths[row])),
+  )
   found = forecast.run(study, 0) else panic("it has a year")
   sunk = found.account.entries.map(entry => entry.surface.total)
   for row, total in sunk {
@@ -495,8 +498,8 @@ test "on every row of the account, the layers on the screen add up to the surfac
 }
 
 test "v turns the account from yearly to total to permanent" {
-  var screen = Screen.new(Study.new())
-  screen.press(small_study + tab + tab)
+  var screen = Screen.after_fall_and_return()
+  screen.press(tab + tab)
   expect screen.shows("Sinking in each year") and screen.shows("2002 0.00 -10 -10")
   screen.press("v")
   expect screen.shows("2001 10.00 10 10") and screen.shows("2002 0.00 0 0")
@@ -582,8 +585,7 @@ test "whatever is pressed, on any size of screen, the study can be saved and all
   size: (u8, u8),
 ) {
   set_time_limit(120s)
-  var screen = Screen.new(Study.new())
-  screen.press(small_study)
+  var screen = Screen.after_fall_and_return()
   screen.session.resize((size.0 % 100, size.1 % 30))
   for choice in choices { screen.press(actions[choice % actions.size]) }
 
@@ -738,7 +740,7 @@ test "any study's Water page has what was typed, and marks what was filled in" (
 
 test "on any page, every scenario that can't be trusted is warned of, and no other" {
   // This clay loses a quarter of its thickness when the water falls by 127 m.
-  var study = drawn.borehole([Layer.typical(:clay)])
+  var study = studies.borehole([Layer.typical(:clay)])
   study.rename_scenario(0, drawn.names[0])
   for name in drawn.names[1..] { study.copy_scenario(0, name) }
   drops: [Depth; 3] = [each(125, 130), each(125, 130), each(125, 130)]
@@ -784,7 +786,7 @@ type Words = List<Word> where 1 <= it.size <= 5
 // Returns two layers and two scenarios that differ in nothing but the ends of their names.
 fn twins(words: Words, layer_ends: [Str]) -> Study {
   start = words.map(word => word.name).join(" ")
-  var study = drawn.borehole(layer_ends.map(last => Layer {
+  var study = studies.borehole(layer_ends.map(last => Layer {
     ..Layer.typical(:sand),
     name: Name(start + last),
   }))
@@ -859,27 +861,6 @@ test "at 80 columns, the tables that can't scroll sideways have all of theirs" (
   expect screen.table_lines("Fit to")[0].contains("Rebounded  To come")
 }
 
-const quick_clay = Layer { ..Layer.typical(:clay), stiffness: 9.81, drainage: 100 }
-const sandwich: List<Layer> = [drawn.quick_sand(0), quick_clay, drawn.quick_sand(1)]
-
-// Each row has a year, and the levels in Shallow and Deep.
-type Levels = List<(Year, Depth?, Depth?)>
-
-const the_fall: Levels = [(2000, 2, 5), (2010, 5, 35), (2050, none, none)]
-
-fn Screen.with_two_wells(layers: [Layer], levels: Levels) -> Screen {
-  var study = drawn.with_wells(2, layers)
-  study.rename_well(0, "Shallow")
-  study.rename_well(1, "Deep")
-  for (year, shallow, deep) in levels {
-    row = study.add_year(year)
-    study.set_depth(row, 0, 0, shallow)
-    study.set_depth(row, 0, 1, deep)
-  }
-
-  Screen.new(study)
-}
-
 // Returns the words of each layer's row, in the panel whose title has this text.
 fn Screen.layer_rows(self, title: Str) -> List<List<Text>> {
   lines = @text.lines()
@@ -902,7 +883,7 @@ fn Screen.totals(self) -> List<Int> {
 const to_well_column = right.repeat(7)
 
 test "a clay between two wells is loaded by both, and a sand's well can be typed" {
-  var screen = Screen.with_two_wells(sandwich, the_fall)
+  var screen = Screen.new(under_wells(sandwich, [shallow, deep]))
   expect screen.well_column() == ["1", "1–2", "2"] and screen.totals() == [30, 165, 300]
   expect screen.shows("Clay 165 148 17 0 –") and screen.shows("Surface 495 148 347 0 –")
 
@@ -917,21 +898,15 @@ test "a clay between two wells is loaded by both, and a sand's well can be typed
 }
 
 test "when only the deep well recovers, the clay keeps its compaction" {
-  levels: Levels = [
-    (2000, 2, 5),
-    (2010, 5, 35),
-    (2050, none, 35),
-    (2060, none, 5),
-    (2100, none, none),
-  ]
-  var screen = Screen.with_two_wells(sandwich, levels)
+  recovering = Well { ..deep, levels: [(2000, 5), (2010, 35), (2050, 35), (2060, 5), (2100, none)] }
+  var screen = Screen.new(under_wells(sandwich, [shallow, recovering]))
   expect screen.totals() == [30, 150, 0] and screen.shows("Clay 150 148")
   screen.press(tab + tab)
   expect screen.shows("Scenario 1 – – 180 315 0")
 }
 
 test "a clay at the surface drains to well 1, and one at the base to the well above it" {
-  var screen = Screen.with_two_wells([quick_clay, drawn.quick_sand(1), quick_clay], the_fall)
+  var screen = Screen.new(under_wells([quick_clay, quick_sand(1), quick_clay], [shallow, deep]))
   expect screen.well_column() == ["1–2", "2", "2–2"] and screen.totals() == [165, 300, 300]
   screen.press("{tab}X")
   expect screen.shows("1. Clay drains to this well") and screen.state.study().wells.size == 2
@@ -942,27 +917,33 @@ test "a clay at the surface drains to well 1, and one at the base to the well ab
 
 test "clays that touch share the difference between their wells by their resistance" {
   layers = [sandwich[0], Layer { ..quick_clay, drainage: 300 }, quick_clay, sandwich[2]]
-  screen = Screen.with_two_wells(layers, [(2000, 2, 5), (2010, none, 45), (2050, none, none)])
+  steady = Well { ..shallow, levels: [(2000, 2)] }
+  falling = Well { ..deep, levels: [(2000, 5), (2010, 45), (2050, none)] }
+  screen = Screen.new(under_wells(layers, [steady, falling]))
   expect screen.well_column() == ["1", "1–2", "1–2", "2"] and screen.totals() == [0, 50, 250, 400]
 }
 
 test "half of a clay compacts for good, even if the other half is relieved as much" {
-  screen = Screen.with_two_wells(sandwich, [(2000, 15, 15), (2010, 2, 28), (2050, none, none)])
+  rising = Well { ..shallow, levels: [(2000, 15), (2010, 2)] }
+  falling = Well { ..deep, levels: [(2000, 15), (2010, 28), (2050, none)] }
+  screen = Screen.new(under_wells(sandwich, [rising, falling]))
   expect screen.totals() == [-130, 29, 130] and screen.shows("Clay 29 29 0")
 }
 
 test "the warning judges a clay by its whole change, even if its wells go opposite ways" {
   // Each meter moves a face of this clay by a thousandth, so 400 m is well over a quarter.
   layers = [sandwich[0], Layer { ..quick_clay, rebound: 100 }, sandwich[2]]
-  opposite = Screen.with_two_wells(layers, [(2000, 0, 0), (2010, -400, 400), (2050, none, none)])
+  rising = Well { ..shallow, levels: [(2000, 0), (2010, -400)] }
+  falling = Well { ..deep, levels: [(2000, 0), (2010, 400), (2050, none)] }
+  opposite = Screen.new(under_wells(layers, [rising, falling]))
   expect opposite.totals() == [-4000, 0, 4000] and not opposite.shows("too much to trust")
 
-  alike = Screen.with_two_wells(layers, [(2000, 0, 0), (2010, 400, 400), (2050, none, none)])
+  alike = Screen.new(under_wells(layers, [Well { ..falling, name: "Shallow" }, falling]))
   expect alike.shows("Clay changes by over a quarter of its thickness")
 }
 
 test "the hint names a layer's wells, and a clay's can't be edited" {
-  var screen = Screen.with_two_wells(sandwich, the_fall)
+  var screen = Screen.new(under_wells(sandwich, [shallow, deep]))
   screen.press(to_well_column + down)
   expect screen.shows("Drains up to 1 (Shallow), down to 2 (Deep).")
   screen.press(each("2", enter))
@@ -975,7 +956,7 @@ test "the hint names a layer's wells, and a clay's can't be edited" {
 }
 
 test "a sand keeps its well when it's moved, and a clay that's switched takes the one above" {
-  var screen = Screen.with_two_wells(sandwich, the_fall)
+  var screen = Screen.new(under_wells(sandwich, [shallow, deep]))
   screen.press(down + down + "<")
   expect screen.well_column() == ["1", "2", "2–2"]
   screen.press(down + right + enter)
@@ -1005,7 +986,7 @@ test "whichever well a layer takes as it becomes sand, the whole message about i
   row: u8,
   name: Name,
 ) {
-  var study = drawn.with_wells(well_count, borehole.map(ordinary => ordinary.layer()))
+  var study = studies.with_wells(well_count, borehole.map(ordinary => ordinary.layer()))
   ending = each("", name, "井".repeat(40))
   for well in 0..well_count { study.rename_well(well, Name("No. {well}x{ending}")) }
 
@@ -1040,7 +1021,7 @@ test "the widest figures and names leave room for the wells in 80 columns" {
     drainage: 999_999.999,
   }
 
-  var study = drawn.with_wells(12, [drawn.quick_sand(10), wide, drawn.quick_sand(11)])
+  var study = studies.with_wells(12, [quick_sand(10), wide, quick_sand(11)])
   study.rename_well(10, name)
   study.rename_well(11, Name("{name}!"))
 
@@ -1053,7 +1034,7 @@ test "the widest figures and names leave room for the wells in 80 columns" {
 }
 
 test "w turns the Water page's table and chart, and the account's water, to the next well" {
-  var screen = Screen.with_two_wells(sandwich, the_fall)
+  var screen = Screen.new(under_wells(sandwich, [shallow, deep]))
   screen.press(tab)
   expect screen.text.count("Well 1: Shallow") == 2 and screen.shows("2050 – ~5")
   expect screen.shows("│4┤")
@@ -1068,14 +1049,14 @@ test "w turns the Water page's table and chart, and the account's water, to the 
 }
 
 test "a level is typed or blanked in the shown well alone" {
-  var screen = Screen.with_two_wells(sandwich, the_fall)
+  var screen = Screen.new(under_wells(sandwich, [shallow, deep]))
   screen.press("{tab}w" + right + right + "7{enter}" + down + backspace)
   expect screen.state.study().readings.map(reading => reading.depths[0])
     == [[2, 7], [5, none], [none, none]]
 }
 
 test "the Water page says so if no layer drains to its well" {
-  var screen = Screen.with_two_wells(sandwich, the_fall)
+  var screen = Screen.new(under_wells(sandwich, [shallow, deep]))
   screen.press(to_well_column + down + down + "1{enter}{tab}")
   expect not screen.shows("No layer drains")
   screen.press("w")
@@ -1085,7 +1066,7 @@ test "the Water page says so if no layer drains to its well" {
 }
 
 test "a well is copied and another removed, and each sand stays with its own" {
-  var screen = Screen.with_two_wells(sandwich, the_fall)
+  var screen = Screen.new(under_wells(sandwich, [shallow, deep]))
   screen.press("{tab}wNShallow{enter}")
   expect screen.shows("A well already has that name.")
   screen.press("{clear}Deeper{enter}")
@@ -1108,7 +1089,7 @@ test "a well is copied and another removed, and each sand stays with its own" {
 }
 
 test "a well is renamed, but not to nothing or to another's name" {
-  var screen = Screen.with_two_wells(sandwich, the_fall)
+  var screen = Screen.new(under_wells(sandwich, [shallow, deep]))
   screen.press("{tab}R{clear} {enter}")
   expect screen.shows("Type a name.")
   screen.press("Deep{enter}")
@@ -1128,25 +1109,7 @@ test "the only well can't be removed, and undoing a new one shows one that's lef
   expect screen.shows("Well 1: Well 1") and screen.state.study() == before
 }
 
-// A well's name, and its levels in 2000 and 2010. It's blank in 2050.
-data Well { name: Name, levels: [Depth; 2] }
-
-const shallow_well = Well { name: "Shallow", levels: [2, 5] }
-const middle_well = Well { name: "Middle", levels: [3, 23] }
-const deep_well = Well { name: "Deep", levels: [5, 35] }
-
-fn wells_in_order(layers: [Layer], wells: [Well]) -> Study {
-  var study = drawn.with_wells(wells.size, layers)
-  for year in [2000, 2010, 2050] { _ = study.add_year(Year(year)) }
-  for at, well in wells {
-    study.rename_well(at, well.name)
-    for row, depth in well.levels { study.set_depth(row, 0, at, depth) }
-  }
-
-  study
-}
-
-fn deep_first() -> Study { wells_in_order([quick_clay], [deep_well, shallow_well]) }
+fn deep_first() -> Study { under_wells([quick_clay], [deep, shallow]) }
 
 // Looks at the Layers page from the Water page, and turns back.
 fn Screen.peek_at_totals(edit self) -> List<Int> {
@@ -1216,8 +1179,9 @@ test "a well is moved in every scenario, and the fits follow" {
 }
 
 test "account.csv has the wells in their new order" {
-  layers = [quick_clay, drawn.quick_sand(2)]
-  var screen = Screen.new(wells_in_order(layers, [middle_well, shallow_well, deep_well]))
+  layers = [quick_clay, quick_sand(2)]
+  middle = Well { name: "Middle", levels: [(2000, 3), (2010, 23)] }
+  var screen = Screen.new(under_wells(layers, [middle, shallow, deep]))
   expect screen.totals() == [250, 300]
   screen.press("{tab}w<{shift_tab}")
   expect screen.totals() == [165, 300] and screen.well_column() == ["1–3", "3"]
@@ -1229,8 +1193,8 @@ test "account.csv has the wells in their new order" {
 }
 
 test "a sand stays with its well when that's moved, and shows its new number" {
-  layers = [quick_clay, drawn.quick_sand(0), quick_clay, drawn.quick_sand(1)]
-  var screen = Screen.new(wells_in_order(layers, [deep_well, shallow_well]))
+  layers = [quick_clay, quick_sand(0), quick_clay, quick_sand(1)]
+  var screen = Screen.new(under_wells(layers, [deep, shallow]))
   expect screen.well_column() == ["1–1", "1", "1–2", "2"] and screen.totals() == [300, 300, 165, 30]
   screen.press(tab + each(">", "w<") + shift_tab)
   expect screen.well_column() == ["1–2", "2", "2–1", "1"] and screen.totals() == [165, 300, 165, 30]
