@@ -1,4 +1,3 @@
-// A Session runs the view with no terminal.
 import csv
 import json
 import ./drawn { DrawnStudy, OrdinaryLayer }
@@ -10,29 +9,11 @@ import ./keys {
 import ./layer { Layer, Name }
 import ./older
 import ./report
+import ./screen { Screen, to_well_column, whole_numbers }
 import ./sheet { Cursor }
 import ./store
 import ./studies { Well, deep, quick_clay, quick_sand, sandwich, shallow, under_wells, with_levels }
 import ./study { Depth, Sinking, Study, Year }
-
-type Screen { state: App, session: ui.Session, text: Text = "" }
-
-fn Screen.new(take study: Study) -> Screen {
-  var screen = Screen { state: App.new(study), session: ui.Session.new((80, 24)) }
-  screen.press("")
-  screen
-}
-
-fn Screen.press(edit self, keys: Str) {
-  @session.send_keys(keys, uses_alt: false)
-  frame = @session.render((edit provider) => with ui.View = edit provider { show(edit @state) })
-  @text = frame.text()
-}
-
-// Whether a line has this text, once each run of spaces is made one.
-fn Screen.shows(self, text: Str) -> Bool {
-  @text.lines().any(line => line.words().list().join(" ").contains(text))
-}
 
 test "the layers are shown with what each contributes" {
   var screen = Screen.new(older.example())
@@ -269,15 +250,6 @@ test "the charts give way when the table needs their room" {
   expect screen.shows("1975 – 3 3 3 3 3") and not screen.shows("●")
 }
 
-// Returns the Water page after a study has been typed in from nothing. It has a sand that loses
-// 0.981 mm for each meter, under water that falls in one scenario and returns in the other.
-fn Screen.after_fall_and_return() -> Screen {
-  var screen = Screen.new(Study.new())
-  screen.press("s{tab}a2000{enter}{right}{right}0{enter}a2001{enter}10{enter}a2002{enter}20{enter}")
-  screen.press("nBack{enter}0{enter}")
-  screen
-}
-
 test "scenarios are judged by the measured years alone" {
   var screen = Screen.after_fall_and_return()
   screen.press(tab)
@@ -394,7 +366,7 @@ test "entering the newest year and its measurement first brings a warning, until
   screen.press("{tab}a2050{enter}" + right + "300{enter}a2010{enter}a2000{enter}" + right)
   screen.press("5{down}35{down}35{tab}15{up}15{up}5{enter}")
   if each(false, true) {
-    screen = Screen.new(json.decode_saved<Study>(store.to_json(screen.state.study())))
+    screen = screen.reopened()
     screen.press(tab)
   }
 
@@ -599,24 +571,6 @@ test "a narrow screen keeps the pages and the scenario in its top line" {
   screen.session.resize((60, 16))
   screen.press("")
   expect screen.shows("Layers Water Compare Account [ Keep pumping ]")
-}
-
-// Returns a screen with room for all of a drawn study.
-fn Screen.roomy(study: Study) -> Screen {
-  var screen = Screen.new(study)
-  screen.session.resize((130, 30))
-  screen.press("")
-  screen
-}
-
-// Returns the other cells of a row that starts with `label`, after skipping some that do.
-fn Screen.row(self, label: Str, skipped: Size = 0) -> List<Text> {
-  rows = @text.lines().map(line => line.replace("│", " ").words().map(word => Text(word)))
-  copy rows.filter(words => words.first() == label)[skipped][1..]
-}
-
-fn whole_numbers(cells: [Text]) -> List<Int> {
-  cells.map(cell => cell.to_int() else panic("{cell} isn't a whole number"))
 }
 
 test "any study's Layers page has its scenario's figures, and every column adds up" (
@@ -861,27 +815,6 @@ test "at 80 columns, the tables that can't scroll sideways have all of theirs" (
   expect screen.table_lines("Fit to")[0].contains("Rebounded  To come")
 }
 
-// Returns the words of each layer's row, in the panel whose title has this text.
-fn Screen.layer_rows(self, title: Str) -> List<List<Text>> {
-  lines = @text.lines()
-  top = lines.find_where(line => line.contains(title)) else panic("no panel is called {title}")
-  lines[top + 3..][..@state.study().layers.size].map(line => {
-    line.replace("│", " ").words().map(word => Text(word))
-  })
-}
-
-fn Screen.well_column(self) -> List<Text> {
-  @layer_rows("Borehole").map(words => words[words.size - 1])
-}
-
-fn Screen.totals(self) -> List<Int> {
-  @layer_rows("Sinking by").map(words => {
-    words.filter_map(word => word.to_int()).first() else panic("a row has figures")
-  })
-}
-
-const to_well_column = right.repeat(7)
-
 test "a clay between two wells is loaded by both, and a sand's well can be typed" {
   var screen = Screen.new(under_wells(sandwich, [shallow, deep]))
   expect screen.well_column() == ["1", "1–2", "2"] and screen.totals() == [30, 165, 300]
@@ -1081,7 +1014,7 @@ test "a well is copied and another removed, and each sand stays with its own" {
   expect screen.shows("[ Copy ]") and screen.shows("Surface 495")
   expect screen.state.study().readings[1].depths == [[5, 35], [5, 35]]
 
-  var reopened = Screen.new(json.decode_saved<Study>(store.to_json(screen.state.study())))
+  var reopened = screen.reopened()
   reopened.press(to_well_column + down + down)
   expect reopened.state.study() == screen.state.study()
   expect reopened.well_column() == ["1", "1–2", "2"] and reopened.shows("well 2 (Deeper)")
@@ -1168,7 +1101,7 @@ test "a well is moved in every scenario, and the fits follow" {
 
   screen.press("{shift_tab}w<")
   if each(false, true) {
-    screen = Screen.new(json.decode_saved<Study>(store.to_json(screen.state.study())))
+    screen = screen.reopened()
     screen.press(tab)
   }
 
