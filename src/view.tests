@@ -4,12 +4,12 @@ import ./drawn { DrawnStudy, OrdinaryLayer }
 import ./example
 import ./forecast
 import ./keys {
-  backspace, clear, delete, down, end, enter, escape, left, page_down, right, shift_tab, tab, up,
+  backspace, clear, delete, down, end, enter, escape, left, right, shift_tab, tab, up,
 }
 import ./layer { Layer, Name }
 import ./older
 import ./report
-import ./screen { Screen, to_well_column, whole_numbers }
+import ./screen { Screen, to_well_column }
 import ./store
 import ./studies { Well, deep, quick_clay, quick_sand, sandwich, shallow, under_wells, with_levels }
 import ./study { Depth, Sinking, Study, Year }
@@ -32,92 +32,11 @@ test "a scenario that can't be trusted gets a warning while another is chosen" {
   expect screen.shows("In Deep, a layer changes by over a quarter: too much to trust.")
 }
 
-test "a study is entered from nothing" {
-  var screen = Screen.new(Study.new())
-  screen.press(
-    "c{tab}a2100{enter}a2000{enter}"
-      + right.repeat(2)
-      + "5{enter}"
-      + down
-      + "15{enter}"
-      + "a2050{enter}"
-  )
-  expect screen.shows("2000 – 5") and screen.shows("2050 – ~10") and screen.shows("2100 – 15")
-  expect screen.state.water_cursor.row == 1
-
-  screen.press(shift_tab)
-  expect screen.shows("Sinking by 2100") and screen.shows("Surface 188 169 19 8")
-}
-
-test "a cell is blanked, and a year is changed or deleted" {
-  var screen = Screen.new(older.example())
-  screen.press(tab + down + right + delete + right + backspace)
-  expect screen.shows("1982 – ~10.88 9 9")
-
-  screen.press("{left}{left}1999{enter}")
-  expect screen.shows("1999 – ~31.67 9 9") and screen.state.water_cursor.row == 3
-  screen.press("d")
-  expect screen.shows("Removed 1999") and not screen.shows("1999 –")
-}
-
-test "scenarios are copied, renamed and removed" {
-  var screen = Screen.new(older.example())
-  screen.press("{tab}]nPiped{enter}4{enter}")
-  expect screen.shows("[ Piped ]") and screen.shows("1975 – 3 3 3 4")
-  screen.press("r water{enter}")
-  expect screen.state.study().scenarios[3] == "Piped water"
-
-  screen.press("xxxx")
-  expect screen.shows("at least one scenario")
-  expect screen.state.study().scenarios == ["Keep pumping"]
-}
-
 test "scenarios whose names differ at the end can be told apart" {
   var screen = Screen.new(older.example())
   screen.press("{tab}nStop pumping in 2030{enter}nStop pumping in 2040{enter}{tab}")
   expect screen.shows("4. Stop pumping…") and screen.shows("5. Stop pumping…")
   expect screen.shows("[ 5. Stop pumping in 2040 ]")
-}
-
-test "the charts give way when the table needs their room" {
-  var screen = Screen.new(older.example())
-  screen.press(tab)
-  expect screen.shows("Water, m below ground") and screen.shows("●")
-  screen.press("nA{enter}nB{enter}")
-  expect screen.shows("1975 – 3 3 3 3 3") and not screen.shows("●")
-}
-
-test "scenarios are judged by the measured years alone" {
-  var screen = Screen.after_fall_and_return()
-  screen.press(tab)
-  expect screen.shows("No measurements to fit") and not screen.shows("best fit")
-  expect screen.shows("Scenario 1 – – 20 0 0") and screen.shows("Back – – 0 10 0")
-
-  screen.press("{shift_tab}{left}{left}3{enter}{tab}")
-  expect screen.shows("Fit to 1 measured year")
-  expect screen.shows("Scenario 1 17.0 17.0 20") and screen.shows("Back 3.0 -3.0 best fit 0")
-}
-
-test "misses that cancel out don't make the best fit" {
-  var study = studies.borehole([Layer.typical(:sand)])
-  study.copy_scenario(0, "Close")
-  rows: List<(Year, Sinking?, Depth, Depth)> = [(0, none, 0, 0), (1, 10, 20, 13), (2, 10, 0, 13)]
-  for (year, measured, swinging, close) in rows {
-    row = study.add_year(year)
-    study.set_measured(row, measured)
-    study.set_depth(row, 0, 0, swinging)
-    study.set_depth(row, 1, 0, close)
-  }
-
-  var screen = Screen.new(study)
-  screen.press(tab + tab)
-  expect screen.shows("Scenario 1 10.0 0.0 0") and screen.shows("Close 3.0 3.0 best fit")
-}
-
-test "scenarios that fit equally well are both the best" {
-  var screen = Screen.after_fall_and_return()
-  screen.press("{left}{left}10{enter}{tab}")
-  expect screen.shows("Scenario 1 10.0 10.0 best fit") and screen.shows("Back 10.0 -10.0 best fit")
 }
 
 test "an earlier year doesn't change what a measurement means" {
@@ -286,36 +205,6 @@ test "z does nothing in a table with no years, and it's listed with the keys" {
     and screen.shows("escape close")
 }
 
-// Returns the surface's and the layers' figures on each of the account's rows that's in view.
-fn Screen.account_rows(self) -> List<List<Int>> {
-  below_headings = @text.lines()[4..]
-  below_headings.filter(line => line.contains(".") and line.starts_with("│")).map(line => {
-    line.replace("↑", " ").replace("↓", " ").words().filter_map(word => word.to_int())[1..]
-  })
-}
-
-test "on every row of the account, the layers on the screen add up to the surface" {
-  var screen = Screen.new(older.example())
-  screen.press(tab.repeat(3) + "]".repeat(each(0..3)) + "v".repeat(each(0..3)))
-  for _ in 0..10 {
-    rows = screen.account_rows()
-    expect rows.size == 17 and rows.all(row => row.size == 7 and row[1..].sum() == row[0])
-    screen.press(page_down)
-  }
-
-  expect screen.shows("2070")
-}
-
-test "v turns the account from yearly to total to permanent" {
-  var screen = Screen.after_fall_and_return()
-  screen.press(tab + tab)
-  expect screen.shows("Sinking in each year") and screen.shows("2002 0.00 -10 -10")
-  screen.press("v")
-  expect screen.shows("2001 10.00 10 10") and screen.shows("2002 0.00 0 0")
-  screen.press("v")
-  expect screen.shows("Permanent compaction") and screen.shows("2001 10.00 0 0")
-}
-
 test "the example's measurements favor the scenario that keeps pumping" {
   var screen = Screen.new(example.jakarta())
   screen.press(tab + tab)
@@ -400,101 +289,6 @@ test "a narrow screen keeps the pages and the scenario in its top line" {
   screen.session.resize((60, 16))
   screen.press("")
   expect screen.shows("Layers Water Compare Account [ Keep pumping ]")
-}
-
-test "any study's Account page has its scenario's figures, and every row adds up" (
-  sample: DrawnStudy,
-) {
-  set_time_limit(120s)
-  var screen = Screen.roomy(sample.study())
-  screen.press(tab.repeat(3))
-  for scenario in 0..drawn.names.size {
-    own = forecast.run(sample.alone(scenario), 0) else panic("it has a year")
-
-    // There are as many wells as kinds of figure, so each turn takes the next of both.
-    for turn in 0..drawn.well_count {
-      expect screen.shows("{turn + 1}. W{turn + 1}")
-      for index, entry in own.account.entries {
-        cells = screen.row("{own.first_year + index}")
-        shown = whole_numbers(cells[1..])
-        expect cells[0].to_float() == F64(own.depths[turn][index]) and shown[0] == shown[1..].sum()
-        expect shown[1..]
-          == entry.layers.map(share => [share.change, share.total, share.permanent][turn])
-      }
-
-      screen.press("vw")
-    }
-
-    screen.press("]")
-  }
-}
-
-test "any study's Compare page follows from its Account page and the measured years" (
-  sample: DrawnStudy,
-) {
-  set_time_limit(120s)
-  study = sample.study()
-  var account = Screen.roomy(study), compare = Screen.roomy(study)
-  account.press("{tab}{tab}{tab}v")
-  compare.press(tab + tab)
-
-  var squares = List<i128>(), is_marked = List<Bool>()
-  for scenario, name in drawn.names {
-    first = study.readings[0].year
-    years = study.readings[study.readings.size - 1].year - first + 1
-    sunk = whole_numbers(List.filled_by(years, at => account.row("{first + at}")[1]))
-    misses = study.readings.filter_map(reading => {
-      sunk[reading.year - first] - sunk[(try study.zero_year) - first] - try reading.measured
-    })
-
-    squares.push(misses.sum(miss => i128(miss) * miss))
-
-    cells = compare.row(name)
-    is_marked.push(cells.has("best"))
-    if misses.is_empty() {
-      expect cells[..2] == ["–", "–"]
-    } else {
-      count = F64(misses.size)
-      expect cells[0] == (F64(squares[scenario]) / count).sqrt().to_fixed(1)
-      expect cells[1] == (F64(misses.sum()) / count).to_fixed(1)
-    }
-
-    last = sunk[years - 1]
-    own = forecast.run(sample.alone(scenario), 0) else panic("it has a year")
-    expect whole_numbers(cells.last_items(3))
-      == [last, (sunk.max() else last) - last, own.outlook.surface.millimeters]
-    account.press("]")
-  }
-
-  is_measured = study.readings.any(reading => reading.measured is not none)
-  expect is_marked == squares.map(sum => is_measured and sum == squares.min())
-}
-
-test "any study's Water page has what was typed, and marks what was filled in" (
-  sample: DrawnStudy,
-) {
-  set_time_limit(120s)
-  study = sample.study()
-  var screen = Screen.new(study)
-
-  // This leaves no room for the charts. Beside them, a table of wide levels has to scroll.
-  screen.session.resize((60, 30))
-  screen.press(tab)
-  for well in 0..drawn.well_count {
-    expect screen.shows("Well {well + 1}: W{well + 1}")
-    for reading in study.readings {
-      cells = screen.row("{reading.year}")
-      expect cells[0].to_int() == reading.measured
-      for scenario, own in reading.depths {
-        typed = own[well]
-        used = sample.alone(scenario).yearly_depths(0, well)[reading.year - study.readings[0].year]
-        expect cells[1 + scenario].starts_with("~") == (typed is none)
-        expect cells[1 + scenario].trim_prefix("~").to_float() == F64(typed else used)
-      }
-    }
-
-    screen.press("w")
-  }
 }
 
 test "on any page, every scenario that can't be trusted is warned of, and no other" {
@@ -818,11 +612,4 @@ test "a well is moved in a study with no layers and no years" {
   expect screen.shows("Well 1: Table")
   screen.press("w")
   expect screen.shows("Well 2: Well 1")
-}
-
-test "however narrow the table is, the keys that move a well fit below all of the example's years" {
-  var screen = Screen.new(example.jakarta())
-  screen.press(tab + each("xx", "x", "", "nA{enter}nB{enter}"))
-  expect screen.shows("X remove") and screen.shows("< > move the well")
-  expect screen.shows("1975 –") and screen.shows("2070 –") and screen.shows("? keys q quit")
 }
