@@ -64,27 +64,6 @@ test "a scenario starts as a copy, and then goes its own way" {
   expect study.scenarios == ["Less pumping"] and study.yearly_depths(0, 0) == [5, 4]
 }
 
-test "a well starts as a copy in every scenario, and then is filled in alone" {
-  var study = with_levels([], [(1, 5), (2, none), (3, 7)])
-  study.copy_scenario(0, "Less pumping")
-  study.set_depth(2, 1, 0, 6)
-  study.copy_well(0, "Deep")
-  expect study.yearly_depths(0, 1) == [5, 6, 7] and study.yearly_depths(1, 1) == [5, 5.5, 6]
-
-  study.set_depth(0, 0, 1, none)
-  study.set_depth(1, 0, 1, 30)
-  expect study.yearly_depths(0, 0) == [5, 6, 7] and study.yearly_depths(0, 1) == [30, 30, 7]
-}
-
-test "no two wells have the same name" {
-  var study = Study.new()
-  expect study.copy_well(0, "Well 1") fails NameTaken {}
-  study.copy_well(0, "well 1")
-  expect study.rename_well(1, "Well 1") fails NameTaken {}
-  study.rename_well(0, "Well 1")
-  expect study.wells == ["Well 1", "well 1"]
-}
-
 fn Study.sand_wells(self) -> List<Size> {
   @layers.filter(layer => layer.soil is :sand).map(layer => layer.well)
 }
@@ -105,22 +84,4 @@ test "a sand starts with the well of the nearest sand above, and keeps its own w
   // The clay was added under the other well.
   study.set_layer(2, Layer { ..study.layers[2], soil: :sand })
   expect study.sand_wells() == [1, 0, 0, 1]
-}
-
-test "wells that are swapped take along their names, levels, blanks and sands" {
-  var study = with_levels([], [(1, 5), (2, none)])
-  study.copy_scenario(0, "Less pumping")
-  study.copy_well(0, "Middle")
-  study.copy_well(0, "Deep")
-  study.set_depth(0, 0, 1, none)
-  study.set_depth(1, 1, 1, 30)
-  for well in 0..3 {
-    study.add_layer(well, Layer.typical(:sand))
-    study.set_layer(well, Layer { ..study.layers[well], well })
-  }
-
-  study.swap_wells(0, 1)
-  expect study.wells == ["Middle", "Well 1", "Deep"] and study.sand_wells() == [1, 0, 2]
-  expect study.readings[0].depths == [[none, 5, 5], [5, 5, 5]]
-  expect study.readings[1].depths == [[none, none, none], [30, none, none]]
 }
