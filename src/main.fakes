@@ -1,0 +1,13 @@
+// A fake terminal and disk, on which tests run the real main by saying `with main`. The study's
+// folder is site. Time is simulated, so waiting takes no time.
+import sockets { FakeSignals }
+import system { FakeDisk, FakeEnv, FakeLog, FakeStdin, FakeStdout }
+import unix { FakeTerminal }
+
+with Env = FakeEnv { vars: Map(), arguments: ["site"] },
+  Fs, Disk, FileInfo, FileControl = FakeDisk.new(),
+  Log = FakeLog.new(),
+  Signals = FakeSignals.new(),
+  Stdin = FakeStdin { input: [], stays_open: true },
+  Stdout, Console = FakeStdout.new(),
+  Terminal = FakeTerminal.new()
