@@ -11,3 +11,12 @@ with Env = FakeEnv { vars: Map(), arguments: ["site"] },
   Stdin = FakeStdin { input: [], stays_open: true },
   Stdout, Console = FakeStdout.new(),
   Terminal = FakeTerminal.new()
+
+pub fn saved_layers() -> List<Text> {
+  Store.open("site").saved.layers.map(layer => Text(layer.name))
+}
+
+// Returns the study in a file of the folder, or none if it doesn't hold one.
+pub fn study_in(name: Str) -> Study? {
+  json.decode_saved<Study>(try Fs.files.get("site/{name}")) catch _ { return none }
+}
