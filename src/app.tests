@@ -130,7 +130,7 @@ fn App.take_step(edit self, step: Step, new_name: Str) {
   }
 }
 
-test "no other edit changes a sand's well or a level's, and copying or removing a well moves no ground" (
+test "sands and levels keep their wells through edits, and copying or removing one moves no ground" (
   sample: DrawnStudy,
   steps: Steps,
 ) {

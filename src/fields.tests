@@ -40,7 +40,7 @@ test "a name can't be blank" {
   expect after_typing(:layer(0, :label), " Lempung biru ") == "Lempung biru"
 }
 
-test "the second table's numbers have their ranges too" {
+test "a year, a measurement and a level are accepted to the ends of their ranges, and no further" {
   (target, inside, outside) = each(
     (Target.year(0), "0", "-1"),
     (Target.year(1), "9999", "10000"),

@@ -208,7 +208,7 @@ test "a forecast agrees with a plain model where a soft, fast clay is sealed in"
   ]))
 }
 
-test "so it does where a bed of unlike clays lies between wells that go opposite ways" {
+test "a forecast agrees with a plain model for unlike clays between wells that go opposite ways" {
   thin = Layer { ..clay, thickness: 4, stiffness: 3 }
   firm = Layer { ..clay, stiffness: 12, drainage: 9, rebound: 25, preload: 6 }
   (middle, deep) = (Layer { ..sand, well: 1 }, Layer { ..sand, well: 2, drainage: 20 })
@@ -257,7 +257,10 @@ test "from the quickest layer to the slowest, each year's total is within 5% of 
 
 type Drop = Depth where it >= 0
 
-test "so is that of any layer with no preload" (layer: Layer, drop: Drop) {
+test "any layer with no preload has each year's total within 5% of the textbook's" (
+  layer: Layer,
+  drop: Drop,
+) {
   expect_as_in_textbook(Layer { ..layer, preload: 0 }, drop, 30)
 }
 
@@ -285,14 +288,14 @@ test "from the quickest layer to the slowest, \"90% in\" is within 3% or a year 
   expect_settles_as_in_textbook(layer, 20, each(1, 40))
 }
 
-test "so it is where whole years leave the least room, and however little is to come" {
+test "\"90% in\" is near the textbook's where whole years leave least room, or little is to come" {
   layer = Layer { ..clay, thickness: Thickness.units(1500 + 10 * each(0..50)) }
   expect_settles_as_in_textbook(layer, 20, each(1, 30, 90, 120))
 }
 
 type Span = Year where 1 <= it <= 100
 
-test "so it is for any layer with no preload" (
+test "any layer with no preload has \"90% in\" within 3% or a year of the textbook's" (
   unusual: Layer,
   ordinary: OrdinaryLayer,
   drop: Drop,

@@ -24,7 +24,7 @@ test "the account has every year of every scenario" {
   ]
 }
 
-test "with several wells, each has a column" {
+test "with several wells, account.csv has a column for each" {
   var study = with_levels([], [(2000, 0), (2002, 20)])
   study.copy_well(0, "Deep, north")
   study.set_depth(1, 0, 1, 7)

@@ -13,7 +13,7 @@ fn kept_names() -> List<Text> {
   io.list_names(".").filter(name => name.starts_with("unsaved"))
 }
 
-test "a name is taken by anything at all, even the same study" {
+test "an unsaved file's name is taken by anything at all, even the same study" {
   io.save("unsaved-1.json", store.to_json(clays(1)))
   io.save("unsaved-2.json", "")
   io.make_folders("unsaved-3.json")

@@ -8,13 +8,17 @@ import ./studies { clays }
 
 with Fs, Disk, FileInfo, FileControl = FakeDisk.new()
 
-test "a study reads back as it was saved" {
+test "the example reads back as it was saved" {
   var opened = Store.open("site")
   opened.save("site", example.jakarta())
   expect Store.open("site").saved == example.jakarta()
 }
 
-test "so does any other study, with any names" (sample: DrawnStudy, layer: Layer, name: Name) {
+test "any study reads back as it was saved, with any names" (
+  sample: DrawnStudy,
+  layer: Layer,
+  name: Name,
+) {
   var study = sample.study(), opened = Store.open("site")
   study.add_layer(0, layer)
   if not study.scenarios.has(name) { study.rename_scenario(0, name) }

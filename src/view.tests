@@ -31,7 +31,7 @@ test "a squeeze that no soil could take gets a warning" {
   expect screen.shows("Soft clay is 2 to 5")
 }
 
-test "the warning judges a clay by its whole change, even if its wells go opposite ways" {
+test "\"too much to trust\" judges a clay by its whole change, even if its wells go opposite ways" {
   // Each meter moves a face of this clay by a thousandth, so 400 m is well over a quarter.
   layers = [sandwich[0], Layer { ..quick_clay, rebound: 100 }, sandwich[2]]
   rising = Well { ..shallow, levels: [(2000, 0), (2010, -400)] }

@@ -8,7 +8,7 @@ import ./screen { Screen }
 import ./studies { quick_clay, quick_sand, with_levels }
 import ./study { Depth, Sinking, Study, Year }
 
-test "an earlier year doesn't change what a measurement means" {
+test "adding an earlier year doesn't change what a measurement means" {
   var screen = Screen.new(with_levels([quick_sand(0)], [(2010, 10), (2020, 20)]))
   screen.press(tab + down + right + "100{enter}{tab}")
   expect screen.shows("Scenario 1 0.0 0.0 best fit 100")
