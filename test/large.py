@@ -2,14 +2,11 @@
 """Opens studies with every year that's allowed in the built program, $PROGRAM, edits them, and
 checks the exported accounts against the rules. One is from before there were wells."""
 import csv
-import fcntl
 import json
 import math
 import os
-import pty
-import struct
-import subprocess
-import termios
+
+from terminal import ENTER, ESCAPE, RIGHT, TAB, Window
 
 LAYERS, YEARS, SCENARIOS = 20, 10_000, ["Cycles", "Extremes"]
 
@@ -38,25 +35,12 @@ def check(folder, study, water_keys, wells):
     with open(f"{folder}/study.json", "w") as file:
         json.dump(study, file)
 
-    keyboard, terminal = pty.openpty()
-    fcntl.ioctl(terminal, termios.TIOCSWINSZ, struct.pack("4H", 24, 80, 0, 0))
-    program = subprocess.Popen([os.environ["PROGRAM"], folder], stdin=terminal, stdout=terminal)
-    os.close(terminal)
-
-    screen = b""
-    while b"Borehole" not in screen:
-        screen += os.read(keyboard, 4096)
-
     # Add a clay, look at each page, export and quit. On the way, cancel one thickness, and accept
     # another with Tab.
-    os.write(keyboard, b"c\x1b[C\x1b[C9\x1b7\t\t" + water_keys + b"\t\teq")
-    try:
-        while os.read(keyboard, 4096):
-            pass
-    except OSError:
-        pass  # On Linux, this is how a read says that the program has closed the terminal.
+    window = Window(folder)
+    window.press(f"c{RIGHT}{RIGHT}9{ESCAPE}7{TAB}{TAB}{water_keys}{TAB}{TAB}eq")
+    assert window.wait_for_exit() == 0
 
-    assert program.wait() == 0
     with open(f"{folder}/study.json") as file:
         saved = json.load(file)
     assert len(saved["layers"]) == LAYERS + 1 and saved["wells"] == wells
@@ -80,7 +64,7 @@ def check(folder, study, water_keys, wells):
     return saved
 
 
-check("older", {"layers": layers, "scenarios": SCENARIOS, "readings": readings}, b"", ["Well 1"])
+check("older", {"layers": layers, "scenarios": SCENARIOS, "readings": readings}, "", ["Well 1"])
 
 # The wells go opposite ways. No layer drains to the second, which is copied and removed.
 # The third is then moved to the front.
@@ -96,7 +80,8 @@ with_wells = {
     ],
     "zero_year": 0,
 }
-saved = check("wells", with_wells, b"wNCopy\rwwX<", ["Well 3", "Well 1", "Well 4", "Well 5", "Copy"])
+moved = ["Well 3", "Well 1", "Well 4", "Well 5", "Copy"]
+saved = check("wells", with_wells, f"wNCopy{ENTER}wwX<", moved)
 for row, before in zip(saved["readings"], with_wells["readings"]):
     assert (row["year"], row.get("measured")) == (before["year"], before["measured"])
     assert row["depths"] == [[cells[at] for at in (2, 0, 3, 4, 1)] for cells in before["depths"]]
