@@ -1,5 +1,6 @@
 import ./drawn { DrawnStudy }
-import ./keys { page_down, tab }
+import ./example
+import ./keys { end, home, page_down, page_up, tab }
 import ./older
 import ./screen { Screen, whole_numbers }
 
@@ -58,4 +59,14 @@ test "any study's Account page has its scenario's figures, and every row adds up
 
     screen.press("]")
   }
+}
+
+test "End, PgUp and Home move through the account's years" {
+  var screen = Screen.new(example.jakarta())
+  screen.press(tab.repeat(3) + "v" + end)
+  expect screen.state.account_cursor.row == 2070 - 1975 and screen.row("2070")[1] == "3951"
+  screen.press(page_up.repeat(3))
+  expect screen.state.account_cursor.row == 2040 - 1975 and screen.row("2040")[1] == "2799"
+  screen.press(home)
+  expect screen.state.account_cursor.row == 0 and screen.row("1975")[1] == "0"
 }

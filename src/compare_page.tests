@@ -1,5 +1,6 @@
 import ./drawn { DrawnStudy }
-import ./keys { enter, left, shift_tab, tab }
+import ./example
+import ./keys { down, enter, left, shift_tab, tab, up }
 import ./layer { Layer }
 import ./screen { Screen, whole_numbers }
 import ./studies
@@ -77,4 +78,12 @@ test "any study's Compare page follows from its Account page and the measured ye
 
   is_measured = study.readings.any(reading => reading.measured is not none)
   expect is_marked == squares.map(sum => is_measured and sum == squares.min())
+}
+
+test "Up and Down choose the scenario, and go round at the ends" {
+  var screen = Screen.new(example.jakarta())
+  screen.press(tab + tab + up)
+  expect screen.shows("[ Refill deep ]")
+  screen.press(down)
+  expect screen.shows("[ Keep pumping ]")
 }

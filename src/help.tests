@@ -1,6 +1,7 @@
 import ./keys { escape, tab }
 import ./older
 import ./screen { Screen }
+import ./study { Study }
 
 test "? lists the keys, and nothing is edited behind the list" {
   var screen = Screen.new(older.example())
@@ -21,4 +22,12 @@ test "the wells' keys are listed, and the whole list fits" {
   expect screen.shows("Tab, Shift-Tab next or previous page")
     and screen.shows("Account: v")
     and screen.shows("escape close")
+}
+
+test "q closes the list of keys, and only another q quits" {
+  var screen = Screen.new(Study.new())
+  screen.press("?q")
+  expect not screen.shows("move the layer up or down") and not screen.session.has_quit()
+  screen.press("q")
+  expect screen.session.has_quit()
 }

@@ -4,7 +4,7 @@ import ./keys { clear, down, enter, right }
 import ./layer { Name }
 import ./older
 import ./screen { Screen, to_well_column, whole_numbers }
-import ./studies { deep, quick_clay, quick_sand, sandwich, shallow, under_wells }
+import ./studies { deep, quick_clay, quick_sand, sandwich, shallow, under_wells, with_levels }
 import ./study { Study }
 
 test "the layers are shown with what each contributes" {
@@ -163,4 +163,19 @@ test "the widest figures and names leave room for the wells in 80 columns" {
   expect screen.shows(
     "Drains up to 11 (A name that goes on fo…), down to 12 (A name that goes on fo…)."
   )
+}
+
+test "a clay that's switched to sand and back keeps its numbers" {
+  var screen = Screen.new(example.jakarta())
+  screen.press(down.repeat(4) + right + enter)
+  expect screen.shows("Deep clay sand 40 4.5 4 – – 2") and screen.shows("Surface 3706")
+  screen.press(enter)
+  expect screen.shows("Deep clay clay 40 4.5 4 10 5") and screen.shows("Surface 3951")
+}
+
+test "\"90% in\" is shown as <1 or >9999 beyond those years" {
+  slow_clay = Layer { ..quick_clay, thickness: 100, drainage: 0.1 }
+  (clay, figures) = each((quick_clay, ["92", "8", "<1"]), (slow_clay, ["5", "995", ">9999"]))
+  cells = Screen.new(with_levels([clay], [(2000, 0), (2001, 10)])).row("Surface")
+  expect [cells[0], cells[3], cells[4]] == figures
 }

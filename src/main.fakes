@@ -1,5 +1,7 @@
 // A fake terminal and disk, on which tests run the real main by saying `with main`. The study's
 // folder is site. Time is simulated, so waiting takes no time.
+import codec
+import sha256
 import sockets { FakeSignals }
 import system { FakeDisk, FakeEnv, FakeLog, FakeStdin, FakeStdout }
 import unix { FakeTerminal }
@@ -20,3 +22,6 @@ pub fn saved_layers() -> List<Text> {
 pub fn study_in(name: Str) -> Study? {
   json.decode_saved<Study>(try Fs.files.get("site/{name}")) catch _ { return none }
 }
+
+// Returns the SHA-256 of a file in the folder.
+pub fn digest_of(name: Str) -> Text { codec.hex(sha256.sha256(io.read("site/{name}"))) }

@@ -108,3 +108,21 @@ test "the screen says so if the account can't be saved" {
   Stdin.after(2s, "q")
   expect main() == 0 and Stdout.out.contains("wasn't saved") and saved_layers().size == 6
 }
+
+test "the example's account.csv and study.json are the same as ever, byte for byte" {
+  run_as_written()
+  Env.arguments = ["site", "--example"]
+  Stdin.after(1s, "eq")
+  expect main() == 0
+  expect digest_of("account.csv")
+    == "946d75a6964fbcea65db2263d31240bd5e3ba0a91a6b616821cd30166716828b"
+  expect digest_of("study.json")
+    == "1d3ed80e8539d8b779b81c8ac983d54cf0cda3c6a083c7a50fa28f750987ff1e"
+}
+
+test "a run with nothing to save or export makes no folder" {
+  run_as_written()
+  Stdin.after(1s, "eU?q")
+  Stdin.after(5s, "q")
+  expect main() == 0 and Stdin.scheduled.is_empty() and not io.exists("site")
+}

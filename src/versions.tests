@@ -1,6 +1,3 @@
-import codec
-import io
-import sha256
 import ./app { App }
 import ./keys { enter, right, tab }
 import ./main
@@ -41,7 +38,7 @@ test "a study from before there were wells has the same account, and opening it 
   expect forecasts.map(found => found.account.latest().surface.total) == [3980, 1839, 1858]
 
   // This is the digest of what that version of the program exported.
-  expect codec.hex(sha256.sha256(io.read("site/account.csv")))
+  expect main.digest_of("account.csv")
     == "92f182085344a85fb85db0a67899cb73411559150b481e822ec5f99bb69db12e"
 }
 

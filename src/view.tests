@@ -150,3 +150,11 @@ test "whatever is pressed, on any size of screen, the study can be saved and all
   while screen.state.book.undo() {}
   expect screen.state.study() == Study.new()
 }
+
+test "a new study has nothing to export or redo" {
+  var screen = Screen.new(Study.new())
+  screen.press("e")
+  expect screen.shows("There's no account until the Water page has a year.")
+  screen.press("U")
+  expect screen.shows("There's nothing to redo.")
+}

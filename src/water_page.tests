@@ -1,6 +1,6 @@
 import ./drawn { DrawnStudy }
 import ./example
-import ./keys { backspace, delete, down, enter, left, right, shift_tab, tab }
+import ./keys { backspace, clear, delete, down, end, enter, escape, left, right, shift_tab, tab }
 import ./older
 import ./screen { Screen }
 import ./study { Study }
@@ -85,4 +85,22 @@ test "however narrow the table is, the keys that move a well fit below all of th
   screen.press(tab + each("xx", "x", "", "nA{enter}nB{enter}"))
   expect screen.shows("X remove") and screen.shows("< > move the well")
   expect screen.shows("1975 –") and screen.shows("2070 –") and screen.shows("? keys q quit")
+}
+
+test "] takes the cursor to the next scenario's column, and a level goes to that one alone" {
+  var screen = Screen.new(example.jakarta())
+  screen.press("{tab}{end}{right}{right}]5{enter}")
+  expect screen.shows("2070 – 6 5 6") and screen.shows("2025 2090 5.5 ~4.29 5.5")
+  screen.press(tab)
+  expect screen.shows("Hold at 2000 423.0") and screen.row("Hold").last_items(3)[0] == "1851"
+}
+
+test "a year or a scenario's name that's taken is refused, and the prompt stays open" {
+  var screen = Screen.new(example.jakarta())
+  screen.press("{tab}a1982{enter}")
+  expect screen.shows("The table already has 1982.") and screen.shows("New year: 1982")
+  screen.press("{escape}nHold at 2000{enter}")
+  expect screen.shows("A scenario already has that name.")
+  screen.press("{clear}hold at 2000{enter}")
+  expect screen.state.prompt is none and screen.state.study().scenarios[3] == "hold at 2000"
 }

@@ -232,3 +232,16 @@ test "a well is moved in a study with no layers and no years" {
   screen.press("w")
   expect screen.shows("Well 2: Well 1")
 }
+
+test "a well can be removed once its sand is clay, whatever well the file gives that clay" {
+  var screen = Screen.new(example.jakarta())
+  screen.press(down.repeat(5) + right + enter + "{tab}wwX")
+  expect screen.shows("Removed Deep.")
+
+  var study = copy screen.state.study()
+  if each(false, true) { study.set_layer(5, Layer { ..study.layers[5], well: 2 }) }
+  screen = Screen.new(study).reopened()
+  expect screen.state.study().wells.size == 2 and screen.shows("Surface 3286")
+  screen.press(down.repeat(5) + right + enter)
+  expect screen.well_column()[5] == "2" and screen.shows("Surface 3290")
+}
