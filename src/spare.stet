@@ -1,6 +1,7 @@
 // Keeps a study beside study.json while that can't be saved.
 import file_changes { Snapshot }
 import io
+import ./own_file { OwnFile }
 import ./store
 import ./study { Study }
 
@@ -8,10 +9,7 @@ import ./study { Study }
 pub type Spare {
   // It's none until this run has had to write one.
   pub readonly name: Text? = none,
-  // The bytes that were last written there.
-  contents: List<u8>? = none,
-  // What a failed write was writing. It may have reached the file all the same.
-  attempted: List<u8>? = none,
+  file: OwnFile = OwnFile(none),
 }
 
 pub fn Spare.new() -> Spare { Spare {} }
@@ -20,7 +18,7 @@ pub fn Spare.new() -> Spare { Spare {} }
 // it, this starts one under the lowest number that's free.
 pub fn Spare.keep(edit self, folder: Path, study: Study) {
   spec wanted = store.to_json(study).bytes
-  spec known_before = [old @contents, old @attempted]
+  spec known_before = [old @file.contents, old @file.attempted]
   claim if succeeds { @holds(study) }
 
   // It only succeeds if it has written the study, or has just found it there.
@@ -37,20 +35,19 @@ pub fn Spare.keep(edit self, folder: Path, study: Study) {
   }
 
   // Nor does it let the next call replace anything else.
-  claim [@contents, @attempted].all(known => {
+  claim [@file.contents, @file.attempted].all(known => {
     known is none or known == wanted or known_before.has(known)
   })
 
   bytes = store.to_json(study).into_bytes()
   name = @name else return @start(folder, bytes)
   path: Path = "{folder}/{name}"
-  found = file_changes.snapshot(path)
-  if not @wrote(found.bytes) { return @start(folder, bytes) }
-  if found.bytes == bytes and @attempted is none { return }
+  found = file_changes.snapshot(path).bytes
+  if found is none or not @file.recognize(found) { return @start(folder, bytes) }
+  if found == bytes and @file.attempted is none { return }
 
-  (@contents, @attempted) = (found.bytes, bytes)
-  found.replace_if_unchanged(path, bytes)
-  (@contents, @attempted) = (bytes, none)
+  @file.begin_write(bytes)
+  @file.finish_write(path)
 }
 
 fn Spare.start(edit self, folder: Path, bytes: [u8]) {
@@ -63,19 +60,19 @@ fn Spare.start(edit self, folder: Path, bytes: [u8]) {
       if e.reason is :exists { continue }
 
       // Only this kind of failure can come after the file has got its name.
-      if e.reason is :other { self = Spare { name, attempted: copy bytes } }
+      if e.reason is :other {
+        self = Spare { name }
+        @file.begin_write(copy bytes)
+      }
+
       fail e
     }
 
-    self = Spare { name, contents: copy bytes }
+    self = Spare { name, file: OwnFile(copy bytes) }
     return
   }
 }
 
-fn Spare.wrote(self, bytes: List<u8>?) -> Bool {
-  bytes is not none and (bytes == @contents or bytes == @attempted)
-}
-
 pub spec fn Spare.holds(self, study: Study) -> Bool {
-  @name is not none and @attempted is none and @contents == store.to_json(study).bytes
+  @name is not none and @file.attempted is none and @file.contents == store.to_json(study).bytes
 }

@@ -2,14 +2,12 @@
 import file_changes { Snapshot }
 import io
 import json
+import ./own_file { OwnFile }
 import ./study { Study }
 
 // What this run knows about the study's file.
 pub type Store {
-  // The bytes that were last read or written, or none if there's no file.
-  contents: List<u8>?,
-  // What a failed save was writing. It may have reached the file all the same.
-  attempted: List<u8>? = none,
+  file: OwnFile,
   pub readonly saved: Study,
   // Whether this run has saved anything.
   pub readonly has_written: Bool = false,
@@ -19,17 +17,17 @@ pub type Store {
 pub fn Store.open(folder: Path) -> Store {
   // A file that can't be read, or isn't a study, is never taken for an empty one.
   claim if succeeds {
-    result.attempted is none
-      and any file_changes.snapshot(_, _) returned found { found.bytes == result.contents }
+    result.file.attempted is none
+      and any file_changes.snapshot(_, _) returned found { found.bytes == result.file.contents }
   }
 
-  claim if succeeds and result.contents is some(bytes) {
+  claim if succeeds and result.file.contents is some(bytes) {
     json.decode_saved<Study>(bytes) == result.saved
   }
 
   contents = file_changes.snapshot("{folder}/study.json").bytes
   saved = if contents is some(bytes) { json.decode_saved<Study>(bytes) } else { Study.new() }
-  Store { contents, saved }
+  Store { file: OwnFile(contents), saved }
 }
 
 pub fn to_json(study: Study) -> Text { json.pretty(json.encode(study)) + "\n" }
@@ -40,7 +38,7 @@ pub fn Store.save(edit self, folder: Path, study: Study) {
   claim if succeeds { @holds(study) } else { @saved == old @saved }
   claim if succeeds and not (old self).holds(study) {
     Snapshot.replace_if_unchanged returned _
-      and @contents is some(bytes)
+      and @file.contents is some(bytes)
       and bytes == to_json(study).bytes
   }
 
@@ -49,41 +47,40 @@ pub fn Store.save(edit self, folder: Path, study: Study) {
   // It only succeeds if it has written the file, or has just found it as this run left it.
   claim if succeeds {
     Snapshot.replace_if_unchanged returned _
-      or any file_changes.snapshot(_, _) returned found { found.bytes == @contents }
+      or any file_changes.snapshot(_, _) returned found { found.bytes == @file.contents }
   }
 
   // It writes this study, and only over what this run has read or tried to write itself.
   claim before Snapshot.replace_if_unchanged(expected, _, bytes, _) {
     bytes == to_json(study).bytes
-      and (expected.bytes == old @contents
-        or old @attempted is not none and expected.bytes == old @attempted)
+      and (expected.bytes == old @file.contents
+        or old @file.attempted is not none and expected.bytes == old @file.attempted)
   }
 
   // Nor does a save that fails or isn't needed let the next one replace anything else.
   claim if fails or (old self).holds(study) {
-    (@contents == old @contents or old @attempted is not none and @contents == old @attempted)
-      and (@attempted == old @attempted
-        or @attempted is some(bytes) and bytes == to_json(study).bytes)
+    (@file.contents == old @file.contents
+        or old @file.attempted is not none and @file.contents == old @file.attempted)
+      and (@file.attempted == old @file.attempted
+        or @file.attempted is some(bytes) and bytes == to_json(study).bytes)
   } else {
-    @attempted is none
+    @file.attempted is none
   }
 
   path: Path = "{folder}/study.json"
   if @holds(study) {
-    if file_changes.snapshot(path).bytes != @contents { fail io.error(path, :changed) }
+    if not @file.is_own(file_changes.snapshot(path).bytes) { fail io.error(path, :changed) }
     return
   }
 
-  if @attempted is not none and file_changes.snapshot(path).bytes == @attempted {
-    @contents = @attempted
-  }
+  // A write that failed may have reached the file.
+  if @file.attempted is not none { _ = @file.recognize(file_changes.snapshot(path).bytes) }
 
-  bytes = to_json(study).into_bytes()
-  @attempted = bytes
+  @file.begin_write(to_json(study).into_bytes())
   io.make_folders(folder)
-  Snapshot { bytes: @contents }.replace_if_unchanged(path, bytes)
-  self = Store { contents: bytes, saved: study, has_written: true }
+  @file.finish_write(path)
+  (@saved, @has_written) = (study, true)
 }
 
 // Whether this is the study that was last read or written. Only `save` looks at the file again.
-pub fn Store.holds(self, study: Study) -> Bool { study == @saved and @attempted is none }
+pub fn Store.holds(self, study: Study) -> Bool { study == @saved and @file.attempted is none }
