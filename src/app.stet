@@ -18,9 +18,6 @@ pub type Notice = info(Text) | problem(Text)
 
 const notice_width = 80
 
-// Why study.json isn't saved, and the file that has the study instead, if one could be written.
-pub data SaveProblem { reason: Text, kept_in: Text? = none }
-
 pub table Page | title: Str {
   layers       | "Layers"
   water        | "Water"
@@ -48,8 +45,6 @@ pub data App {
   prompt: Prompt? = none,
   notice: Notice? = none,
   shows_help: Bool = false,
-  // It's shown until a save succeeds.
-  save_problem: SaveProblem? = none,
   // Set when the student asks for the account's file, until main has written it.
   wants_export: Bool = false,
 }

@@ -8,10 +8,11 @@ import json
 import screen_io { ScreenIo }
 import terminal
 import extra/term_ui as ui
-import ./app { App, SaveProblem }
+import ./app { App }
 import ./example
 import ./keyboard { Keyboard }
 import ./report
+import ./saving { Duty, Saving }
 import ./spare { Spare }
 import ./store { Store }
 import ./study { Study }
@@ -45,12 +46,7 @@ claim before Snapshot.replace_if_unchanged(_, _, _, _) { Store.open returned _ }
 claim before io.save_new(_, _, _) { Store.open returned _ }
 
 type Failure { message: LogLine }
-type State { app: App, store: Store, spare: Spare = Spare.new() }
-
-// Such a run has no work of its own to lose, so other programs are free to change study.json.
-fn State.is_only_looking(self) -> Bool {
-  not @app.book.has_edits() and not @store.has_written and @store.holds(@app.study())
-}
+type State { app: App, saving: Saving }
 
 fn load(folder: Path, is_example: Bool) -> State {
   opened = Store.open(folder) catch e {
@@ -62,42 +58,20 @@ fn load(folder: Path, is_example: Bool) -> State {
     }
   }
 
-  if not is_example { return State { app: App.new(opened.saved), store: opened } }
-  if opened.saved != Study.new() {
+  if is_example and opened.saved != Study.new() {
     fail Failure { message: "that folder already has a study, so leave out --example" }
   }
 
-  State { app: App.new(example.jakarta()), store: opened }
+  app = App.new(if is_example { example.jakarta() } else { opened.saved })
+  State { saving: Saving.new(folder, opened, app.study()), app }
 }
 
-// After a failure the student can keep working, and the save is tried again. A save with nothing to
-// write checks that the study is still in its file.
-fn autosave(folder: Path, edit state: State) {
-  if state.is_only_looking() { return }
+// A timer only runs for as long as each pass of the view asks for it.
+fn is_due(duty: Duty) -> Bool {
+  if duty is :leave_alone { return false }
 
-  is_save_due = not state.store.holds(state.app.study()) and ui.every("save", save_interval)
-  if ui.every("check", check_interval) or is_save_due { save(folder, edit state) }
-}
-
-fn save(folder: Path, edit state: State) {
-  // The screen only names a file that has the present study.
-  claim if state.app.save_problem?.kept_in is some(name) {
-    state.spare.name == name and state.spare.holds(state.app.study())
-  }
-
-  // A run that has made an edit never takes either file on trust.
-  claim if state.app.book.has_edits() {
-    Store.save returned _ or Spare.keep returned _ or Spare.keep failed _
-  }
-
-  state.app.save_problem = none
-  if state.is_only_looking() { return }
-
-  state.store.save(folder, state.app.study()) catch e {
-    state.app.save_problem = SaveProblem { reason: "{e}" }
-    state.spare.keep(folder, state.app.study()) catch _ { return }
-    state.app.save_problem = SaveProblem { reason: "{e}", kept_in: state.spare.name }
-  }
+  is_write_due = duty is :write and ui.every("save", save_interval)
+  ui.every("check", check_interval) or is_write_due
 }
 
 fn export(folder: Path, edit app: App) {
@@ -114,27 +88,26 @@ fn export(folder: Path, edit app: App) {
 fn work_on_screen(folder: Path, edit state: State) -> ui.Ending {
   // Once the screen is left, a signal ends the program at once. So by then every edit is in
   // one of the two files, unless both have failed.
-  claim after ui.run<State>(_, _, _) returned _ { save called }
-  claim state.store.holds(state.app.study())
-    or state.app.save_problem is some(problem)
-      and (state.spare.holds(state.app.study()) or problem.kept_in is none and Spare.keep failed _)
+  claim after ui.run<State>(_, _, _) returned _ { Saving.save called }
+  claim state.saving.is_kept(state.app.study())
+    or state.saving.has_failed_twice() and Spare.keep failed _
 
   // Esc and the next key are two keys, however close together they arrive.
   options = ui.Options { uses_alt: false }
   ending = ui.run(edit state, options, (edit draft, edit provider) => with ui.View = edit provider {
-    view.show(edit draft.app)
+    view.show(edit draft.app, draft.saving.problem)
     if replace(edit draft.app.wants_export, false) { export(folder, edit draft.app) }
-    autosave(folder, edit draft)
+    if is_due(draft.saving.duty(draft.app.book)) { draft.saving.save(draft.app.book) }
   })
 
   // If a signal has canceled this task, only a cleanup may write.
-  as_cleanup(() => save(folder, edit state))
+  as_cleanup(() => state.saving.save(state.app.book))
   ending
 }
 
 fn run(folder: Path, is_example: Bool) -> ui.Ending {
   // However the student quits, the run only succeeds if its last save did.
-  claim if succeeds { save_or_print returned _ }
+  claim if succeeds { Saving.save_or_print returned _ }
 
   var state = load(folder, is_example)
   (ending, received) = terminal.full_screen(time_to_stop, screen => with ScreenIo = screen.io() {
@@ -146,19 +119,8 @@ fn run(folder: Path, is_example: Bool) -> ui.Ending {
   // If a signal stopped the program, it exits by that signal once main has returned.
   if received is some(signal) { Signals.exit_with_signal(signal) }
 
-  save_or_print(folder, edit state)
-  ending
-}
-
-fn save_or_print(folder: Path, edit state: State) {
-  claim if succeeds { state.store.holds(state.app.study()) } else { Console.print called }
-  claim if succeeds and state.app.book.has_edits() { Store.save returned _ }
-
-  if state.is_only_looking() { return }
-
-  state.store.save(folder, state.app.study()) catch e {
-    Console.print(store.to_json(state.app.study()).trim_end())
-    if state.app.save_problem?.kept_in is some(name) {
+  state.saving.save_or_print(state.app.book) catch e {
+    if state.saving.problem?.kept_in is some(name) {
       fail Failure {
         message: "can't save the study, so it's printed above, and kept in {name}: {e}",
       }
@@ -166,6 +128,8 @@ fn save_or_print(folder: Path, edit state: State) {
 
     fail Failure { message: "can't save the study, so it's printed above: {e}" }
   }
+
+  ending
 }
 
 fn main() -> u8 {

@@ -78,19 +78,6 @@ test "a file that can't be opened is left alone" {
   expect Log.lines.any(line => line.contains("can't read the study"))
 }
 
-test "the screen stops naming the unsaved file once that has fallen behind" {
-  var state = load("site", true)
-  Fs.denied = ["site/study.json"]
-  save("site", edit state)
-  expect state.app.save_problem?.kept_in == "unsaved-1.json"
-
-  Fs.free_bytes = 0
-  state.app.add_layer(:clay)
-  save("site", edit state)
-  expect state.app.save_problem is some(problem) and problem.kept_in is none
-  expect study_in("unsaved-1.json") == example.jakarta()
-}
-
 test "e saves the account beside the study" {
   run_as_written()
   Env.arguments = ["site", "--example"]

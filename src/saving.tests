@@ -1,6 +1,5 @@
 // When the real main writes study.json, checks it or leaves it alone, and what it does if that
 // fails.
-import io
 import tasks
 import ./app { App }
 import ./example
@@ -8,8 +7,6 @@ import ./keys { ctrl_c, down, enter, right, shift_tab, tab }
 import ./layer { Layer, Meters }
 import ./main { saved_layers, study_in }
 import ./older
-import ./store { Store }
-import ./study { Study }
 
 with main
 
@@ -332,9 +329,10 @@ test "a window that only looks stays quiet when another saves" {
   each(Exit.quit, Exit.hangup).follow(6s)
   code = main_beside(() => {
     _ = tasks.sleep(2s)
-    var second = Store.open("site"), edited = example.jakarta()
-    edited.add_layer(1, Layer.typical(:clay))
-    second.save("site", edited)
+    var app = App.new(example.jakarta())
+    var second = Saving.new("site", Store.open("site"), app.study())
+    app.add_layer(:clay)
+    second.save(app.book)
   })
 
   expect code == if Signals.exit_signal is none { 0 } else { 130 }
@@ -361,4 +359,17 @@ test "one unsaved file is kept up to date while saves fail, and is left when the
   }) == 0
 
   expect io.list_names("site") == ["study.json", "unsaved-1.json"]
+}
+
+test "the screen stops naming the unsaved file once that has fallen behind" {
+  var app = App.new(example.jakarta()), run = Saving.new("site", Store.open("site"), app.study())
+  Fs.denied = ["site/study.json"]
+  run.save(app.book)
+  expect run.problem?.kept_in == "unsaved-1.json"
+
+  Fs.free_bytes = 0
+  app.add_layer(:clay)
+  run.save(app.book)
+  expect run.problem is some(problem) and problem.kept_in is none
+  expect study_in("unsaved-1.json") == example.jakarta()
 }

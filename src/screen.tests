@@ -39,8 +39,10 @@ pub fn Screen.after_fall_and_return() -> Screen {
 
 pub fn Screen.press(edit self, keys: Str) {
   @session.send_keys(keys, uses_alt: false)
-  frame =
-    @session.render((edit provider) => with ui.View = edit provider { view.show(edit @state) })
+  frame = @session.render((edit provider) => with ui.View = edit provider {
+    view.show(edit @state, none)
+  })
+
   @text = frame.text()
 }
 

@@ -6,12 +6,7 @@ import ./own_file { OwnFile }
 import ./study { Study }
 
 // What this run knows about the study's file.
-pub type Store {
-  file: OwnFile,
-  pub readonly saved: Study,
-  // Whether this run has saved anything.
-  pub readonly has_written: Bool = false,
-}
+pub type Store { file: OwnFile, pub readonly saved: Study }
 
 // A folder with no study in it has an empty one. Nothing is written until that changes.
 pub fn Store.open(folder: Path) -> Store {
@@ -32,22 +27,15 @@ pub fn Store.open(folder: Path) -> Store {
 
 pub fn to_json(study: Study) -> Text { json.pretty(json.encode(study)) + "\n" }
 
-// Saves the study if it has changed. Whether it has or not, this fails with `changed`, and writes
-// nothing, if another program has changed the file.
+// Fails with `changed`, and writes nothing, if another program has changed the file.
 pub fn Store.save(edit self, folder: Path, study: Study) {
   claim if succeeds { @holds(study) } else { @saved == old @saved }
-  claim if succeeds and not (old self).holds(study) {
+
+  // It only succeeds if it has written the file.
+  claim if succeeds {
     Snapshot.replace_if_unchanged returned _
       and @file.contents is some(bytes)
       and bytes == to_json(study).bytes
-  }
-
-  claim @has_written == (old @has_written or succeeds and not (old self).holds(study))
-
-  // It only succeeds if it has written the file, or has just found it as this run left it.
-  claim if succeeds {
-    Snapshot.replace_if_unchanged returned _
-      or any file_changes.snapshot(_, _) returned found { found.bytes == @file.contents }
   }
 
   // It writes this study, and only over what this run has read or tried to write itself.
@@ -57,8 +45,8 @@ pub fn Store.save(edit self, folder: Path, study: Study) {
         or old @file.attempted is not none and expected.bytes == old @file.attempted)
   }
 
-  // Nor does a save that fails or isn't needed let the next one replace anything else.
-  claim if fails or (old self).holds(study) {
+  // Nor does a save that fails let the next one replace anything else.
+  claim if fails {
     (@file.contents == old @file.contents
         or old @file.attempted is not none and @file.contents == old @file.attempted)
       and (@file.attempted == old @file.attempted
@@ -68,10 +56,6 @@ pub fn Store.save(edit self, folder: Path, study: Study) {
   }
 
   path: Path = "{folder}/study.json"
-  if @holds(study) {
-    if not @file.is_own(file_changes.snapshot(path).bytes) { fail io.error(path, :changed) }
-    return
-  }
 
   // A write that failed may have reached the file.
   if @file.attempted is not none { _ = @file.recognize(file_changes.snapshot(path).bytes) }
@@ -79,8 +63,23 @@ pub fn Store.save(edit self, folder: Path, study: Study) {
   @file.begin_write(to_json(study).into_bytes())
   io.make_folders(folder)
   @file.finish_write(path)
-  (@saved, @has_written) = (study, true)
+  @saved = study
 }
 
-// Whether this is the study that was last read or written. Only `save` looks at the file again.
+// Fails with `changed` if another program has changed the file.
+pub fn Store.check(self, folder: Path) {
+  proved require @holds(@saved)
+
+  // It only succeeds if it has just found the file as this run left it.
+  claim if succeeds {
+    any file_changes.snapshot(_, _) returned found { found.bytes == @file.contents }
+  }
+
+  claim never uses files except [file_changes.snapshot]
+
+  path: Path = "{folder}/study.json"
+  if not @file.is_own(file_changes.snapshot(path).bytes) { fail io.error(path, :changed) }
+}
+
+// Whether this is the study that was last read or written. It doesn't look at the file again.
 pub fn Store.holds(self, study: Study) -> Bool { study == @saved and @file.attempted is none }

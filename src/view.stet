@@ -8,10 +8,11 @@ import ./help
 import ./layers_page
 import ./palette
 import ./prompt
+import ./saving { SaveProblem }
 import ./water_page
 
 // This runs again after every key, so the state only changes inside a handler.
-pub fn show(edit state: App) {
+pub fn show(edit state: App, save_problem: SaveProblem?) {
   ui.intercept_keys(_ => {
     state.notice = none
     false
@@ -25,7 +26,7 @@ pub fn show(edit state: App) {
     :account => account_page.show(state)
   }
 
-  warnings(state)
+  warnings(state, save_problem)
   status_line(state)
   if state.prompt is not none { return prompt.show(edit state) }
 
@@ -35,8 +36,8 @@ pub fn show(edit state: App) {
 }
 
 // These stay for as long as they're true.
-fn warnings(state: App) {
-  if state.save_problem is some(problem) {
+fn warnings(state: App, save_problem: SaveProblem?) {
+  if save_problem is some(problem) {
     warning = "Not saved: {problem.reason}. If you quit now, the study will be printed."
     ui.text(warning, style: palette.alarm)
     if problem.kept_in is some(name) {
