@@ -5,7 +5,7 @@ import ./faces
 import ./fields { LayerField, Target }
 import ./forecast { Forecast }
 import ./labels { Label }
-import ./layer { Layer, Soil }
+import ./layer { Soil }
 import ./sheet { Cursor }
 import ./study { Study }
 import ./workbook { Workbook }
@@ -194,7 +194,7 @@ pub fn App.redo(edit self) {
 // Adds a layer below the cursor.
 pub fn App.add_layer(edit self, soil: Soil) {
   row = min(@layer_cursor.row + 1, @study().layers.size)
-  @change(study => study.add_layer(row, Layer.typical(soil)))
+  @change(study => study.add_typical_layer(row, soil))
   @layer_cursor.row = row
 }
 
@@ -216,8 +216,8 @@ pub fn App.move_layer(edit self, step: Int) {
 
 pub fn App.switch_soil(edit self) {
   row = @layer_cursor.row
-  soil: Soil = if @study().layers[row].soil is :sand { :clay } else { :sand }
-  @change(study => study.set_layer(row, Layer { ..study.layers[row], soil }))
+  @change(study => study.switch_soil(row))
+  soil = @study().layers[row].soil
   @notice = :info(
     if soil is :sand and @study().wells.size > 1 {
       @new_sand_message(@study().layers[row].well)

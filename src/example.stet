@@ -65,11 +65,7 @@ pub fn jakarta() -> Study {
     panic("the example's names differ")
   }
 
-  for row, layer in layers {
-    study.add_layer(row, layer)
-    study.set_layer(row, layer)  // It was added with the well of the sand above.
-  }
-
+  for row, layer in layers { study.add_layer(row, layer) }
   for (year, measured, depths) in rows {
     row = study.add_year(year) catch _ { panic("the example's years differ") }
     study.set_measured(row, measured)

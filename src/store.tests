@@ -20,7 +20,7 @@ test "any study reads back as it was saved, with any names" (
   name: Name,
 ) {
   var study = sample.study(), opened = Store.open("site")
-  study.add_layer(0, layer)
+  study.add_layer(0, Layer { ..layer, well: layer.well % study.wells.size })
   if not study.scenarios.has(name) { study.rename_scenario(0, name) }
   opened.save("site", study)
   expect Store.open("site").saved == study

@@ -19,22 +19,18 @@ pub const shallow = Well { name: "Shallow", levels: [(2000, 2), (2010, 5), (2050
 pub const deep = Well { name: "Deep", levels: [(2000, 5), (2010, 35), (2050, none)] }
 
 // Returns a study that has these layers, all on its one well.
-pub fn borehole(layers: [Layer]) -> Study {
-  var study = Study.new()
-  for row, layer in layers { study.add_layer(row, layer) }
-  study
-}
+pub fn borehole(layers: [Layer]) -> Study { with_levels(layers, []) }
 
 pub fn clays(count: Size) -> Study { borehole(List.filled(count, Layer.typical(:clay))) }
 
 // Returns a study with `count` wells, called W1, W2 and so on. A sand whose well would be past the
 // last counts round from the first.
 pub fn with_wells(count: Size, layers: [Layer]) -> Study {
-  var study = borehole(layers)
+  var study = Study.new()
   study.rename_well(0, "W1")
   for well in 1..count { study.copy_well(0, Name("W{well + 1}")) }
   for row, layer in layers {
-    study.set_layer(row, Layer { ..layer, well: layer.well % count })
+    study.add_layer(row, Layer { ..layer, well: layer.well % count })
   }
 
   study

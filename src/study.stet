@@ -3,7 +3,7 @@ part borehole, levels, versions, wells
 
 import json { Json }
 import ./faces
-import ./layer { Layer, Meters, Name }
+import ./layer { Layer, Meters, Name, Soil }
 
 pub type Year = Int where 0 <= it <= 9999
 
@@ -61,9 +61,11 @@ pub type Study {
   // Nor does a sand or a level change its well, but by the edits whose own claims say how.
   claim every method except [
     add_layer,
+    add_typical_layer,
     remove_layer,
     swap_layers,
     set_layer,
+    switch_soil,
     swap_wells,
     remove_well,
   ] { @layers == old @layers }

@@ -71,17 +71,17 @@ fn Study.sand_wells(self) -> List<Size> {
 test "a sand starts with the well of the nearest sand above, and keeps its own when it's moved" {
   var study = Study.new()
   study.copy_well(0, "Deep")
-  study.add_layer(0, Layer.typical(:sand))
+  study.add_typical_layer(0, :sand)
   study.set_layer(0, Layer { ..study.layers[0], well: 1 })
-  study.add_layer(1, Layer.typical(:clay))
-  study.add_layer(2, Layer.typical(:sand))
-  study.add_layer(0, Layer.typical(:sand))
+  study.add_typical_layer(1, :clay)
+  study.add_typical_layer(2, :sand)
+  study.add_typical_layer(0, :sand)
   expect study.sand_wells() == [0, 1, 1]
 
   study.swap_layers(0, 1)
   expect study.sand_wells() == [1, 0, 1]
 
   // The clay was added under the other well.
-  study.set_layer(2, Layer { ..study.layers[2], soil: :sand })
+  study.switch_soil(2)
   expect study.sand_wells() == [1, 0, 0, 1]
 }

@@ -35,8 +35,7 @@ test "wells that are swapped take along their names, levels, blanks and sands" {
   study.set_depth(0, 0, 1, none)
   study.set_depth(1, 1, 1, 30)
   for well in 0..3 {
-    study.add_layer(well, Layer.typical(:sand))
-    study.set_layer(well, Layer { ..study.layers[well], well })
+    study.add_layer(well, Layer { ..Layer.typical(:sand), well })
   }
 
   study.swap_wells(0, 1)
