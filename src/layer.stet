@@ -27,7 +27,8 @@ pub data Layer {
   rebound: Percent = 10,
   // How far below the first year's level the water had already been. Sand ignores it.
   preload: Preload = 0,
-  // The position, among the study's wells, of the one that a sand drains to. Clay ignores it.
+  // The position, among the study's wells, of the one that a sand drains to. In a clay it means
+  // nothing, and needn't be a well that exists.
   well: Size = 0,
 }
 

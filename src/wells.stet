@@ -49,6 +49,7 @@ pub fn Study.swap_wells(edit self, one: Size, other: Size) {
 
   @wells.swap(one, other)
   for edit layer in @layers {
+    if layer.soil is :clay { continue }
     if layer.well == one { layer.well = other } else if layer.well == other { layer.well = one }
   }
 
@@ -92,7 +93,7 @@ pub fn Study.remove_well(edit self, well: Size) {
 
   _ = @wells.remove(well)
   for edit layer in @layers {
-    if layer.well > well { layer.well -= 1 }
+    if layer.soil is :sand and layer.well > well { layer.well -= 1 }
   }
 
   @readings = @readings.map(reading => {
@@ -110,6 +111,8 @@ spec fn has_same_layers(study: Study, earlier: Study) -> Bool {
     study.layers[row] == Layer { ..before, well: study.layers[row].well }
       and if before.soil is :sand {
         study.wells[study.layers[row].well] == earlier.wells[before.well]
+      } else {
+        study.layers[row] == before
       }
   }
 }
