@@ -43,8 +43,7 @@ fn cells(state: App, found: Forecast, row: Size) -> List<Cell> {
 }
 
 pub fn handle_keys(edit state: App) {
-  (rows, columns) = state.account_size()
-  sheet.steer(edit state.account_cursor, rows, columns)
+  sheet.steer(move => state.move_cursor(move))
   if ui.is_pressed(:char('v'), help: "yearly, total or permanent") { state.next_measure() }
   if ui.is_pressed(:char('w'), help: "well") { state.next_well() }
 }

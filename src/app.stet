@@ -6,7 +6,7 @@ import ./fields { LayerField, Target }
 import ./forecast { Forecast }
 import ./labels { Label }
 import ./layer { Soil }
-import ./sheet { Cursor }
+import ./sheet { Cursor, Move }
 import ./study { Study }
 import ./workbook { Workbook }
 
@@ -71,7 +71,7 @@ pub fn App.well_title(self) -> Text { "Well {@well + 1}: {@study().wells[@well]}
 
 pub fn App.layer_field(self) -> LayerField { LayerField.all[@layer_cursor.column] }
 
-pub fn App.water_columns(self) -> Size { first_scenario_column + @study().scenarios.size }
+fn App.water_columns(self) -> Size { first_scenario_column + @study().scenarios.size }
 
 // Returns the cell at the second table's cursor, or none if that table is empty.
 pub fn App.water_target(self) -> Target? {
@@ -85,7 +85,7 @@ pub fn App.water_target(self) -> Target? {
 }
 
 // Returns the account's rows and columns.
-pub fn App.account_size(self) -> (Size, Size) {
+fn App.account_size(self) -> (Size, Size) {
   (@forecast()?.year_count() else 0, account_lead_columns + @study().layers.size)
 }
 
@@ -111,7 +111,20 @@ pub fn App.select_scenario(edit self, scenario: Size) {
   }
 }
 
-pub fn App.move_water_cursor(edit self, cursor: Cursor) {
+// Moves the cursor of the page's table.
+pub fn App.move_cursor(edit self, move: Move) {
+  match @page {
+    :layers => @layer_cursor = @layer_cursor.moved(move, @study().layers.size, LayerField.all.size)
+    :water => @put_water_cursor(@water_cursor.moved(move, @study().readings.size, @water_columns()))
+    :compare => {}  // Its cursor is the chosen scenario.
+    :account => {
+      (rows, columns) = @account_size()
+      @account_cursor = @account_cursor.moved(move, rows, columns)
+    }
+  }
+}
+
+fn App.put_water_cursor(edit self, cursor: Cursor) {
   @water_cursor = cursor
   if cursor.column >= first_scenario_column { @scenario = cursor.column - first_scenario_column }
 }
@@ -140,18 +153,9 @@ pub fn App.answer(edit self) {
 }
 
 // If the cell that's being typed is accepted, this moves on from it, as far as the table goes.
-pub fn App.answer_and_move(edit self, down: Int, right: Int) {
+pub fn App.answer_and_move(edit self, move: Move) {
   @answer()
-  if @prompt is not none { return }
-
-  if @page is :layers {
-    @layer_cursor =
-      @layer_cursor.moved(down, right).within(@study().layers.size, LayerField.all.size)
-  } else {
-    @move_water_cursor(
-      @water_cursor.moved(down, right).within(@study().readings.size, @water_columns())
-    )
-  }
+  if @prompt is none { @move_cursor(move) }
 }
 
 // Returns false, and says why, if the text is refused.
@@ -167,7 +171,7 @@ pub fn App.set(edit self, target: Target, text: Str) -> Bool {
   if moved_to is some(row) { @water_cursor.row = row }
   if target is :new_well(_) { @well = @study().wells.size - 1 }
   if target is :new_scenario(_) {
-    @move_water_cursor(Cursor { ..@water_cursor, column: @water_columns() - 1 })
+    @put_water_cursor(Cursor { ..@water_cursor, column: @water_columns() - 1 })
   }
 
   true

@@ -38,8 +38,8 @@ pub fn show(state: App) {
 }
 
 pub fn handle_keys(edit state: App) {
+  sheet.steer(move => state.move_cursor(move))
   rows = state.study().layers.size
-  sheet.steer(edit state.layer_cursor, rows, LayerField.all.size)
   if rows > 0 {
     field = state.layer_field()
     if field is not :soil {

@@ -25,10 +25,10 @@ pub fn show(edit state: App) {
 
   if is_entered { state.answer() }
   if state.prompt is some(prompt) and prompt.target.is_cell() {
-    if ui.is_pressed(:up) { state.answer_and_move(-1, 0) }
-    if ui.is_pressed(:down) { state.answer_and_move(1, 0) }
-    if ui.is_pressed(:tab) { state.answer_and_move(0, 1) }
-    if ui.is_pressed(:tab, mods: :shift) { state.answer_and_move(0, -1) }
+    if ui.is_pressed(:up) { state.answer_and_move(:up) }
+    if ui.is_pressed(:down) { state.answer_and_move(:down) }
+    if ui.is_pressed(:tab) { state.answer_and_move(:right) }
+    if ui.is_pressed(:tab, mods: :shift) { state.answer_and_move(:left) }
   }
 
   ui.on_event(event => {

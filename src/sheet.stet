@@ -1,7 +1,7 @@
 // A table with a cursor on one cell, which scrolls both ways. A column is shown whole or not at
 // all, so a number is never cut short.
 import extra/term_ui as ui
-import extra/tui { Frame, Style }
+import extra/tui { Frame, Key, Style }
 
 pub const gap = 2
 const heading_rows = 2
@@ -48,22 +48,38 @@ pub fn Cursor.within(self, rows: Size, columns: Size) -> Cursor {
   Cursor { row: min(@row, max(rows - 1, 0)), column: min(@column, max(columns - 1, 0)) }
 }
 
-// Returns the cell that's this far down and to the right, stopping at the top and the left edge.
-pub fn Cursor.moved(self, down: Int, right: Int) -> Cursor {
-  Cursor { row: max(@row + down, 0), column: max(@column + right, 0) }
+pub table Move | key: Key {
+  up           | :up
+  down         | :down
+  left         | :left
+  right        | :right
+  page_up      | :page_up
+  page_down    | :page_down
+  first_row    | :home
+  last_row     | :end
+}
+
+// Returns where a move leads in a table of this size. It stops at the edges.
+pub fn Cursor.moved(self, move: Move, rows: Size, columns: Size) -> Cursor {
+  (down, right): (Int, Int) = match move {
+    :up => (-1, 0)
+    :down => (1, 0)
+    :left => (0, -1)
+    :right => (0, 1)
+    :page_up => (-page_rows, 0)
+    :page_down => (page_rows, 0)
+    :first_row => (-rows, 0)
+    :last_row => (rows, 0)
+  }
+
+  Cursor { row: max(@row + down, 0), column: max(@column + right, 0) }.within(rows, columns)
 }
 
 // Handles the keys that move a cursor.
-pub fn steer(edit cursor: Cursor, rows: Size, columns: Size) {
-  if ui.is_pressed(:up) { cursor.row = max(cursor.row - 1, 0) }
-  if ui.is_pressed(:down) { cursor.row += 1 }
-  if ui.is_pressed(:left) { cursor.column = max(cursor.column - 1, 0) }
-  if ui.is_pressed(:right) { cursor.column += 1 }
-  if ui.is_pressed(:page_up) { cursor.row = max(cursor.row - page_rows, 0) }
-  if ui.is_pressed(:page_down) { cursor.row += page_rows }
-  if ui.is_pressed(:home) { cursor.row = 0 }
-  if ui.is_pressed(:end) { cursor.row = rows }
-  cursor = cursor.within(rows, columns)
+pub fn steer(go: fn(Move)) {
+  for move in Move.all {
+    if ui.is_pressed(move.key) { go(move) }
+  }
 }
 
 // `cells` is only asked for the rows that are in view.

@@ -5,7 +5,7 @@ fn frame_after(keys: Str, size: (Int, Int)) -> Frame {
   var cursor = Cursor {}, session = ui.Session.new(size)
   session.send_keys(keys)
   session.render((edit provider) => with ui.View = edit provider {
-    steer(edit cursor, 50, 6)
+    steer(move => { cursor = cursor.moved(move, 50, 6) })
     headings = List.filled_by(6, column => Heading.named("Col {column}", Style {}))
     Sheet { headings, rows: 50, cursor }.show(row => {
       List.filled_by(6, column => Cell { text: "{row}:{column}" })

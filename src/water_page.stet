@@ -80,10 +80,7 @@ fn cells(state: App, row: Size) -> List<Cell> {
 }
 
 pub fn handle_keys(edit state: App) {
-  var cursor = copy state.water_cursor
-  sheet.steer(edit cursor, state.study().readings.size, state.water_columns())
-  state.move_water_cursor(cursor)
-
+  sheet.steer(move => state.move_cursor(move))
   if state.water_target() is some(target) {
     prompt.open_on_keys(edit state, target)
     if target is not :year(_) and (ui.is_pressed(:delete) or ui.is_pressed(:backspace)) {
