@@ -2,7 +2,7 @@
 import extra/tui
 import ./account { Measure }
 import ./faces
-import ./fields { LayerField, Target }
+import ./fields { LayerField, Place, Target }
 import ./forecast { Forecast }
 import ./labels { Label }
 import ./layer { Soil }
@@ -160,20 +160,12 @@ pub fn App.answer_and_move(edit self, move: Move) {
 
 // Returns false, and says why, if the text is refused.
 pub fn App.set(edit self, target: Target, text: Str) -> Bool {
-  var edited: Study = @study()
-  moved_to = target.set(edit edited, text) catch refusal {
+  placed = @change(study => target.set(edit study, text)) catch refusal {
     @notice = :problem(refusal.message)
     return false
   }
 
-  @book.commit(edited)
-  @keep_cursors_in_range()
-  if moved_to is some(row) { @water_cursor.row = row }
-  if target is :new_well(_) { @well = @study().wells.size - 1 }
-  if target is :new_scenario(_) {
-    @put_water_cursor(Cursor { ..@water_cursor, column: @water_columns() - 1 })
-  }
-
+  if placed is some(place) { @go_to(place) }
   true
 }
 
@@ -199,7 +191,7 @@ pub fn App.redo(edit self) {
 pub fn App.add_layer(edit self, soil: Soil) {
   row = min(@layer_cursor.row + 1, @study().layers.size)
   @change(study => study.add_typical_layer(row, soil))
-  @layer_cursor.row = row
+  @go_to(:layer(row))
 }
 
 pub fn App.remove_layer(edit self) {
@@ -215,7 +207,7 @@ pub fn App.move_layer(edit self, step: Int) {
   if not 0 <= to < @study().layers.size { return }
 
   @change(study => study.swap_layers(from, to))
-  @layer_cursor.row = to
+  @go_to(:layer(to))
 }
 
 pub fn App.switch_soil(edit self) {
@@ -274,7 +266,7 @@ pub fn App.move_well(edit self, step: Int) {
   if not 0 <= to < @study().wells.size { return }
 
   @change(study => study.swap_wells(from, to))
-  @well = to
+  @go_to(:well(to))
 }
 
 pub fn App.remove_well(edit self) {
@@ -294,11 +286,23 @@ pub fn App.remove_well(edit self) {
   @change(study => study.remove_well(well))
 }
 
-fn App.change(edit self, apply: fn(edit Study)) {
+// Every edit goes through here, and is one step for undo. One that fails changes nothing.
+fn App.change<T, E>(edit self, apply: fn(edit Study) -> T fails E) -> T {
   var edited: Study = @study()
-  apply(edit edited)
+  outcome = apply(edit edited)
   @book.commit(edited)
   @keep_cursors_in_range()
+  outcome
+}
+
+fn App.go_to(edit self, place: Place) {
+  match place {
+    :layer(row) => @layer_cursor.row = row
+    :year(row) => @water_cursor.row = row
+    :scenario(scenario) =>
+      @put_water_cursor(Cursor { ..@water_cursor, column: first_scenario_column + scenario })
+    :well(well) => @well = well
+  }
 }
 
 fn App.keep_cursors_in_range(edit self) {

@@ -97,9 +97,11 @@ pub fn Target.text(self, study: Study) -> Text {
   }
 }
 
-// Puts what was typed in the study, or fails with a Refusal. For a year, it returns the row that
-// the year is now in.
-pub fn Target.set(self, edit study: Study, typed: Str) -> Size? {
+// Something that an edit has added or moved, by its position afterward.
+pub type Place = layer(row: Size) | year(row: Size) | scenario(Size) | well(Size)
+
+// Puts what was typed in the study, or fails with a Refusal. Returns what that added or moved.
+pub fn Target.set(self, edit study: Study, typed: Str) -> Place? {
   // No layer's well changes unless that, or its soil, is what's typed.
   claim study.layers.size == (old study.layers).size and every row, before in old study.layers {
     self == :layer(row, :well)
@@ -114,8 +116,8 @@ pub fn Target.set(self, edit study: Study, typed: Str) -> Size? {
       set_in_layer(edit layer, field, text, study.wells.size)
       study.set_layer(row, layer)
     }
-    :year(row) => return place_year(edit study, row, text)
-    :new_year => return place_year(edit study, none, text)
+    :year(row) => return :year(place_year(edit study, row, text))
+    :new_year => return :year(place_year(edit study, none, text))
     :measured(row) => study.set_measured(row, read_sinking(text))
     :depth(row, scenario, well) => study.set_depth(row, scenario, well, read_depth(text))
     :scenario_name(scenario) => {
@@ -127,12 +129,15 @@ pub fn Target.set(self, edit study: Study, typed: Str) -> Size? {
       study.copy_scenario(original, read_name(text)) catch NameTaken(_) {
         fail name_taken("scenario")
       }
+
+      return :scenario(study.scenarios.size - 1)
     }
     :well_name(well) => {
       study.rename_well(well, read_name(text)) catch NameTaken(_) { fail name_taken("well") }
     }
     :new_well(original) => {
       study.copy_well(original, read_name(text)) catch NameTaken(_) { fail name_taken("well") }
+      return :well(study.wells.size - 1)
     }
   }
 
