@@ -1,5 +1,4 @@
 // The state of the interface, and what the student can do to it. It draws nothing.
-import extra/tui
 import ./account { Measure }
 import ./faces
 import ./fields { LayerField, Place, Target }
@@ -14,9 +13,10 @@ import ./workbook { Workbook }
 pub data Prompt { target: Target, draft: Text }
 
 // A message that lasts until the next key.
-pub type Notice = info(Text) | problem(Text)
-
-const notice_width = 80
+pub type Notice =
+  | info(Text)
+  | problem(Text)
+  | new_sand(well: Size)  // A clay has become a sand on this well.
 
 pub table Page | title: Str {
   layers       | "Layers"
@@ -213,21 +213,12 @@ pub fn App.move_layer(edit self, step: Int) {
 pub fn App.switch_soil(edit self) {
   row = @layer_cursor.row
   @change(study => study.switch_soil(row))
-  soil = @study().layers[row].soil
-  @notice = :info(
-    if soil is :sand and @study().wells.size > 1 {
-      @new_sand_message(@study().layers[row].well)
-    } else {
-      "It's {soil.name} now. Check that its stiffness and drainage suit that."
-    }
-  )
-}
-
-// A long name is cut, so that the rest fits.
-fn App.new_sand_message(self, well: Size) -> Text {
-  start = "Now sand, on well {well + 1} ({@study().wells[well]}"
-  end = "). Check its well, stiffness and drainage."
-  tui.truncate(start, notice_width - end.size) + end
+  layer = @study().layers[row]
+  @notice = if layer.soil is :sand and @study().wells.size > 1 {
+    :new_sand(layer.well)
+  } else {
+    :info("It's {layer.soil.name} now. Check that its stiffness and drainage suit that.")
+  }
 }
 
 pub fn App.remove_year(edit self) {

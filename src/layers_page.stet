@@ -18,6 +18,8 @@ const bar_width = 12
 // Two wells' names fit in a hint at this width.
 const hinted_name_width = 23
 
+const message_width = 80
+
 pub fn show(state: App) {
   layers = state.study().layers
   ui.panel("Borehole", height: :fill, padding: (1, 0), () => {
@@ -77,6 +79,13 @@ fn wells_hint(state: App) -> Text {
 
 fn hinted_well(state: App, well: Size) -> Text {
   "{well + 1} ({tui.truncate(state.study().wells[well], hinted_name_width)})"
+}
+
+// A long name is cut, so that the rest fits.
+pub fn new_sand_message(state: App, well: Size) -> Text {
+  start = "Now sand, on well {well + 1} ({state.study().wells[well]}"
+  ending = "). Check its well, stiffness and drainage."
+  tui.truncate(start, message_width - ending.size) + ending
 }
 
 fn input_cell(layers: [Layer], row: Size, field: LayerField) -> Cell {

@@ -76,6 +76,7 @@ fn status_line(state: App) {
     return match notice {
       :info(text) => ui.label(text)
       :problem(text) => ui.label(text, style: palette.alarm)
+      :new_sand(well) => ui.label(layers_page.new_sand_message(state, well))
     }
   }
 
