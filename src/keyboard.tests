@@ -1,10 +1,11 @@
-// Keys that arrive together, as the real main reads them.
+// Keys that arrive together.
 import ./example
 import ./keys {
   backspace, ctrl_c, ctrl_underscore, down, enter, escape, home, left, right, shift_tab, tab, up,
 }
 import ./layer { Layer, Meters }
 import ./main
+import ./screen { Screen }
 import ./store { Store }
 import ./studies
 import ./study { Study, Year }
@@ -118,4 +119,19 @@ test "the same keys give the same study, however fast they're typed" (
   keys.push(enter)
   expect after_typing(two_of_everything(), keys, 0s)
     == after_typing(two_of_everything(), keys, 100ms)
+}
+
+test "Esc cancels even if [ and another of the program's keys run into it" {
+  var screen = Screen.new(Study.new())
+  next = each("0123456789.-[]<>?acdenqrsuvwxzNRUX{tab}{enter}{backspace}".char_list())
+  screen.press("c" + right.repeat(2) + "98{escape}[{next}")
+  expect screen.state.prompt is none or screen.state.prompt?.draft != "98"
+  screen.press(enter)
+  expect screen.state.study().layers[0].thickness == 10
+}
+
+test "Esc cancels even if [ or O runs into it, and no key follows" {
+  var screen = Screen.new(studies.clays(1))
+  screen.press("{right}{right}98{escape}" + each("[", "O"))
+  expect screen.state.prompt is none and screen.state.study() == studies.clays(1)
 }

@@ -92,8 +92,7 @@ fn work_on_screen(folder: Path, edit state: State) -> ui.Ending {
   claim state.saving.is_kept(state.app.study())
     or state.saving.has_failed_twice() and Spare.keep failed _
 
-  // Esc and the next key are two keys, however close together they arrive.
-  options = ui.Options { uses_alt: false }
+  options = keyboard.ui_options()
   ending = ui.run(edit state, options, (edit draft, edit provider) => with ui.View = edit provider {
     view.show(edit draft.app, draft.saving.problem)
     if replace(edit draft.app.wants_export, false) { export(folder, edit draft.app) }

@@ -1,8 +1,8 @@
 // The line on which a cell's value is typed.
 import extra/term_ui as ui
-import extra/tui
 import ./app { App }
 import ./fields { Target }
+import ./keyboard
 import ./palette
 
 // As in a spreadsheet, Enter edits the value that's there, and a number starts a new one.
@@ -32,20 +32,8 @@ pub fn show(edit state: App) {
   }
 
   ui.on_event(event => {
-    if not begins_with_escape(event) { return false }
+    if not keyboard.begins_with_escape(event) { return false }
     state.prompt = none
     true
   })
-}
-
-// Esc and a quick [ or O are read as the start of a key such as an arrow. Whichever of this
-// program's keys comes third, the Esc still has to cancel.
-fn begins_with_escape(event: tui.Event) -> Bool {
-  match event {
-    :key(:escape, :plain) | :key(:char('[' | 'O'), :alt) => true
-    :key(:up | :down | :left | :right, :shift) => true  // Esc, [ and a letter from a to d
-    :key(:function(3), :plain) => true                  // Esc, [ and R
-    :unknown(bytes) => bytes.starts_with("\x1b")
-    else => false
-  }
 }

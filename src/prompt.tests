@@ -1,10 +1,9 @@
 import ./example
-import ./keys { backspace, clear, down, end, enter, escape, left, right, shift_tab, tab, up }
+import ./keys { clear, down, end, enter, escape, left, right, shift_tab, tab, up }
 import ./older
 import ./screen { Screen }
 import ./sheet { Cursor }
 import ./studies { deep, sandwich, shallow, under_wells }
-import ./study { Study }
 
 test "typing a number replaces a cell, and the results follow" {
   var screen = Screen.new(older.example())
@@ -114,13 +113,4 @@ test "letters in a name aren't commands" {
   var screen = Screen.new(older.example())
   screen.press("{enter}{clear}quicksand{enter}")
   expect screen.shows("quicksand clay 14") and not screen.session.has_quit()
-}
-
-test "Esc cancels even if [ and another of the program's keys run into it" {
-  var screen = Screen.new(Study.new())
-  next = each("0123456789.-[]<>?acdenqrsuvwxzNRUX{tab}{enter}{backspace}".char_list())
-  screen.press("c" + right.repeat(2) + "98{escape}[{next}")
-  expect screen.state.prompt is none or screen.state.prompt?.draft != "98"
-  screen.press(enter)
-  expect screen.state.study().layers[0].thickness == 10
 }
