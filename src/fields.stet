@@ -5,7 +5,7 @@ import ./layer {
   Drainage, Layer, Meters, Name, Percent, Preload, Soil, Stiffness, Thickness, Megapascals,
   SquareMetersPerYear,
 }
-import ./study { Depth, NameTaken, Sinking, Study, Year }
+import ./study { Depth, NameTaken, Sinking, Study, Year, YearTaken }
 
 pub table LayerField | title: Str  | unit: Str | meaning: Str {
   label              | "Layer"     | ""        | "The layer's name. The top row is at the surface."
@@ -109,34 +109,34 @@ pub fn Target.set(self, edit study: Study, typed: Str) -> Place? {
       or study.layers[row].well == before.well and study.layers[row].soil == before.soil
   }
 
-  text = unicode.trim(typed)
+  @put(edit study, unicode.trim(typed)) catch e {
+    fail match e {
+      Refusal(refusal) => refusal
+      YearTaken(taken) => Refusal { message: "The table already has {taken.year}." }
+      NameTaken(kind) => Refusal { message: "A {kind.name} already has that name." }
+    }
+  }
+}
+
+fn Target.put(self, edit study: Study, text: Str) -> Place? {
   match self {
     :layer(row, field) => {
       var layer = copy study.layers[row]
       set_in_layer(edit layer, field, text, study.wells.size)
       study.set_layer(row, layer)
     }
-    :year(row) => return :year(place_year(edit study, row, text))
-    :new_year => return :year(place_year(edit study, none, text))
+    :year(row) => return :year(study.change_year(row, read_year(text)))
     :measured(row) => study.set_measured(row, read_sinking(text))
     :depth(row, scenario, well) => study.set_depth(row, scenario, well, read_depth(text))
-    :scenario_name(scenario) => {
-      study.rename_scenario(scenario, read_name(text)) catch NameTaken(_) {
-        fail name_taken("scenario")
-      }
-    }
+    :scenario_name(scenario) => study.rename_scenario(scenario, read_name(text))
+    :well_name(well) => study.rename_well(well, read_name(text))
+    :new_year => return :year(study.add_year(read_year(text)))
     :new_scenario(original) => {
-      study.copy_scenario(original, read_name(text)) catch NameTaken(_) {
-        fail name_taken("scenario")
-      }
-
+      study.copy_scenario(original, read_name(text))
       return :scenario(study.scenarios.size - 1)
     }
-    :well_name(well) => {
-      study.rename_well(well, read_name(text)) catch NameTaken(_) { fail name_taken("well") }
-    }
     :new_well(original) => {
-      study.copy_well(original, read_name(text)) catch NameTaken(_) { fail name_taken("well") }
+      study.copy_well(original, read_name(text))
       return :well(study.wells.size - 1)
     }
   }
@@ -144,12 +144,7 @@ pub fn Target.set(self, edit study: Study, typed: Str) -> Place? {
   none
 }
 
-fn place_year(edit study: Study, row: Size?, text: Str) -> Size {
-  year = Year(read_whole(text, 0, 9999))
-  (if row is some(moved) { study.change_year(moved, year) } else { study.add_year(year) }) catch _ {
-    fail Refusal { message: "The table already has {year}." }
-  }
-}
+fn read_year(text: Str) -> Year { Year(read_whole(text, 0, 9999)) }
 
 fn read_sinking(text: Str) -> Sinking? {
   if text.is_empty() { none } else { Sinking(read_whole(text, -1_000_000, 1_000_000)) }
@@ -158,8 +153,6 @@ fn read_sinking(text: Str) -> Sinking? {
 fn read_depth(text: Str) -> Depth? {
   if text.is_empty() { none } else { Depth(read_decimal<Meters>(text, -1000, 1000)) }
 }
-
-fn name_taken(kind: Str) -> Refusal { Refusal { message: "A {kind} already has that name." } }
 
 fn set_in_layer(edit layer: Layer, field: LayerField, text: Str, well_count: Size) {
   match field {

@@ -74,7 +74,9 @@ pub type Study {
   }
 
 pub data YearTaken { year: Year }
-pub data NameTaken {}
+
+// Which kind of thing already has the name.
+pub type NameTaken = scenario | well
 
 pub fn Study.new() -> Study { Study {} }
 
@@ -194,7 +196,7 @@ pub fn Study.copy_scenario(edit self, original: Size, take name: Name) {
     }
   }
 
-  if @scenarios.has(name) { fail NameTaken {} }
+  if @scenarios.has(name) { fail NameTaken.scenario }
   @scenarios.push(name)
   for edit reading in @readings { reading.depths.push(reading.depths[original]) }
 }
@@ -206,7 +208,7 @@ pub fn Study.rename_scenario(edit self, scenario: Size, take name: Name) {
   claim without(@scenarios, scenario) == without(old @scenarios, scenario)
 
   if @scenarios[scenario] == name { return }
-  if @scenarios.has(name) { fail NameTaken {} }
+  if @scenarios.has(name) { fail NameTaken.scenario }
   @scenarios[scenario] = name
 }
 

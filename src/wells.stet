@@ -14,7 +14,7 @@ pub fn Study.copy_well(edit self, original: Size, take name: Name) {
     }
   }
 
-  if @wells.has(name) { fail NameTaken {} }
+  if @wells.has(name) { fail NameTaken.well }
   @wells.push(name)
   @readings = @readings.map(reading => {
     Reading { ..reading, depths: reading.depths.map(cells => cells + [cells[original]]) }
@@ -28,7 +28,7 @@ pub fn Study.rename_well(edit self, well: Size, take name: Name) {
   claim without(@wells, well) == without(old @wells, well)
 
   if @wells[well] == name { return }
-  if @wells.has(name) { fail NameTaken {} }
+  if @wells.has(name) { fail NameTaken.well }
   @wells[well] = name
 }
 

@@ -20,9 +20,9 @@ test "a well starts as a copy in every scenario, and then is filled in alone" {
 
 test "no two wells have the same name" {
   var study = Study.new()
-  expect study.copy_well(0, "Well 1") fails NameTaken {}
+  expect study.copy_well(0, "Well 1") fails NameTaken.well
   study.copy_well(0, "well 1")
-  expect study.rename_well(1, "Well 1") fails NameTaken {}
+  expect study.rename_well(1, "Well 1") fails NameTaken.well
   study.rename_well(0, "Well 1")
   expect study.wells == ["Well 1", "well 1"]
 }
