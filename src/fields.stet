@@ -2,20 +2,20 @@
 import unicode
 import ./faces { Faces }
 import ./layer {
-  Drainage, Layer, Meters, Name, Percent, Preload, Soil, Stiffness, Thickness, Megapascals,
+  Drainage, Layer, Meters, Name, Percent, Preload, Stiffness, Thickness, Megapascals,
   SquareMetersPerYear,
 }
 import ./study { Depth, NameTaken, Sinking, Study, Year, YearTaken }
 
-pub table LayerField | title: Str  | unit: Str | meaning: Str {
-  label              | "Layer"     | ""        | "The layer's name. The top row is at the surface."
-  soil               | "Soil"      | ""        | "Sand springs all the way back. Clay keeps most of any new squeeze."
-  thickness          | "Thickness" | "m"       | "A clay that's twice as thick squeezes twice as far, four times as slowly."
-  stiffness          | "Stiffness" | "MPa"     | "Stiffness under a new load. Soft clay is 2 to 5, and sand 50 to 250."
-  drainage           | "Drainage"  | "m²/yr"   | "How fast water gets out (cv). Clay is 0.5 to 10, and sand 100000."
-  rebound            | "Rebound"   | "%"       | "How much of a clay's squeeze can spring back. It's often 5 to 20."
-  preload            | "Preload"   | "m"       | "The drop in water level that this clay had borne before the first year."
-  well               | "Well"      | ""        | "The well that the layer drains to."
+pub table LayerField | title: Str  | unit: Str {
+  label              | "Layer"     | ""
+  soil               | "Soil"      | ""
+  thickness          | "Thickness" | "m"
+  stiffness          | "Stiffness" | "MPa"
+  drainage           | "Drainage"  | "m²/yr"
+  rebound            | "Rebound"   | "%"
+  preload            | "Preload"   | "m"
+  well               | "Well"      | ""
 }
 
 pub fn LayerField.applies_to(self, layer: Layer) -> Bool {
@@ -102,11 +102,10 @@ pub type Place = layer(row: Size) | year(row: Size) | scenario(Size) | well(Size
 
 // Puts what was typed in the study, or fails with a Refusal. Returns what that added or moved.
 pub fn Target.set(self, edit study: Study, typed: Str) -> Place? {
-  // No layer's well changes unless that, or its soil, is what's typed.
+  // No layer's soil changes, and nor does its well unless that's what's typed.
   claim study.layers.size == (old study.layers).size and every row, before in old study.layers {
-    self == :layer(row, :well)
-      or self == :layer(row, :soil)
-      or study.layers[row].well == before.well and study.layers[row].soil == before.soil
+    study.layers[row].soil == before.soil
+      and (self == :layer(row, :well) or study.layers[row].well == before.well)
   }
 
   @put(edit study, unicode.trim(typed)) catch e {
@@ -157,7 +156,7 @@ fn read_depth(text: Str) -> Depth? {
 fn set_in_layer(edit layer: Layer, field: LayerField, text: Str, well_count: Size) {
   match field {
     :label => layer.name = read_name(text)
-    :soil => layer.soil = Soil.from_name(text) else fail Refusal { message: "Type sand or clay." }
+    :soil => panic("a soil is switched, and never typed")
     :thickness => layer.thickness = Thickness(read_decimal<Meters>(text, 0.01, 1000))
     :stiffness => layer.stiffness = Stiffness(read_decimal<Megapascals>(text, 0.1, 100_000))
     :drainage =>

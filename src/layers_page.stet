@@ -64,7 +64,16 @@ pub fn hint(state: App) -> Text {
     return "Press c for a layer of clay, or s for sand. Start at the surface."
   }
 
-  if state.layer_field() is :well { wells_hint(state) } else { state.layer_field().meaning }
+  match state.layer_field() {
+    :label => "The layer's name. The top row is at the surface."
+    :soil => "Sand springs all the way back. Clay keeps most of any new squeeze."
+    :thickness => "A clay that's twice as thick squeezes twice as far, four times as slowly."
+    :stiffness => "Stiffness under a new load. Soft clay is 2 to 5, and sand 50 to 250."
+    :drainage => "How fast water gets out (cv). Clay is 0.5 to 10, and sand 100000."
+    :rebound => "How much of a clay's squeeze can spring back. It's often 5 to 20."
+    :preload => "The drop in water level that this clay had borne before the first year."
+    :well => wells_hint(state)
+  }
 }
 
 fn wells_hint(state: App) -> Text {
