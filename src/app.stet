@@ -189,6 +189,12 @@ pub fn App.redo(edit self) {
 
 // Adds a layer below the cursor.
 pub fn App.add_layer(edit self, soil: Soil) {
+  claim faces.is_well_above(
+    @study().layers[@layer_cursor.row].well,
+    (old self).study().layers,
+    @layer_cursor.row,
+  )
+
   row = min(@layer_cursor.row + 1, @study().layers.size)
   @change(study => study.add_typical_layer(row, soil))
   @go_to(:layer(row))
@@ -211,6 +217,11 @@ pub fn App.move_layer(edit self, step: Int) {
 }
 
 pub fn App.switch_soil(edit self) {
+  spec at = (old self).layer_cursor.row
+  claim if @study().layers[at].soil is :sand {
+    faces.is_well_above(@study().layers[at].well, (old self).study().layers, at)
+  }
+
   row = @layer_cursor.row
   @change(study => study.switch_soil(row))
   layer = @study().layers[row]

@@ -30,6 +30,8 @@ pub type Saving {
 
 // `first` is the study that the run begins with.
 pub fn Saving.new(take folder: Path, take opened: Store, first: Study) -> Saving {
+  claim result.began_unsaved == not opened.holds(first)
+
   Saving { folder, began_unsaved: not opened.holds(first), store: opened }
 }
 
